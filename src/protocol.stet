@@ -1,0 +1,58 @@
+// The layout of frames, which README.md describes. A frame is a length and then a body.
+import cursor { Cursor }
+import ./gaps { Range }
+import ./refusal { Refusal }
+import ./spread { Manifest, Name, Offset }
+
+pub const max_body_size = 1 << 10
+
+pub type Request = announce(Manifest)
+pub type Reply = gaps(List<Range>) | refused(Refusal)
+
+pub fn parse(body: [u8]) -> Request fails Refusal {
+  var input = cursor.new(body)
+  request = read_request(edit input) catch cursor.Error(_) { fail Refusal.bad_frame }
+  if not input.is_at_end() { fail Refusal.bad_frame }
+  request
+}
+
+fn read_request(edit input: Cursor) -> Request {
+  match input.u8() {
+    0x01 => :announce(read_manifest(edit input))
+    else => fail Refusal.bad_frame
+  }
+}
+
+fn read_manifest(edit input: Cursor) -> Manifest {
+  name_size = input.u8()
+  name = input.bytes(name_size)
+  revision = input.be32()
+  size = input.be64()
+  var checksum: [u8; 32] = [0; 32]
+  checksum.copy_from(input.bytes(32))
+  Manifest {
+    name: Name.of(name.utf8() else fail Refusal.bad_name) else fail Refusal.bad_name,
+    revision,
+    size: Offset.of(size) else fail Refusal.too_large,
+    checksum,
+  }
+}
+
+pub fn Reply.frame(self) -> List<u8> {
+  var body = List<u8>()
+  match self {
+    :gaps(ranges) => {
+      body.push(0x81)
+      for range in ranges {
+        body.put_be64(u64(range.start))
+        body.put_be64(u64(range.end))
+      }
+    }
+    :refused(reason) => {
+      body.extend([0xff, reason.code])
+      body.extend(reason.name)
+    }
+  }
+
+  concat([u32(body.size).be_bytes(), body])
+}

@@ -1,0 +1,8 @@
+// Why a request was refused. The client is sent the code and the name, which README.md explains.
+pub table Refusal | code: u8 {
+  bad_frame       | 1
+  bad_name        | 2
+  too_large       | 3
+  revision_taken  | 4
+  try_later       | 5
+}

@@ -1,0 +1,23 @@
+// What a client says about a spread. Each limit is part of a type, so it's checked once, where the
+// value is read from a frame or from the disk.
+
+pub const max_name_size = 200  // A name becomes part of a file's name, which can have 255 bytes.
+pub const max_spread_size = 4 << 30
+
+pub type Name = Text where is_name(it)
+pub type Offset = Int where 0 <= it <= max_spread_size
+
+// A name has to be usable as one visible folder, on any system.
+fn is_name(text: Str) -> Bool {
+  1 <= text.size <= max_name_size
+    and not text.starts_with(".")
+    and text.bytes.all(byte => byte >= ' ' and byte is not '/' | '\\' | 0x7f)
+}
+
+// Every request carries the whole manifest, so a chunk says which file it belongs to, and not just
+// which revision number. The checksum is the SHA-256 of the whole file.
+pub data Manifest { name: Name, revision: u32, size: Offset, checksum: [u8; 32] }
+
+pub type RevisionKey = (Name, u32)
+
+pub fn Manifest.key(self) -> RevisionKey { (@name, @revision) }

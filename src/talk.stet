@@ -1,0 +1,52 @@
+// Handles one connection: it reads each frame whole, and only then acts on it and replies.
+import error
+import net
+import tasks
+import server/listener
+import ./protocol { Reply }
+import ./refusal { Refusal }
+import ./uploads
+
+pub const options: listener.Options = listener.Options {
+  idle_timeout: 5m,
+  read_timeout: 1m,
+  request_read_timeout: 15m,
+  shutdown_timeout: 4s,
+}
+
+pub fn handle_connection(edit connection: listener.Connection) {
+  loop {
+    connection.mark_idle()  // A shutdown doesn't wait for a connection that is between requests.
+    size = connection.read_exact(4).be32(0) else panic("four bytes were read")
+    reply: Reply = if size <= protocol.max_body_size {
+      respond(connection.read_exact(size))
+    } else {
+      :refused(:bad_frame)
+    }
+
+    connection.send(reply.frame())
+    connection.flush()  // Otherwise the reply could be held back while the next request runs.
+
+    // The client may be speaking another protocol, so its later bytes mustn't be taken for frames.
+    if reply is :refused(:bad_frame) { return }
+  }
+}
+
+fn respond(body: [u8]) -> Reply {
+  uploads.run(protocol.parse(body)) catch e {
+    match e {
+      Refusal(reason) => :refused(reason)
+      error.Error(failure) => {
+        Log.line("can't save a change: {failure}")
+        :refused(:try_later)
+      }
+    }
+  }
+}
+
+pub fn send_goodbye(socket: net.Conn, reason: listener.EndReason) {
+  match reason {
+    :full => _ = Net.write(socket, Reply.refused(:try_later).frame())
+    :draining | :idle | :too_long | :stopped(_) | :closed | :aborted => {}
+  }
+}
