@@ -5,11 +5,109 @@ import ./spread { Offset }
 // The bytes from `start` up to, but not including, `end`.
 pub data Range { start: Offset, end: Offset } where start <= end
 
+pub fn Range.size(self) -> Offset { @end - @start }
+
+pub spec fn covers(ranges: [Range], at: Int) -> Bool {
+  any range in ranges { range.start <= at < range.end }
+}
+
 pub type Gaps { pub readonly ranges: List<Range> }
+  // No gap is empty, and they're in order, with at least one byte held between each two.
+  claim every gap in @ranges { gap.start < gap.end }
+  claim every i in 1..@ranges.size { @ranges[i - 1].end < @ranges[i].start }
 
 pub Gaps is store.Row
 
+pub spec fn Gaps.has(self, at: Int) -> Bool { covers(@ranges, at) }
+
 // The gaps of a spread of this size, before any of it has arrived.
 pub fn Gaps.new(size: Offset) -> Gaps {
+  claim every at: Int { result.has(at) == (0 <= at < size) }
+
   Gaps { ranges: if size == 0 { [] } else { [Range { start: 0, end: size }] } }
+}
+
+pub fn Gaps.is_empty(self) -> Bool {
+  claim result == every at: Int { not @has(at) }
+
+  prove if @ranges.size > 0 { @has(@ranges[0].start) }
+  @ranges.is_empty()
+}
+
+// The gaps that are left once these bytes have arrived.
+pub fn Gaps.without(self, arrived: Range) -> Gaps {
+  claim every at: Int {
+    result.has(at) == (@has(at) and not (arrived.start <= at < arrived.end))
+  }
+
+  // An empty range would cut a gap into two that touch.
+  if arrived.size() == 0 { return self }
+
+  var left = List<Range>()
+  for gap in @ranges {
+    if gap.start < arrived.start {
+      left.push(Range { start: gap.start, end: min(gap.end, arrived.start) })
+    }
+
+    if arrived.end < gap.end {
+      left.push(Range { start: max(gap.start, arrived.end), end: gap.end })
+    }
+  }
+
+  Gaps { ranges: left }
+}
+
+// The parts of a range that are missing.
+pub fn Gaps.missing_in(self, range: Range) -> List<Range> {
+  claim every at: Int {
+    covers(result, at) == (range.start <= at < range.end and @has(at))
+  }
+
+  claim every part in result { range.start <= part.start and part.end <= range.end }
+
+  var parts = List<Range>()
+  for gap in @ranges {
+    (start, end) = (max(gap.start, range.start), min(gap.end, range.end))
+    if start < end { parts.push(Range { start, end }) }
+  }
+
+  parts
+}
+
+// The parts of a range that aren't missing.
+pub fn Gaps.held_in(self, range: Range) -> List<Range> {
+  claim every at: Int {
+    covers(result, at) == (range.start <= at < range.end and not @has(at))
+  }
+
+  claim every part in result { range.start <= part.start and part.end <= range.end }
+
+  var parts = List<Range>(), start = range.start
+  for index, gap in @ranges {
+    invariant start
+      == if index == 0 { range.start } else { max(range.start, @ranges[index - 1].end) }
+    invariant every earlier in @ranges[..index] { earlier.end <= start }
+    invariant every at: Int {
+      covers(parts, at) == (range.start <= at < min(start, range.end) and not @has(at))
+    }
+
+    proof none_starts_earlier(self, index)
+    end = min(gap.start, range.end)
+    if start < end { parts.push(Range { start, end }) }
+    start = max(start, gap.end)
+  }
+
+  if start < range.end { parts.push(Range { start, end: range.end }) }
+  parts
+}
+
+proof fn none_starts_earlier(gaps: Gaps, index: Int) {
+  require 0 <= index < gaps.ranges.size
+  claim every later in index..gaps.ranges.size {
+    gaps.ranges[index].start <= gaps.ranges[later].start
+  }
+
+  decreases gaps.ranges.size - index
+
+  if index + 1 < gaps.ranges.size { none_starts_earlier(gaps, index + 1) }
 }
