@@ -17,6 +17,12 @@ pub fn Draft.manifest(self) -> List<u8> {
 
 pub fn Draft.announce(self) -> List<u8> { frame(concat([[0x01], @manifest()])) }
 
+pub fn Draft.ask(self) -> List<u8> { frame(concat([[0x02], @manifest()])) }
+
+pub fn Draft.chunk(self, offset: u64, bytes: [u8]) -> List<u8> {
+  frame(concat([[0x03], @manifest(), offset.be_bytes(), bytes]))
+}
+
 // Sends bytes on the named connection, which stays open. Returns the reply in words, such as
 // "gaps 0..4 6..9", or "" if no whole reply came.
 pub fn send(connection: Str, bytes: [u8]) -> Text {
@@ -38,6 +44,7 @@ pub fn replies_in(bytes: [u8]) -> List<Text> {
 fn describe(body: [u8]) -> Text {
   match body[0] {
     0x81 => "gaps" + body[1..].chunks(16).map(gap => " {number(gap, 0)}..{number(gap, 8)}").join("")
+    0x82 => "stored"
     0xff => "refused {body[1]} {body[2..].utf8_lossy()}"
     else => panic("unknown reply")
   }

@@ -1,11 +1,6 @@
 // Which bytes of a spread are still missing.
 import server/store
-import ./spread { Offset }
-
-// The bytes from `start` up to, but not including, `end`.
-pub data Range { start: Offset, end: Offset } where start <= end
-
-pub fn Range.size(self) -> Offset { @end - @start }
+import ./spread { Offset, Range }
 
 pub spec fn covers(ranges: [Range], at: Int) -> Bool {
   any range in ranges { range.start <= at < range.end }

@@ -7,6 +7,7 @@ import system
 import tasks
 import server/listener
 import server/saved_state
+import ./folder { Folder }
 import ./state { database }
 import ./talk
 
@@ -15,13 +16,13 @@ data Options is cli.Cli {
   data: cli.File?,      // the folder for uploads and finished spreads (data by default)
 }
 
-fn run_listener(address: net.Address) {
+fn run_listener(address: net.Address, folder: Folder) {
   has_listened = listener.serve(
     address.host,
     address.port,
     talk.options,
     port => Console.line("listening on {address.line_with_port(port)}"),
-    connection => talk.handle_connection(edit connection),
+    connection => talk.handle_connection(edit connection, folder),
     talk.send_goodbye,
   )
   if not has_listened { tasks.quit(1) }
@@ -34,6 +35,7 @@ fn main() {
   options = cli.read<Options>("spreads")
   data: Path = options.data?.path() else "data"
   with saved_state.Store = database.open_in(data) {
-    database.upkeep().run(() => run_listener(options.listen))
+    folder = Folder.open(data)
+    database.upkeep().run(() => run_listener(options.listen, folder))
   }
 }

@@ -1,6 +1,6 @@
 // These tests run the real main on a simulated network, disk and clock.
 import tasks
-import server/scenarios { checkpoint, power_loss, send_sigterm, start, write_bytes }
+import server/scenarios { checkpoint, close, power_loss, send_sigterm, start, write_bytes }
 import ./client { Draft, draft, frame, replies_in, send }
 
 with scenarios
@@ -52,6 +52,90 @@ test "names and sizes are checked" {
     expect send("ann", Draft { ..cover, size: (4 << 30) + 1 }.announce()) == "refused 3 too_large"
     expect send("ann", Draft { ..cover, size: u64.max_value() }.announce()) == "refused 3 too_large"
     expect send("ann", Draft { ..cover, size: 4 << 30 }.announce()) == "gaps 0..4294967296"
+  })
+}
+
+// ## Chunks
+
+test "chunks arrive in any order, and what's acknowledged outlasts a power failure" {
+  with_server(() => {
+    expect send("ann", cover.announce()) == "gaps 0..10"
+    expect send("ann", cover.chunk(8, "89")) == "stored"
+    expect send("ann", cover.chunk(2, "234")) == "stored"
+    close("ann")
+    expect send("ann", cover.ask()) == "gaps 0..2 5..8"
+
+    power_loss()
+    start([])
+    expect send("later", cover.ask()) == "gaps 0..2 5..8"
+    expect send("later", cover.announce()) == "gaps 0..2 5..8"
+    expect send("later", cover.chunk(2, "234567")) == "stored"
+    expect send("later", cover.ask()) == "gaps 0..2"
+  })
+}
+
+test "a frame that's cut off counts for nothing, wherever the cut is" {
+  with_server(() => {
+    expect send("ann", cover.announce()) == "gaps 0..10"
+    whole = cover.chunk(0, "wrong")
+    for size in 1..whole.size {
+      expect write_bytes("dropped", whole[..size], 100ms).bytes().is_empty()
+      close("dropped")
+      expect send("ann", cover.ask()) == "gaps 0..10"
+    }
+
+    expect send("ann", cover.chunk(0, "01234")) == "stored"
+  })
+}
+
+test "a client that stalls in a frame holds up nobody, and is dropped" {
+  with_server(() => {
+    expect send("ann", cover.announce()) == "gaps 0..10"
+    whole = cover.chunk(0, "wrong")
+    expect write_bytes("stalled", whole[..whole.size - 1], 1s).bytes().is_empty()
+    expect send("ann", cover.chunk(0, "01")) == "stored"
+    expect write_bytes("stalled", "", 2m).is_closed()
+    expect send("ann", cover.ask()) == "gaps 2..10"
+  })
+}
+
+test "an overlap is harmless if it agrees, and is refused whole if it doesn't" {
+  with_server(() => {
+    expect send("ann", cover.announce()) == "gaps 0..10"
+    for _ in 0..2 { expect send("ann", cover.chunk(2, "23")) == "stored" }
+    expect send("ann", cover.chunk(6, "67")) == "stored"
+    expect send("ann", cover.chunk(0, "xx23xx6!x")) == "refused 8 contradiction"
+    expect send("ann", cover.chunk(5, "")) == "stored"
+    expect send("ann", cover.ask()) == "gaps 0..2 4..6 8..10"
+    expect send("ann", cover.chunk(1, "12345678")) == "stored"
+    expect send("ann", cover.ask()) == "gaps 0..1 9..10"
+  })
+}
+
+test "of two chunks that contradict each other and arrive at once, one is kept whole" {
+  with_server(() => {
+    expect send("ann", cover.announce()) == "gaps 0..10"
+    contents = ["aaaa", "bbbb"]
+    replies =
+      simulate(only: [], () => tasks.map(contents, text => send(text, cover.chunk(0, text))))
+    expect replies.sorted() == ["refused 8 contradiction", "stored"]
+    expect contents.map(text => send("ann", cover.chunk(0, text))) == replies
+  })
+}
+
+test "a chunk has to be inside the file that was announced" {
+  with_server(() => {
+    expect send("ann", cover.ask()) == "refused 6 not_announced"
+    expect send("ann", cover.chunk(0, "01")) == "refused 6 not_announced"
+    expect send("ann", cover.announce()) == "gaps 0..10"
+    for offset in [9, 11, u64.max_value()] {
+      expect send("ann", cover.chunk(offset, "99")) == "refused 7 out_of_range"
+    }
+
+    rival = draft("cover.pdf", 1, "abcdefghij")
+    expect send("bo", rival.chunk(0, "ab")) == "refused 4 revision_taken"
+    expect send("bo", rival.ask()) == "refused 4 revision_taken"
+    expect send("ann", cover.ask()) == "gaps 0..10"
   })
 }
 

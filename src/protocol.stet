@@ -1,13 +1,12 @@
 // The layout of frames, which README.md describes. A frame is a length and then a body.
 import cursor { Cursor }
-import ./gaps { Range }
 import ./refusal { Refusal }
-import ./spread { Manifest, Name, Offset }
+import ./spread { Chunk, Manifest, Name, Offset, Range }
 
-pub const max_body_size = 1 << 10
+pub const max_body_size = spread.max_chunk_size + 256  // The other fields take at most 254 bytes.
 
-pub type Request = announce(Manifest)
-pub type Reply = gaps(List<Range>) | refused(Refusal)
+pub type Request = announce(Manifest) | ask(Manifest) | chunk(Chunk)
+pub type Reply = gaps(List<Range>) | stored | refused(Refusal)
 
 pub fn parse(body: [u8]) -> Request fails Refusal {
   var input = cursor.new(body)
@@ -19,6 +18,8 @@ pub fn parse(body: [u8]) -> Request fails Refusal {
 fn read_request(edit input: Cursor) -> Request {
   match input.u8() {
     0x01 => :announce(read_manifest(edit input))
+    0x02 => :ask(read_manifest(edit input))
+    0x03 => :chunk(read_chunk(edit input))
     else => fail Refusal.bad_frame
   }
 }
@@ -38,6 +39,15 @@ fn read_manifest(edit input: Cursor) -> Manifest {
   }
 }
 
+fn read_chunk(edit input: Cursor) -> Chunk {
+  manifest = read_manifest(edit input)
+  offset = input.be64()
+  bytes = input.bytes(input.remaining())
+  start = Offset.of(offset) else fail Refusal.out_of_range
+  if bytes.size > manifest.size - start { fail Refusal.out_of_range }
+  Chunk { manifest, range: Range { start, end: start + bytes.size }, bytes }
+}
+
 pub fn Reply.frame(self) -> List<u8> {
   var body = List<u8>()
   match self {
@@ -48,6 +58,7 @@ pub fn Reply.frame(self) -> List<u8> {
         body.put_be64(u64(range.end))
       }
     }
+    :stored => body.push(0x82)
     :refused(reason) => {
       body.extend([0xff, reason.code])
       body.extend(reason.name)

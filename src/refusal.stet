@@ -5,4 +5,8 @@ pub table Refusal | code: u8 {
   too_large       | 3
   revision_taken  | 4
   try_later       | 5
+  not_announced   | 6
+  out_of_range    | 7
+  contradiction   | 8
+  too_many_gaps   | 9
 }

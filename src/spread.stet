@@ -3,6 +3,7 @@
 
 pub const max_name_size = 200  // A name becomes part of a file's name, which can have 255 bytes.
 pub const max_spread_size = 4 << 30
+pub const max_chunk_size = 1 << 20
 
 pub type Name = Text where is_name(it)
 pub type Offset = Int where 0 <= it <= max_spread_size
@@ -21,3 +22,19 @@ pub data Manifest { name: Name, revision: u32, size: Offset, checksum: [u8; 32] 
 pub type RevisionKey = (Name, u32)
 
 pub fn Manifest.key(self) -> RevisionKey { (@name, @revision) }
+
+// The bytes from `start` up to, but not including, `end`.
+pub data Range { start: Offset, end: Offset } where start <= end
+
+pub fn Range.size(self) -> Offset { @end - @start }
+
+// Some of the bytes of the file that the manifest describes.
+pub data Chunk { manifest: Manifest, range: Range, bytes: List<u8> }
+  where range.end <= manifest.size and bytes.size == range.end - range.start
+
+// The bytes for a part of this chunk's range.
+pub fn Chunk.bytes_in(self, part: Range) -> [u8] {
+  require @range.start <= part.start and part.end <= @range.end
+
+  @bytes[part.start - @range.start..part.end - @range.start]
+}

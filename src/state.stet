@@ -3,12 +3,13 @@ import server/saved_state
 import server/store
 import ./gaps { Gaps }
 import ./refusal { Refusal }
-import ./spread { Manifest, RevisionKey }
+import ./spread { Manifest, Range, RevisionKey }
 
 const max_uploads = 10_000
 
-// A revision that has been announced, and isn't saved yet.
-pub data Upload { manifest: Manifest, gaps: Gaps }
+// A revision that has been announced, and isn't saved yet. Its id names the file that holds its
+// bytes, and is never used again, so it can't come upon bytes that an earlier upload left.
+pub data Upload { id: Text, manifest: Manifest, gaps: Gaps }
 
 pub type State { uploads: store.Table<RevisionKey, Upload> = store.Table(max_rows: max_uploads) }
 
@@ -27,10 +28,21 @@ pub State is saved_state.Stored {
   }
 }
 
-// Starts an upload, or returns the one that's under way for the same file.
-pub fn State.announce(edit self, manifest: Manifest) -> Upload fails Refusal {
-  upload = @uploads.get(manifest.key()) else Upload { manifest, gaps: Gaps(manifest.size) }
+// The upload of exactly this file.
+pub fn State.upload(self, manifest: Manifest) -> Upload fails Refusal {
+  upload = @uploads.get(manifest.key()) else fail Refusal.not_announced
   if upload.manifest != manifest { fail Refusal.revision_taken }
-  @uploads.put(manifest.key(), upload)
   upload
+}
+
+// Starts an upload, unless its revision number is already in use.
+pub fn State.announce(edit self, manifest: Manifest, new_id: Str) {
+  if @uploads.has(manifest.key()) { return }
+  @uploads.insert(manifest.key(), Upload { id: new_id, manifest, gaps: Gaps(manifest.size) })
+}
+
+// Records that these bytes of the file are on disk.
+pub fn State.record_arrival(edit self, manifest: Manifest, range: Range) {
+  upload = @upload(manifest)
+  @uploads.put(manifest.key(), Upload { ..upload, gaps: upload.gaps.without(range) })
 }

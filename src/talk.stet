@@ -1,8 +1,10 @@
 // Handles one connection: it reads each frame whole, and only then acts on it and replies.
 import error
+import io
 import net
 import tasks
 import server/listener
+import ./folder { Folder }
 import ./protocol { Reply }
 import ./refusal { Refusal }
 import ./uploads
@@ -12,14 +14,15 @@ pub const options: listener.Options = listener.Options {
   read_timeout: 1m,
   request_read_timeout: 15m,
   shutdown_timeout: 4s,
+  memory_per_connection: 4 * protocol.max_body_size,
 }
 
-pub fn handle_connection(edit connection: listener.Connection) {
+pub fn handle_connection(edit connection: listener.Connection, folder: Folder) {
   loop {
     connection.mark_idle()  // A shutdown doesn't wait for a connection that is between requests.
     size = connection.read_exact(4).be32(0) else panic("four bytes were read")
     reply: Reply = if size <= protocol.max_body_size {
-      respond(connection.read_exact(size))
+      respond(folder, connection.read_exact(size))
     } else {
       :refused(:bad_frame)
     }
@@ -32,12 +35,12 @@ pub fn handle_connection(edit connection: listener.Connection) {
   }
 }
 
-fn respond(body: [u8]) -> Reply {
-  uploads.run(protocol.parse(body)) catch e {
+fn respond(folder: Folder, body: [u8]) -> Reply {
+  uploads.run(folder, protocol.parse(body)) catch e {
     match e {
       Refusal(reason) => :refused(reason)
-      error.Error(failure) => {
-        Log.line("can't save a change: {failure}")
+      error.Error(_) | io.Error(_) => {
+        Log.line("can't carry out a request: {e}")
         :refused(:try_later)
       }
     }
