@@ -45,6 +45,7 @@ fn describe(body: [u8]) -> Text {
   match body[0] {
     0x81 => "gaps" + body[1..].chunks(16).map(gap => " {number(gap, 0)}..{number(gap, 8)}").join("")
     0x82 => "stored"
+    0x83 => "saved"
     0xff => "refused {body[1]} {body[2..].utf8_lossy()}"
     else => panic("unknown reply")
   }

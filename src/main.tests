@@ -1,6 +1,9 @@
 // These tests run the real main on a simulated network, disk and clock.
 import tasks
-import server/scenarios { checkpoint, close, power_loss, send_sigterm, start, write_bytes }
+import server/scenarios {
+  checkpoint, close, count_files_containing, power_loss, read_file, remove_file, write_file,
+  send_sigterm, start, write_bytes,
+}
 import ./client { Draft, draft, frame, replies_in, send }
 
 with scenarios
@@ -10,6 +13,7 @@ fn with_server(scene: fn()) {
 }
 
 const cover = draft("cover.pdf", 1, "0123456789")
+const cover_path = "data/spreads/cover.pdf/r1-cover.pdf"
 
 // ## Announcing
 
@@ -136,6 +140,93 @@ test "a chunk has to be inside the file that was announced" {
     expect send("bo", rival.chunk(0, "ab")) == "refused 4 revision_taken"
     expect send("bo", rival.ask()) == "refused 4 revision_taken"
     expect send("ann", cover.ask()) == "gaps 0..10"
+  })
+}
+
+// ## Finishing
+
+test "the file is saved when its last byte arrives, and stays saved" {
+  with_server(() => {
+    expect send("ann", cover.announce()) == "gaps 0..10"
+    expect send("ann", cover.chunk(1, "123456789")) == "stored"
+    expect read_file(cover_path) is none
+    expect send("ann", cover.chunk(0, "01")) == "saved"
+
+    power_loss()
+    start([])
+    expect send("later", cover.ask()) == "saved"
+    expect send("later", cover.announce()) == "saved"
+    expect send("later", cover.chunk(3, "345")) == "saved"
+    expect send("later", cover.chunk(3, "3x5")) == "refused 8 contradiction"
+    expect send("bo", draft("cover.pdf", 1, "abc").announce()) == "refused 4 revision_taken"
+    expect read_file(cover_path) == "0123456789"
+    expect count_files_containing("0123456789") == 1
+  })
+}
+
+test "a spread can be empty, and can have any ordinary name" {
+  with_server(() => {
+    for name in ["Pages 12–13: Fútbol.indd", "-rf", "a..b", "x".repeat(200)] {
+      expect send("ann", draft(name, u32.max_value(), "").announce()) == "saved"
+      expect read_file("data/spreads/{name}/r4294967295-{name}") == ""
+    }
+  })
+}
+
+test "an upload with the wrong checksum is dropped, and can start again" {
+  with_server(() => {
+    expect send("ann", cover.announce()) == "gaps 0..10"
+    expect send("ann", cover.chunk(0, "wrong")) == "stored"
+    expect send("ann", cover.chunk(5, "56789")) == "refused 10 bad_checksum"
+    expect count_files_containing("wrong56789") == 0
+    expect send("ann", cover.ask()) == "refused 6 not_announced"
+
+    expect send("ann", cover.announce()) == "gaps 0..10"
+    expect send("ann", cover.chunk(0, "0123456789")) == "saved"
+    expect read_file(cover_path) == "0123456789"
+  })
+}
+
+test "two students who upload the same spread at once each get their own file" {
+  with_server(() => {
+    contents = ["aaabbb", "cccddd"]
+    replies = simulate(only: [], () => tasks.map_index(2, i => {
+      own = draft("cover.pdf", u32(i), contents[i])
+      requests = [own.announce(), own.chunk(3, contents[i][3..]), own.chunk(0, contents[i][..3])]
+      requests.map(request => send("student-{i}", request))
+    }))
+
+    for i in 0..2 {
+      expect replies[i] == ["gaps 0..6", "stored", "saved"]
+      expect read_file("data/spreads/cover.pdf/r{i}-cover.pdf") == contents[i]
+    }
+  })
+}
+
+test "connections that send one file at once add up to it" {
+  with_server(() => {
+    expect send("ann", cover.announce()) == "gaps 0..10"
+    chunks = [cover.chunk(0, "0123"), cover.chunk(3, "3456"), cover.chunk(6, "6789")]
+    replies = simulate(only: [], () => tasks.map_index(3, i => send("line-{i}", chunks[i])))
+    expect replies.sorted() == ["saved", "stored", "stored"]
+    expect read_file(cover_path) == "0123456789"
+  })
+}
+
+test "a file that's in the way is never replaced, and a finished one may be taken away" {
+  with_server(() => {
+    write_file(cover_path, "the adviser's copy")
+    expect send("ann", cover.announce()) == "gaps 0..10"
+    expect send("ann", cover.chunk(0, "0123456789")) == "refused 5 try_later"
+    expect read_file(cover_path) == "the adviser's copy"
+
+    remove_file(cover_path)
+    expect send("ann", cover.ask()) == "saved"
+    expect read_file(cover_path) == "0123456789"
+
+    remove_file(cover_path)
+    expect send("ann", cover.chunk(0, "0123456789")) == "saved"
+    expect read_file(cover_path) is none
   })
 }
 

@@ -6,7 +6,7 @@ import ./spread { Chunk, Manifest, Name, Offset, Range }
 pub const max_body_size = spread.max_chunk_size + 256  // The other fields take at most 254 bytes.
 
 pub type Request = announce(Manifest) | ask(Manifest) | chunk(Chunk)
-pub type Reply = gaps(List<Range>) | stored | refused(Refusal)
+pub type Reply = gaps(List<Range>) | stored | saved | refused(Refusal)
 
 pub fn parse(body: [u8]) -> Request fails Refusal {
   var input = cursor.new(body)
@@ -59,6 +59,7 @@ pub fn Reply.frame(self) -> List<u8> {
       }
     }
     :stored => body.push(0x82)
+    :saved => body.push(0x83)
     :refused(reason) => {
       body.extend([0xff, reason.code])
       body.extend(reason.name)

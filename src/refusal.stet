@@ -9,4 +9,5 @@ pub table Refusal | code: u8 {
   out_of_range    | 7
   contradiction   | 8
   too_many_gaps   | 9
+  bad_checksum    | 10
 }

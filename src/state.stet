@@ -11,7 +11,12 @@ const max_uploads = 10_000
 // bytes, and is never used again, so it can't come upon bytes that an earlier upload left.
 pub data Upload { id: Text, manifest: Manifest, gaps: Gaps }
 
-pub type State { uploads: store.Table<RevisionKey, Upload> = store.Table(max_rows: max_uploads) }
+pub type Progress = under_way(Upload) | saved
+
+pub type State {
+  uploads: store.Table<RevisionKey, Upload> = store.Table(max_rows: max_uploads),
+  saved: store.Table<RevisionKey, Manifest> = store.Table(),
+}
 
 pub State is store.Tables
 
@@ -25,11 +30,23 @@ pub State is saved_state.Stored {
     })
 
     tx.guard_rule("an upload's manifest never changes", keeps_manifest)
+
+    saved_are_fixed = after.saved.all_old_rows(before.saved, _ => false)
+    tx.guard_rule("a saved revision is never changed or forgotten", saved_are_fixed)
   }
 }
 
-// The upload of exactly this file.
-pub fn State.upload(self, manifest: Manifest) -> Upload fails Refusal {
+// How far exactly this file has got.
+pub fn State.progress(self, manifest: Manifest) -> Progress fails Refusal {
+  if @saved.get(manifest.key()) is some(saved) {
+    if saved != manifest { fail Refusal.revision_taken }
+    return :saved
+  }
+
+  :under_way(@upload(manifest))
+}
+
+fn State.upload(self, manifest: Manifest) -> Upload fails Refusal {
   upload = @uploads.get(manifest.key()) else fail Refusal.not_announced
   if upload.manifest != manifest { fail Refusal.revision_taken }
   upload
@@ -37,7 +54,7 @@ pub fn State.upload(self, manifest: Manifest) -> Upload fails Refusal {
 
 // Starts an upload, unless its revision number is already in use.
 pub fn State.announce(edit self, manifest: Manifest, new_id: Str) {
-  if @uploads.has(manifest.key()) { return }
+  if @saved.has(manifest.key()) or @uploads.has(manifest.key()) { return }
   @uploads.insert(manifest.key(), Upload { id: new_id, manifest, gaps: Gaps(manifest.size) })
 }
 
@@ -46,3 +63,11 @@ pub fn State.record_arrival(edit self, manifest: Manifest, range: Range) {
   upload = @upload(manifest)
   @uploads.put(manifest.key(), Upload { ..upload, gaps: upload.gaps.without(range) })
 }
+
+pub fn State.mark_saved(edit self, upload: Upload) {
+  @uploads.remove(upload.manifest.key())
+  @saved.insert(upload.manifest.key(), upload.manifest)
+}
+
+// Forgets an upload, which frees its revision number.
+pub fn State.discard(edit self, upload: Upload) { @uploads.remove(upload.manifest.key()) }

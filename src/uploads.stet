@@ -5,15 +5,15 @@ import ./folder { Folder }
 import ./protocol { Reply, Request }
 import ./refusal { Refusal }
 import ./spread { Chunk, Manifest }
-import ./state { database }
+import ./state { database, Progress, Upload }
 
 const max_gaps = 65_536  // so that the list of them fits in one frame
 const max_wait_for_turn = 1m
 
 pub fn run(folder: Folder, request: Request) -> Reply {
   match request {
-    :announce(manifest) => in_turn(manifest, () => announce(manifest))
-    :ask(manifest) => in_turn(manifest, () => ask(manifest))
+    :announce(manifest) => in_turn(manifest, () => announce(folder, manifest))
+    :ask(manifest) => in_turn(manifest, () => ask(folder, manifest))
     :chunk(chunk) => in_turn(chunk.manifest, () => receive(folder, chunk))
   }
 }
@@ -25,15 +25,24 @@ fn in_turn<R, E>(manifest: Manifest, work: fn() -> R fails E) -> R fails E | Ref
     else fail Refusal.try_later
 }
 
-fn announce(manifest: Manifest) -> Reply {
+fn announce(folder: Folder, manifest: Manifest) -> Reply {
   database.change(rules.no_caller(), (state, tx) => state.announce(manifest, tx.new_id()))
-  ask(manifest)
+  ask(folder, manifest)
 }
 
-fn ask(manifest: Manifest) -> Reply { :gaps(database.state().upload(manifest).gaps.ranges) }
+fn ask(folder: Folder, manifest: Manifest) -> Reply {
+  match finish_if_complete(folder, manifest) {
+    :under_way(upload) => :gaps(upload.gaps.ranges)
+    :saved => :saved
+  }
+}
 
 fn receive(folder: Folder, chunk: Chunk) -> Reply {
-  upload = database.state().upload(chunk.manifest)
+  :under_way(upload) = finish_if_complete(folder, chunk.manifest) else {
+    folder.check_against_finished(chunk)
+    return :saved
+  }
+
   if upload.gaps.without(chunk.range).ranges.size > max_gaps { fail Refusal.too_many_gaps }
 
   // The bytes go first. A crash between these two steps leaves them in a gap, to be sent again.
@@ -42,5 +51,28 @@ fn receive(folder: Folder, chunk: Chunk) -> Reply {
     rules.no_caller(),
     (state, _) => state.record_arrival(chunk.manifest, chunk.range),
   )
-  :stored
+  if finish_if_complete(folder, chunk.manifest) is :saved { :saved } else { :stored }
+}
+
+// Saves the file if all of its bytes have arrived, and returns how far it has got. Every request
+// calls this, so whichever comes next picks up a save that was interrupted.
+fn finish_if_complete(folder: Folder, manifest: Manifest) -> Progress {
+  :under_way(upload) = database.state().progress(manifest) else return :saved
+  if not upload.gaps.is_empty() { return :under_way(upload) }
+
+  if not folder.publish(upload) {
+    discard(folder, upload)
+    Log.line("dropped revision {manifest.revision} of {manifest.name}: its checksum is wrong")
+    fail Refusal.bad_checksum
+  }
+
+  database.change(rules.no_caller(), (state, _) => state.mark_saved(upload))
+  Log.line("saved revision {manifest.revision} of {manifest.name}")
+  :saved
+}
+
+// The row goes first, so that no row is ever left to vouch for bytes that are gone.
+fn discard(folder: Folder, upload: Upload) {
+  database.change(rules.no_caller(), (state, _) => state.discard(upload))
+  folder.remove_partial(upload)
 }
