@@ -18,7 +18,7 @@ pub fn Folder.open(data: Path) -> Folder {
   folder
 }
 
-fn Folder.partial_path(self, upload: Upload) -> Path { "{@incoming}/{upload.id}" }
+fn Folder.partial_path(self, id: Str) -> Path { "{@incoming}/{id}" }
 
 fn Folder.finished_path(self, manifest: Manifest) -> Path {
   "{@spreads}/{manifest.name}/r{manifest.revision}-{manifest.name}"
@@ -29,7 +29,7 @@ fn Folder.finished_path(self, manifest: Manifest) -> Path {
 // Writes the bytes that the upload lacks, if the rest agree with those that it holds, and waits
 // until they're on disk.
 pub fn Folder.add_chunk(self, upload: Upload, chunk: Chunk) {
-  file = io.open_to_write(@partial_path(upload))
+  file = io.open_to_write(@partial_path(upload.id))
   check_agreement(file, upload.gaps.held_in(chunk.range), chunk)
   for part in upload.gaps.missing_in(chunk.range) {
     file.write_at(part.start, chunk.bytes_in(part))
@@ -58,7 +58,7 @@ fn check_agreement(file: io.File, held: [Range], chunk: Chunk) {
 // safe to call again after a crash or a failure.
 pub fn Folder.publish(self, upload: Upload) -> Bool {
   manifest = upload.manifest
-  (partial, finished) = (@partial_path(upload), @finished_path(manifest))
+  (partial, finished) = (@partial_path(upload.id), @finished_path(manifest))
   if io.exists(finished) {
     // Either an earlier try got this far, or some other file is in the way.
     if not has_checksum(io.open(finished), manifest) { fail io.error(finished, :exists) }
@@ -85,4 +85,8 @@ fn has_checksum(file: io.File, manifest: Manifest) -> Bool {
   hash.size() == manifest.size and hash.digest() == manifest.checksum
 }
 
-pub fn Folder.remove_partial(self, upload: Upload) { io.remove(@partial_path(upload)) }
+// ## Clearing away
+
+pub fn Folder.partial_ids(self) -> List<Text> { io.list_names(@incoming) }
+
+pub fn Folder.remove_partial(self, id: Str) { io.remove(@partial_path(id)) }

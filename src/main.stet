@@ -9,6 +9,7 @@ import server/listener
 import server/saved_state
 import ./folder { Folder }
 import ./state { database }
+import ./sweep
 import ./talk
 
 data Options is cli.Cli {
@@ -24,6 +25,7 @@ fn run_listener(address: net.Address, folder: Folder) {
     port => Console.line("listening on {address.line_with_port(port)}"),
     connection => talk.handle_connection(edit connection, folder),
     talk.send_goodbye,
+    background: () => sweep.run(folder),
   )
   if not has_listened { tasks.quit(1) }
 }

@@ -1,8 +1,8 @@
 // These tests run the real main on a simulated network, disk and clock.
 import tasks
 import server/scenarios {
-  checkpoint, close, count_files_containing, power_loss, read_file, remove_file, write_file,
-  send_sigterm, start, write_bytes,
+  checkpoint, close, day, hour, kill, move_clock, wait, count_files_containing, power_loss,
+  read_file, remove_file, write_file, send_sigterm, start, write_bytes,
 }
 import ./client { Draft, draft, frame, replies_in, send }
 
@@ -227,6 +227,81 @@ test "a file that's in the way is never replaced, and a finished one may be take
     remove_file(cover_path)
     expect send("ann", cover.chunk(0, "0123456789")) == "saved"
     expect read_file(cover_path) is none
+  })
+}
+
+// ## Clearing away
+
+test "an upload is cleared away after 30 quiet days, and a finished file never is" {
+  with_server(() => {
+    expect send("ann", cover.announce()) == "gaps 0..10"
+    expect send("ann", cover.chunk(0, "0123456789")) == "saved"
+    second = draft("cover.pdf", 2, "left behind")
+    expect send("ann", second.announce()) == "gaps 0..11"
+    expect send("ann", second.chunk(0, "left beh")) == "stored"
+
+    move_clock(day * 30 - hour * 2)
+    wait(hour, jumps: 4)
+    expect count_files_containing("left beh") == 1
+
+    // Someone else's claim on the number doesn't keep it alive.
+    rival = draft("cover.pdf", 2, "abc")
+    expect send("bo", rival.announce()) == "refused 4 revision_taken"
+    wait(hour * 2, jumps: 8)
+    expect count_files_containing("left beh") == 0
+    expect send("later", second.ask()) == "refused 6 not_announced"
+    expect send("later", cover.ask()) == "saved"
+    expect read_file(cover_path) == "0123456789"
+
+    // A late chunk of the old file can't get into the one that has its number now.
+    expect send("later", rival.announce()) == "gaps 0..3"
+    expect send("later", second.chunk(0, "lef")) == "refused 4 revision_taken"
+    expect send("later", rival.chunk(0, "abc")) == "saved"
+  })
+}
+
+test "any accepted request starts the 30 days again" {
+  request = each(cover.announce(), cover.ask(), cover.chunk(0, "01"))
+  with_server(() => {
+    expect send("first", cover.announce()) == "gaps 0..10"
+    expect send("first", cover.chunk(0, "01")) == "stored"
+    move_clock(day * 29)
+    _ = send("second", request)
+    move_clock(day * 29)
+    wait(hour * 2, jumps: 8)
+    expect send("third", cover.ask()) == "gaps 2..10"
+  })
+}
+
+test "a chunk that arrives as its upload is cleared away is either kept or refused" {
+  with_server(() => {
+    expect send("first", cover.announce()) == "gaps 0..10"
+    kill()
+    move_clock(day * 31)
+    reply = simulate(only: [], () => {
+      start([])
+      send("second", cover.chunk(0, "01"))
+    })
+
+    expect (reply, send("second", cover.ask())) is ("stored", "gaps 2..10")
+      | ("refused 6 not_announced", "refused 6 not_announced")
+  })
+}
+
+test "a start removes stray partial files, and finishes a save with no client's help" {
+  with_server(() => {
+    write_file(cover_path, "in the way")
+    expect send("ann", cover.announce()) == "gaps 0..10"
+    expect send("ann", cover.chunk(0, "0123456789")) == "refused 5 try_later"
+
+    kill()
+    remove_file(cover_path)
+    write_file("data/incoming/stray", "no upload has this")
+    move_clock(day * 90)
+    start([])
+    wait(1s)
+    expect read_file(cover_path) == "0123456789"
+    expect read_file("data/incoming/stray") is none
   })
 }
 

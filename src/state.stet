@@ -6,15 +6,21 @@ import ./refusal { Refusal }
 import ./spread { Manifest, Range, RevisionKey }
 
 const max_uploads = 10_000
+const abandoned_after = 24h * 30  // longer than any holiday within a school year
 
 // A revision that has been announced, and isn't saved yet. Its id names the file that holds its
 // bytes, and is never used again, so it can't come upon bytes that an earlier upload left.
-pub data Upload { id: Text, manifest: Manifest, gaps: Gaps }
+pub data Upload { id: Text, manifest: Manifest, gaps: Gaps, last_active: Moment }
+
+// An upload that has all of its bytes is never abandoned, since it's only waiting for the server.
+pub fn Upload.is_abandoned(self, now: Moment) -> Bool {
+  not @gaps.is_empty() and now - @last_active >= abandoned_after
+}
 
 pub type Progress = under_way(Upload) | saved
 
 pub type State {
-  uploads: store.Table<RevisionKey, Upload> = store.Table(max_rows: max_uploads),
+  pub readonly uploads: store.Table<RevisionKey, Upload> = store.Table(max_rows: max_uploads),
   saved: store.Table<RevisionKey, Manifest> = store.Table(),
 }
 
@@ -52,16 +58,30 @@ fn State.upload(self, manifest: Manifest) -> Upload fails Refusal {
   upload
 }
 
-// Starts an upload, unless its revision number is already in use.
-pub fn State.announce(edit self, manifest: Manifest, new_id: Str) {
-  if @saved.has(manifest.key()) or @uploads.has(manifest.key()) { return }
-  @uploads.insert(manifest.key(), Upload { id: new_id, manifest, gaps: Gaps(manifest.size) })
+// Starts an upload, or carries on with the one for the same file.
+pub fn State.announce(edit self, manifest: Manifest, new_id: Str, now: Moment) {
+  if @saved.has(manifest.key()) or @uploads.has(manifest.key()) {
+    return @mark_active(manifest, now)
+  }
+
+  upload = Upload { id: new_id, manifest, gaps: Gaps(manifest.size), last_active: now }
+  @uploads.insert(manifest.key(), upload)
+}
+
+pub fn State.mark_active(edit self, manifest: Manifest, now: Moment) {
+  if @progress(manifest) is :under_way(upload) {
+    @uploads.put(manifest.key(), Upload { ..upload, last_active: now })
+  }
 }
 
 // Records that these bytes of the file are on disk.
-pub fn State.record_arrival(edit self, manifest: Manifest, range: Range) {
+pub fn State.record_arrival(edit self, manifest: Manifest, range: Range, now: Moment) {
   upload = @upload(manifest)
-  @uploads.put(manifest.key(), Upload { ..upload, gaps: upload.gaps.without(range) })
+  @uploads.put(manifest.key(), Upload {
+    ..upload,
+    gaps: upload.gaps.without(range),
+    last_active: now,
+  })
 }
 
 pub fn State.mark_saved(edit self, upload: Upload) {

@@ -26,11 +26,18 @@ fn in_turn<R, E>(manifest: Manifest, work: fn() -> R fails E) -> R fails E | Ref
 }
 
 fn announce(folder: Folder, manifest: Manifest) -> Reply {
-  database.change(rules.no_caller(), (state, tx) => state.announce(manifest, tx.new_id()))
-  ask(folder, manifest)
+  database.change(rules.no_caller(), (state, tx) => state.announce(manifest, tx.new_id(), tx.now))
+  report(folder, manifest)
 }
 
+// Asking counts as activity, or the upload could be cleared away before the client acts on the
+// reply.
 fn ask(folder: Folder, manifest: Manifest) -> Reply {
+  database.change(rules.no_caller(), (state, tx) => state.mark_active(manifest, tx.now))
+  report(folder, manifest)
+}
+
+fn report(folder: Folder, manifest: Manifest) -> Reply {
   match finish_if_complete(folder, manifest) {
     :under_way(upload) => :gaps(upload.gaps.ranges)
     :saved => :saved
@@ -49,7 +56,7 @@ fn receive(folder: Folder, chunk: Chunk) -> Reply {
   folder.add_chunk(upload, chunk)
   database.change(
     rules.no_caller(),
-    (state, _) => state.record_arrival(chunk.manifest, chunk.range),
+    (state, tx) => state.record_arrival(chunk.manifest, chunk.range, tx.now),
   )
   if finish_if_complete(folder, chunk.manifest) is :saved { :saved } else { :stored }
 }
@@ -71,8 +78,19 @@ fn finish_if_complete(folder: Folder, manifest: Manifest) -> Progress {
   :saved
 }
 
+// Saves a revision if it's complete, and clears it away if it's abandoned.
+pub fn tidy(folder: Folder, manifest: Manifest) {
+  in_turn(manifest, () => {
+    if finish_if_complete(folder, manifest) is :under_way(upload)
+        and upload.is_abandoned(Clock.now()) {
+      discard(folder, upload)
+      Log.line("dropped revision {manifest.revision} of {manifest.name}: it was abandoned")
+    }
+  })
+}
+
 // The row goes first, so that no row is ever left to vouch for bytes that are gone.
 fn discard(folder: Folder, upload: Upload) {
   database.change(rules.no_caller(), (state, _) => state.discard(upload))
-  folder.remove_partial(upload)
+  folder.remove_partial(upload.id)
 }
