@@ -1,13 +1,11 @@
-// The spreads' bytes on disk. An upload's are in incoming/ID, each at its own offset, until that
-// file is moved to spreads/NAME/rREVISION-NAME.
-//
-// A partial file may also have bytes that were never acknowledged, as after a crash. So only the
-// upload's gaps say what's held, and what the file has in a gap is never looked at.
+// Where the spreads' bytes are on disk. An upload's pieces are in incoming/ID. They're put together
+// in incoming/ID.whole, which is checked and then moved to spreads/NAME/rREVISION-NAME.
 import io
 import sha256
 import tasks
+import ./pieces
 import ./refusal { Refusal }
-import ./spread { Chunk, Manifest, Range }
+import ./spread { Chunk, Manifest }
 import ./state { Upload }
 
 pub type Folder { incoming: Path, spreads: Path }
@@ -18,62 +16,55 @@ pub fn Folder.open(data: Path) -> Folder {
   folder
 }
 
-fn Folder.partial_path(self, id: Str) -> Path { "{@incoming}/{id}" }
+pub fn Folder.log_path(self, upload: Upload) -> Path { "{@incoming}/{upload.id}" }
 
 fn Folder.finished_path(self, manifest: Manifest) -> Path {
   "{@spreads}/{manifest.name}/r{manifest.revision}-{manifest.name}"
 }
 
-// ## Chunks
+// ## Finished files
 
-// Writes the bytes that the upload lacks, if the rest agree with those that it holds, and waits
-// until they're on disk.
-pub fn Folder.add_chunk(self, upload: Upload, chunk: Chunk) {
-  file = io.open_to_write(@partial_path(upload.id))
-  check_agreement(file, upload.gaps.held_in(chunk.range), chunk)
-  for part in upload.gaps.missing_in(chunk.range) {
-    file.write_at(part.start, chunk.bytes_in(part))
-  }
-
-  file.sync()
-}
-
-// Compares a late chunk with the finished file, unless the staff have taken that away.
-pub fn Folder.check_against_finished(self, chunk: Chunk) {
-  path = @finished_path(chunk.manifest)
-  if io.exists(path) { check_agreement(io.open(path), [chunk.range], chunk) }
-}
-
-fn check_agreement(file: io.File, held: [Range], chunk: Chunk) {
-  for part in held {
-    // The file can only end early if another program has cut it short.
-    on_disk = file.read_exact(part.start, part.size()) else fail file.error(:changed)
-    if on_disk != chunk.bytes_in(part) { fail Refusal.contradiction }
-  }
-}
-
-// ## Finishing
-
-// Moves a complete upload's file into place, or returns false if it has the wrong checksum. It's
-// safe to call again after a crash or a failure.
+// Puts a complete upload's file in place, or returns false if it has the wrong checksum. It's safe
+// to call again after a crash or a failure.
 pub fn Folder.publish(self, upload: Upload) -> Bool {
-  manifest = upload.manifest
-  (partial, finished) = (@partial_path(upload.id), @finished_path(manifest))
+  finished = @finished_path(upload.manifest)
   if io.exists(finished) {
     // Either an earlier try got this far, or some other file is in the way.
-    if not has_checksum(io.open(finished), manifest) { fail io.error(finished, :exists) }
+    if not has_checksum(finished, upload.manifest) { fail io.error(finished, :exists) }
     io.sync_parent(finished)
     return true
   }
 
-  // An empty spread has had no chunk to create its file.
-  if not has_checksum(io.open_to_write(partial), manifest) { return false }
-  io.make_folders("{@spreads}/{manifest.name}")
-  io.rename_new(partial, finished)
+  whole: Path = "{@incoming}/{upload.id}.whole"
+  @assemble(upload, whole) catch e {
+    io.remove(whole)  // It may be what filled the disk.
+    fail e
+  }
+
+  if not has_checksum(whole, upload.manifest) {
+    io.remove(whole)
+    return false
+  }
+
+  // One call for each level, since a repeat after a failure only syncs the last name of its path.
+  io.make_folders(@spreads)
+  io.make_folders("{@spreads}/{upload.manifest.name}")
+  io.rename_new(whole, finished)
   true
 }
 
-fn has_checksum(file: io.File, manifest: Manifest) -> Bool {
+fn Folder.assemble(self, upload: Upload, whole: Path) {
+  io.remove(whole)  // What an earlier try left may have been in a failed sync.
+  file = io.create_new(whole, replacing: none)
+
+  // An empty spread has had no chunk, so it has no log.
+  if upload.log_size > 0 { pieces.assemble(io.open(@log_path(upload)), upload, file) }
+  file.sync()
+  file.close()
+}
+
+fn has_checksum(path: Path, manifest: Manifest) -> Bool {
+  file = io.open(path)
   var hash = sha256.Sha256.new()
   file.read_with(f: bytes => {
     hash.add(bytes)
@@ -85,8 +76,26 @@ fn has_checksum(file: io.File, manifest: Manifest) -> Bool {
   hash.size() == manifest.size and hash.digest() == manifest.checksum
 }
 
+// Compares a late chunk with the finished file, unless the staff have taken that away.
+pub fn Folder.check_against_finished(self, chunk: Chunk) {
+  path = @finished_path(chunk.manifest)
+  if not io.exists(path) { return }
+  held =
+    io.open(path).read_exact(chunk.range.start, chunk.bytes.size) else fail io.error(path, :changed)
+  if held != chunk.bytes { fail Refusal.contradiction }
+}
+
 // ## Clearing away
 
-pub fn Folder.partial_ids(self) -> List<Text> { io.list_names(@incoming) }
+pub fn Folder.remove_log(self, upload: Upload) { io.remove(@log_path(upload)) }
 
-pub fn Folder.remove_partial(self, id: Str) { io.remove(@partial_path(id)) }
+// Removes the files that belong to no upload, which a crash can leave.
+pub fn Folder.remove_strays(self, ids_in_use: fn() -> Set<Text>) {
+  // An upload's row is saved before its files are made. So the files have to be listed first, or a
+  // new upload's could be taken for strays.
+  names = io.list_names(@incoming)
+  ids = ids_in_use()
+  for name in names {
+    if not ids.has(name.trim_suffix(".whole")) { io.remove("{@incoming}/{name}") }
+  }
+}

@@ -62,47 +62,8 @@ pub fn Gaps.missing_in(self, range: Range) -> List<Range> {
 
   var parts = List<Range>()
   for gap in @ranges {
-    (start, end) = (max(gap.start, range.start), min(gap.end, range.end))
-    if start < end { parts.push(Range { start, end }) }
+    if gap.overlap(range) is some(part) { parts.push(part) }
   }
 
   parts
-}
-
-// The parts of a range that aren't missing.
-pub fn Gaps.held_in(self, range: Range) -> List<Range> {
-  claim every at: Int {
-    covers(result, at) == (range.start <= at < range.end and not @has(at))
-  }
-
-  claim every part in result { range.start <= part.start and part.end <= range.end }
-
-  var parts = List<Range>(), start = range.start
-  for index, gap in @ranges {
-    invariant start
-      == if index == 0 { range.start } else { max(range.start, @ranges[index - 1].end) }
-    invariant every earlier in @ranges[..index] { earlier.end <= start }
-    invariant every at: Int {
-      covers(parts, at) == (range.start <= at < min(start, range.end) and not @has(at))
-    }
-
-    proof none_starts_earlier(self, index)
-    end = min(gap.start, range.end)
-    if start < end { parts.push(Range { start, end }) }
-    start = max(start, gap.end)
-  }
-
-  if start < range.end { parts.push(Range { start, end: range.end }) }
-  parts
-}
-
-proof fn none_starts_earlier(gaps: Gaps, index: Int) {
-  require 0 <= index < gaps.ranges.size
-  claim every later in index..gaps.ranges.size {
-    gaps.ranges[index].start <= gaps.ranges[later].start
-  }
-
-  decreases gaps.ranges.size - index
-
-  if index + 1 < gaps.ranges.size { none_starts_earlier(gaps, index + 1) }
 }

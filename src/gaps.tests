@@ -2,11 +2,11 @@ type Small = Int where 0 <= it <= 12
 
 fn between(a: Small, b: Small) -> Range { Range { start: min(a, b), end: max(a, b) } }
 
-// The runs of the places in `within` whose flag is `wanted`, found one byte at a time.
-fn runs(flags: [Bool], wanted: Bool, within: Range) -> List<Range> {
+// The runs of the places in `within` that aren't held, found one byte at a time.
+fn runs(is_held: [Bool], within: Range) -> List<Range> {
   var found = List<Range>()
   for at in within.start..within.end {
-    if flags[at] != wanted { continue }
+    if is_held[at] { continue }
     start = if found.last()?.end == at { found.pop()?.start else at } else { at }
     found.push(Range { start, end: at + 1 })
   }
@@ -18,12 +18,11 @@ test "gaps agree with a flag for each byte" (arrivals: List<(Small, Small)>) {
   var gaps = Gaps(12), is_held = List.filled(12, false)
   for (a, b) in arrivals {
     range = between(a, b)
-    expect gaps.missing_in(range) == runs(is_held, false, range)
-    expect gaps.held_in(range) == runs(is_held, true, range)
+    expect gaps.missing_in(range) == runs(is_held, range)
 
     gaps = gaps.without(range)
     for at in range.start..range.end { is_held[at] = true }
-    expect gaps.ranges == runs(is_held, false, between(0, 12))
+    expect gaps.ranges == runs(is_held, between(0, 12))
     expect gaps.is_empty() == not is_held.has(false)
   }
 }

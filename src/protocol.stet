@@ -8,6 +8,13 @@ pub const max_body_size = spread.max_chunk_size + 256  // The other fields take 
 pub type Request = announce(Manifest) | ask(Manifest) | chunk(Chunk)
 pub type Reply = gaps(List<Range>) | stored | saved | refused(Refusal)
 
+pub fn Request.manifest(self) -> Manifest {
+  match self {
+    :announce(manifest) | :ask(manifest) => manifest
+    :chunk(chunk) => chunk.manifest
+  }
+}
+
 pub fn parse(body: [u8]) -> Request fails Refusal {
   var input = cursor.new(body)
   request = read_request(edit input) catch cursor.Error(_) { fail Refusal.bad_frame }

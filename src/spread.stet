@@ -28,6 +28,11 @@ pub data Range { start: Offset, end: Offset } where start <= end
 
 pub fn Range.size(self) -> Offset { @end - @start }
 
+pub fn Range.overlap(self, other: Range) -> Range? {
+  (start, end) = (max(@start, other.start), min(@end, other.end))
+  if start < end { Range { start, end } } else { none }
+}
+
 // Some of the bytes of the file that the manifest describes.
 pub data Chunk { manifest: Manifest, range: Range, bytes: List<u8> }
   where range.end <= manifest.size and bytes.size == range.end - range.start

@@ -10,7 +10,13 @@ const abandoned_after = 24h * 30  // longer than any holiday within a school yea
 
 // A revision that has been announced, and isn't saved yet. Its id names the file that holds its
 // bytes, and is never used again, so it can't come upon bytes that an earlier upload left.
-pub data Upload { id: Text, manifest: Manifest, gaps: Gaps, last_active: Moment }
+pub data Upload {
+  id: Text,
+  manifest: Manifest,
+  gaps: Gaps,
+  log_size: Size = 0,
+  last_active: Moment,
+}
 
 // An upload that has all of its bytes is never abandoned, since it's only waiting for the server.
 pub fn Upload.is_abandoned(self, now: Moment) -> Bool {
@@ -58,12 +64,9 @@ fn State.upload(self, manifest: Manifest) -> Upload fails Refusal {
   upload
 }
 
-// Starts an upload, or carries on with the one for the same file.
+// Starts an upload, unless its revision number is already in use.
 pub fn State.announce(edit self, manifest: Manifest, new_id: Str, now: Moment) {
-  if @saved.has(manifest.key()) or @uploads.has(manifest.key()) {
-    return @mark_active(manifest, now)
-  }
-
+  if @saved.has(manifest.key()) or @uploads.has(manifest.key()) { return }
   upload = Upload { id: new_id, manifest, gaps: Gaps(manifest.size), last_active: now }
   @uploads.insert(manifest.key(), upload)
 }
@@ -74,14 +77,10 @@ pub fn State.mark_active(edit self, manifest: Manifest, now: Moment) {
   }
 }
 
-// Records that these bytes of the file are on disk.
-pub fn State.record_arrival(edit self, manifest: Manifest, range: Range, now: Moment) {
+// Records that the chunk's bytes are on disk, in a log of this size.
+pub fn State.record_arrival(edit self, manifest: Manifest, range: Range, log_size: Size) {
   upload = @upload(manifest)
-  @uploads.put(manifest.key(), Upload {
-    ..upload,
-    gaps: upload.gaps.without(range),
-    last_active: now,
-  })
+  @uploads.put(manifest.key(), Upload { ..upload, gaps: upload.gaps.without(range), log_size })
 }
 
 pub fn State.mark_saved(edit self, upload: Upload) {

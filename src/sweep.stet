@@ -9,7 +9,7 @@ import ./uploads
 pub fn run(folder: Folder) {
   loop {
     tidy_uploads(folder)
-    remove_strays(folder) catch e { Log.line("can't remove stray files: {e}") }
+    folder.remove_strays(ids_in_use) catch e { Log.line("can't remove stray files: {e}") }
     if tasks.sleep(1h) is not :woke { return }
   }
 }
@@ -26,13 +26,6 @@ fn tidy_uploads(folder: Folder) {
   }
 }
 
-// Removes the partial files that no upload has, which a crash can leave.
-fn remove_strays(folder: Folder) {
-  // An upload's row is saved before its file is made. So the files have to be listed first, or a
-  // new upload's could be taken for a stray.
-  ids = folder.partial_ids()
-  in_use = Set.of(database.state().uploads.all().map(row => row.value().id))
-  for id in ids {
-    if not in_use.has(id) { folder.remove_partial(id) }
-  }
+fn ids_in_use() -> Set<Text> {
+  Set.of(database.state().uploads.all().map(row => row.value().id))
 }

@@ -14,6 +14,7 @@ pub const options: listener.Options = listener.Options {
   read_timeout: 1m,
   request_read_timeout: 15m,
   shutdown_timeout: 4s,
+  files_per_connection: 2,
   memory_per_connection: 4 * protocol.max_body_size,
 }
 

@@ -2,6 +2,7 @@
 import server/rules
 import server/slots
 import ./folder { Folder }
+import ./pieces
 import ./protocol { Reply, Request }
 import ./refusal { Refusal }
 import ./spread { Chunk, Manifest }
@@ -11,11 +12,20 @@ const max_gaps = 65_536  // so that the list of them fits in one frame
 const max_wait_for_turn = 1m
 
 pub fn run(folder: Folder, request: Request) -> Reply {
-  match request {
-    :announce(manifest) => in_turn(manifest, () => announce(folder, manifest))
-    :ask(manifest) => in_turn(manifest, () => ask(folder, manifest))
-    :chunk(chunk) => in_turn(chunk.manifest, () => receive(folder, chunk))
-  }
+  manifest = request.manifest()
+  in_turn(manifest, () => {
+    // This also writes the row afresh. So if an earlier change to it failed but still reached the
+    // disk, that one can't come back after a crash and vouch for pieces that were cut off since.
+    database.change(rules.no_caller(), (state, tx) => {
+      if request is :announce(_) { state.announce(manifest, tx.new_id(), tx.now) }
+      state.mark_active(manifest, tx.now)
+    })
+
+    match request {
+      :announce(_) | :ask(_) => report(folder, manifest)
+      :chunk(chunk) => receive(folder, chunk)
+    }
+  })
 }
 
 // Work on one revision takes turns, because it reads the revision's row, waits for the disk, and
@@ -23,18 +33,6 @@ pub fn run(folder: Folder, request: Request) -> Reply {
 fn in_turn<R, E>(manifest: Manifest, work: fn() -> R fails E) -> R fails E | Refusal {
   slots.run_when_free("{manifest.revision} {manifest.name}", () => 1, max_wait_for_turn, work)
     else fail Refusal.try_later
-}
-
-fn announce(folder: Folder, manifest: Manifest) -> Reply {
-  database.change(rules.no_caller(), (state, tx) => state.announce(manifest, tx.new_id(), tx.now))
-  report(folder, manifest)
-}
-
-// Asking counts as activity, or the upload could be cleared away before the client acts on the
-// reply.
-fn ask(folder: Folder, manifest: Manifest) -> Reply {
-  database.change(rules.no_caller(), (state, tx) => state.mark_active(manifest, tx.now))
-  report(folder, manifest)
 }
 
 fn report(folder: Folder, manifest: Manifest) -> Reply {
@@ -53,10 +51,10 @@ fn receive(folder: Folder, chunk: Chunk) -> Reply {
   if upload.gaps.without(chunk.range).ranges.size > max_gaps { fail Refusal.too_many_gaps }
 
   // The bytes go first. A crash between these two steps leaves them in a gap, to be sent again.
-  folder.add_chunk(upload, chunk)
+  log_size = pieces.add_chunk(folder.log_path(upload), upload, chunk)
   database.change(
     rules.no_caller(),
-    (state, tx) => state.record_arrival(chunk.manifest, chunk.range, tx.now),
+    (state, _) => state.record_arrival(chunk.manifest, chunk.range, log_size),
   )
   if finish_if_complete(folder, chunk.manifest) is :saved { :saved } else { :stored }
 }
@@ -75,6 +73,7 @@ fn finish_if_complete(folder: Folder, manifest: Manifest) -> Progress {
 
   database.change(rules.no_caller(), (state, _) => state.mark_saved(upload))
   Log.line("saved revision {manifest.revision} of {manifest.name}")
+  folder.remove_log(upload) catch e { Log.line("can't remove a saved upload's pieces yet: {e}") }
   :saved
 }
 
@@ -92,5 +91,5 @@ pub fn tidy(folder: Folder, manifest: Manifest) {
 // The row goes first, so that no row is ever left to vouch for bytes that are gone.
 fn discard(folder: Folder, upload: Upload) {
   database.change(rules.no_caller(), (state, _) => state.discard(upload))
-  folder.remove_partial(upload.id)
+  folder.remove_log(upload)
 }

@@ -1,0 +1,156 @@
+// These scenes run many times, each with a different fault inside `simulate`: a crash, a power
+// loss, a full disk or a failed sync, at each write and sync in turn.
+import server/scenarios {
+  count_files_containing, day, kill, move_clock, power_loss, read_file, set_disk_fault, start, wait,
+}
+import ./client { draft, send }
+import ./main
+
+with scenarios
+
+fn with_server(scene: fn()) {
+  scenarios.run(main.main, settings: ["--listen", "127.0.0.1:8090"], scene)
+}
+
+const cover = draft("cover.pdf", 1, "0123456789")
+const cover_path = "data/spreads/cover.pdf/r1-cover.pdf"
+
+fn cut_power() {
+  power_loss()
+  start([])
+}
+
+test "whatever fails, a chunk counts whole or not at all, and an acknowledged one is kept" {
+  with_server(() => {
+    expect send("before", cover.announce()) == "gaps 0..10"
+    expect send("before", cover.chunk(3, "345")) == "stored"
+    reply = simulate(() => send("during", cover.chunk(1, "1234567")))
+
+    cut_power()
+    gaps = send("after", cover.ask())
+    if gaps != "gaps 0..1 8..10" {
+      expect gaps == "gaps 0..3 6..10" and reply != "stored"
+      expect send("after", cover.chunk(1, "12")) == "stored"
+      expect send("after", cover.chunk(6, "67")) == "stored"
+    }
+
+    expect send("after", cover.chunk(0, "0")) == "stored"
+    expect send("after", cover.chunk(8, "89")) == "saved"
+    expect read_file(cover_path) == "0123456789"
+  })
+}
+
+test "whatever fails, a first chunk that's sent again is really on disk" {
+  with_server(() => {
+    simulate(() => {
+      _ = send("during", cover.announce())
+      _ = send("during", cover.chunk(0, "01234"))
+    })
+
+    _ = send("retry", cover.announce())
+    expect send("retry", cover.chunk(0, "01234")) == "stored"
+    cut_power()
+    expect send("after", cover.chunk(5, "56789")) == "saved"
+    expect read_file(cover_path) == "0123456789"
+  })
+}
+
+test "whatever fails, a chunk that follows a failed one leaves both as the gaps say" {
+  with_server(() => {
+    expect send("before", cover.announce()) == "gaps 0..10"
+    replies =
+      simulate(() => [send("first", cover.chunk(0, "012")), send("second", cover.chunk(5, "56"))])
+
+    cut_power()
+    gaps = send("after", cover.ask())
+    expect gaps is "gaps 0..10" | "gaps 3..10" | "gaps 0..5 7..10" | "gaps 3..5 7..10"
+    if gaps.contains(" 0..") {
+      expect replies[0] != "stored" and send("after", cover.chunk(0, "012")) == "stored"
+    }
+
+    if not gaps.contains(" 7..") {
+      expect replies[1] != "stored" and send("after", cover.chunk(5, "56")) == "stored"
+    }
+
+    expect send("after", cover.chunk(3, "34")) == "stored"
+    expect send("after", cover.chunk(7, "789")) == "saved"
+  })
+}
+
+test "whatever fails, bytes that weren't recorded don't contradict later ones" {
+  with_server(() => {
+    expect send("before", cover.announce()) == "gaps 0..10"
+    _ = simulate(() => send("during", cover.chunk(0, "wrong")))
+
+    is_held = send("after", cover.ask()) == "gaps 5..10"
+    expect send("after", cover.chunk(0, "0123456789"))
+      == if is_held { "refused 8 contradiction" } else { "saved" }
+  })
+}
+
+test "whatever fails, the finished file is whole or absent, and a saved one is kept" {
+  with_server(() => {
+    expect send("before", cover.announce()) == "gaps 0..10"
+    expect send("before", cover.chunk(0, "01234")) == "stored"
+    reply = simulate(() => send("during", cover.chunk(5, "56789")))
+    expect read_file(cover_path) is none | some("0123456789")
+
+    status = send("retry", cover.ask())
+    if status != "saved" {
+      expect status == "gaps 5..10" and reply != "saved"
+      expect send("retry", cover.chunk(5, "56789")) == "saved"
+    }
+
+    cut_power()
+    wait(1s)
+    expect send("after", cover.ask()) == "saved"
+    expect read_file(cover_path) == "0123456789"
+    expect count_files_containing("0123456789") == 1
+  })
+}
+
+test "whatever fails, a file with the wrong checksum is never saved" {
+  with_server(() => {
+    expect send("before", cover.announce()) == "gaps 0..10"
+    expect simulate(() => send("during", cover.chunk(0, "wrong56789"))) != "saved"
+    expect read_file(cover_path) is none
+
+    cut_power()
+    wait(1s)
+    expect send("after", cover.announce()) == "gaps 0..10"
+    expect send("after", cover.chunk(0, "0123456789")) == "saved"
+    expect read_file(cover_path) == "0123456789"
+  })
+}
+
+test "whatever fails, an abandoned upload is either all there or all gone" {
+  with_server(() => {
+    expect send("before", cover.announce()) == "gaps 0..10"
+    expect send("before", cover.chunk(0, "01234")) == "stored"
+    kill()
+    move_clock(day * 31)
+    simulate(() => {
+      start([])
+      wait(1s)
+    })
+
+    gaps = send("after", cover.announce())
+    if gaps != "gaps 5..10" {
+      expect gaps == "gaps 0..10"
+      expect send("after", cover.chunk(0, "01234")) == "stored"
+    }
+
+    expect send("after", cover.chunk(5, "56789")) == "saved"
+  })
+}
+
+test "a chunk isn't acknowledged while the disk is full" {
+  with_server(() => {
+    expect send("ann", cover.announce()) == "gaps 0..10"
+    set_disk_fault(:full)
+    expect send("ann", cover.chunk(0, "01234")) == "refused 5 try_later"
+    set_disk_fault(:ok)
+    expect send("ann", cover.ask()) == "gaps 0..10"
+    expect send("ann", cover.chunk(0, "0123456789")) == "saved"
+  })
+}

@@ -1,0 +1,79 @@
+// An upload's bytes, kept as a log of pieces in the order that they arrived. A piece is the start
+// and end of its range, as 8 bytes each, and then its bytes. No two pieces overlap.
+//
+// Writing each range at its own offset would be simpler. But space that a file gained in a failed
+// sync can stay lost however often it's written again, and only cutting it off repairs that.
+//
+// Only the first `upload.log_size` bytes of a log count. Any more were never acknowledged.
+import io
+import tasks
+import ./refusal { Refusal }
+import ./spread { Chunk, Offset, Range }
+import ./state { Upload }
+
+const header_size = 16
+
+// Adds the bytes that the upload lacks, if the rest agree with those that it holds. Returns the
+// log's new size, once it's on disk.
+pub fn add_chunk(path: Path, upload: Upload, chunk: Chunk) -> Size {
+  var log = io.open_appender(path)
+  missing = upload.gaps.missing_in(chunk.range)
+  if missing != [chunk.range] { check_agreement(log.file, upload, chunk) }
+
+  log.cut_to(upload.log_size)
+  log.add(encode(missing, chunk))
+  log.sync()
+  log.size
+}
+
+fn encode(parts: [Range], chunk: Chunk) -> List<u8> {
+  var pieces = List<u8>()
+  for part in parts {
+    pieces.put_be64(u64(part.start))
+    pieces.put_be64(u64(part.end))
+    pieces.extend(chunk.bytes_in(part))
+  }
+
+  pieces
+}
+
+fn check_agreement(log: io.File, upload: Upload, chunk: Chunk) {
+  each_piece(log, upload, (piece, position) => {
+    if piece.overlap(chunk.range) is some(part) {
+      held = read_bytes(log, position + part.start - piece.start, part.size())
+      if held != chunk.bytes_in(part) { fail Refusal.contradiction }
+    }
+  })
+}
+
+// Writes each piece at its own offset in `whole`.
+pub fn assemble(log: io.File, upload: Upload, whole: io.File) {
+  each_piece(log, upload, (piece, position) => {
+    whole.write_at_yielding(piece.start, read_bytes(log, position, piece.size()))
+  })
+}
+
+// Calls `visit` with each piece's range, and the position of its bytes in the log.
+fn each_piece<E>(log: io.File, upload: Upload, visit: fn(Range, Int) fails E | io.Error)
+    fails E | io.Error {
+  var position = 0
+  while position < upload.log_size {
+    piece = decode_header(read_bytes(log, position, header_size)) else fail log.error(:changed)
+    visit(piece, position + header_size)
+    position += header_size + piece.size()
+
+    // A large log takes seconds, and the other clients mustn't wait for it.
+    if not tasks.yield_now() { fail log.error(:canceled) }
+  }
+}
+
+fn decode_header(header: [u8]) -> Range? {
+  start = try Offset.of(try header.be64(0))
+  end = try Offset.of(try header.be64(8))
+  if 0 < end - start <= spread.max_chunk_size { Range { start, end } } else { none }
+}
+
+// A log can only end early, or have a bad header, if something else has changed it.
+fn read_bytes(log: io.File, position: Int, size: Int) -> List<u8> {
+  log.read_exact(position, size) else fail log.error(:changed)
+}
