@@ -18,6 +18,11 @@ pub fn Folder.open(data: Path) -> Folder {
 
 pub fn Folder.log_path(self, upload: Upload) -> Path { "{@incoming}/{upload.id}" }
 
+// Whether something else has removed or cut short the upload's log, as a partial restore might.
+pub fn Folder.has_lost_bytes(self, upload: Upload) -> Bool {
+  (io.stat(@log_path(upload))?.size else 0) < upload.log_size
+}
+
 fn Folder.finished_path(self, manifest: Manifest) -> Path {
   "{@spreads}/{manifest.name}/r{manifest.revision}-{manifest.name}"
 }

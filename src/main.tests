@@ -1,8 +1,8 @@
 // These tests run the real main on a simulated network, disk and clock.
 import tasks
 import server/scenarios {
-  checkpoint, close, day, hour, kill, move_clock, wait, count_files_containing, power_loss,
-  read_file, remove_file, write_file, send_sigterm, start, write_bytes,
+  checkpoint, close, stored_rows, day, hour, kill, move_clock, wait, count_files_containing,
+  power_loss, read_file, remove_file, write_file, send_sigterm, start, write_bytes,
 }
 import ./client { Draft, draft, frame, replies_in, send }
 
@@ -302,6 +302,19 @@ test "a start removes stray partial files, and finishes a save with no client's 
     wait(1s)
     expect read_file(cover_path) == "0123456789"
     expect read_file("data/incoming/stray") is none
+  })
+}
+
+test "an upload whose pieces were deleted is dropped, and its gaps aren't misreported" {
+  with_server(() => {
+    expect send("ann", cover.announce()) == "gaps 0..10"
+    expect send("ann", cover.chunk(0, "01234")) == "stored"
+    id = stored_rows("uploads")[0].value.cut_text(`"id":"`).1?.cut('"').0 else panic("no id")
+    remove_file("data/incoming/{id}")
+
+    expect send("ann", cover.ask()) == "refused 6 not_announced"
+    expect send("ann", cover.announce()) == "gaps 0..10"
+    expect send("ann", cover.chunk(0, "0123456789")) == "saved"
   })
 }
 

@@ -36,14 +36,14 @@ fn in_turn<R, E>(manifest: Manifest, work: fn() -> R fails E) -> R fails E | Ref
 }
 
 fn report(folder: Folder, manifest: Manifest) -> Reply {
-  match finish_if_complete(folder, manifest) {
+  match settle(folder, manifest) {
     :under_way(upload) => :gaps(upload.gaps.ranges)
     :saved => :saved
   }
 }
 
 fn receive(folder: Folder, chunk: Chunk) -> Reply {
-  :under_way(upload) = finish_if_complete(folder, chunk.manifest) else {
+  :under_way(upload) = settle(folder, chunk.manifest) else {
     folder.check_against_finished(chunk)
     return :saved
   }
@@ -56,18 +56,22 @@ fn receive(folder: Folder, chunk: Chunk) -> Reply {
     rules.no_caller(),
     (state, _) => state.record_arrival(chunk.manifest, chunk.range, log_size),
   )
-  if finish_if_complete(folder, chunk.manifest) is :saved { :saved } else { :stored }
+  if settle(folder, chunk.manifest) is :saved { :saved } else { :stored }
 }
 
-// Saves the file if all of its bytes have arrived, and returns how far it has got. Every request
-// calls this, so whichever comes next picks up a save that was interrupted.
-fn finish_if_complete(folder: Folder, manifest: Manifest) -> Progress {
+// Returns how far the file has got, after saving it if it's complete, or dropping it if it can
+// never be. Every request calls this, so whichever comes next picks up a save that was interrupted.
+fn settle(folder: Folder, manifest: Manifest) -> Progress {
   :under_way(upload) = database.state().progress(manifest) else return :saved
+  if folder.has_lost_bytes(upload) {
+    discard(folder, upload, "its pieces are no longer on disk")
+    fail Refusal.not_announced
+  }
+
   if not upload.gaps.is_empty() { return :under_way(upload) }
 
   if not folder.publish(upload) {
-    discard(folder, upload)
-    Log.line("dropped revision {manifest.revision} of {manifest.name}: its checksum is wrong")
+    discard(folder, upload, "its checksum is wrong")
     fail Refusal.bad_checksum
   }
 
@@ -80,16 +84,15 @@ fn finish_if_complete(folder: Folder, manifest: Manifest) -> Progress {
 // Saves a revision if it's complete, and clears it away if it's abandoned.
 pub fn tidy(folder: Folder, manifest: Manifest) {
   in_turn(manifest, () => {
-    if finish_if_complete(folder, manifest) is :under_way(upload)
-        and upload.is_abandoned(Clock.now()) {
-      discard(folder, upload)
-      Log.line("dropped revision {manifest.revision} of {manifest.name}: it was abandoned")
+    if settle(folder, manifest) is :under_way(upload) and upload.is_abandoned(Clock.now()) {
+      discard(folder, upload, "it was abandoned")
     }
   })
 }
 
 // The row goes first, so that no row is ever left to vouch for bytes that are gone.
-fn discard(folder: Folder, upload: Upload) {
+fn discard(folder: Folder, upload: Upload, reason: LogLine) {
   database.change(rules.no_caller(), (state, _) => state.discard(upload))
+  Log.line("dropped revision {upload.manifest.revision} of {upload.manifest.name}: {reason}")
   folder.remove_log(upload)
 }
