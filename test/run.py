@@ -1,0 +1,82 @@
+#!/usr/bin/env python3
+"""Tries the built server with real sockets, a real kill, the largest frames and many clients."""
+import concurrent.futures
+import hashlib
+import os
+import pathlib
+import random
+import struct
+import subprocess
+import sys
+
+sys.dont_write_bytecode = True
+sys.path.append(str(pathlib.Path(__file__).parent.parent / "client"))
+from harness import COMMAND, PORT, finished_path, server
+from upload import *
+
+MIB = 1 << 20
+rng = random.Random(1)
+
+
+def connect():
+    return Client("127.0.0.1", PORT)
+
+
+def refusal(client, body):
+    try:
+        client.request(body)
+    except Refused as reason:
+        return str(reason)
+
+
+def resumes_after_a_kill():
+    name = "x" * 200  # With this name, a full chunk is the largest of valid frames.
+    contents = rng.randbytes(32 * MIB)
+    pathlib.Path(name).write_bytes(contents)
+    spread = manifest_of(name, 1)
+    odd_offsets = rng.sample(range(MIB, 32 * MIB, 2 * MIB), 16)
+    with server():
+        client = connect()
+        assert client.request(ANNOUNCE + spread) == [(0, 32 * MIB)]
+        for offset in odd_offsets:
+            assert client.chunk(spread, offset, contents[offset:offset + MIB]) == STORED
+        client.socket.sendall(frame(CHUNK + spread + bytes(8) + bytes(MIB))[:-1])
+        client.close()
+        assert subprocess.run(COMMAND, capture_output=True, timeout=60).returncode == 3
+
+    with server():
+        client = connect()
+        assert client.request(ASK + spread) == [(i * MIB, (i + 1) * MIB) for i in range(0, 32, 2)]
+        overlap = struct.pack(">Q", MIB // 2) + bytes(MIB)
+        assert refusal(client, CHUNK + spread + overlap) == "contradiction"
+        assert client.upload(name, 1) == 16 * MIB
+        assert pathlib.Path(finished_path(name, 1)).read_bytes() == contents
+
+
+def keeps_many_revisions_apart():
+    files = [rng.randbytes(2 * MIB + 7) for _ in range(40)]
+
+    def send(revision):
+        contents, client = files[revision], connect()
+        spread = manifest(b"team.pdf", revision, len(contents), hashlib.sha256(contents).digest())
+        client.request(ANNOUNCE + spread)
+        offsets = random.Random(revision).sample(range(0, len(contents), MIB), 3)
+        return [client.chunk(spread, at, contents[at:at + MIB]) for at in offsets]
+
+    with server() as process, concurrent.futures.ThreadPoolExecutor(len(files)) as pool:
+        for revision, replies in enumerate(pool.map(send, range(len(files)))):
+            assert replies == [STORED, STORED, SAVED]
+            assert pathlib.Path(finished_path("team.pdf", revision)).read_bytes() == files[revision]
+        process.terminate()
+        assert process.wait(30) == 0
+    assert os.listdir("data/incoming") == []
+
+
+def refuses_an_oversized_frame():
+    with server():
+        assert refusal(connect(), CHUNK + bytes(MIB + 256)) == "bad_frame"
+
+
+resumes_after_a_kill()
+keeps_many_revisions_apart()
+refuses_an_oversized_frame()
