@@ -2,6 +2,7 @@
 // in incoming/ID.whole, which is checked and then moved to spreads/NAME/rREVISION-NAME.
 import io
 import sha256
+import system
 import tasks
 import ./pieces
 import ./refusal { Refusal }
@@ -32,6 +33,17 @@ fn Folder.finished_path(self, manifest: Manifest) -> Path {
 // Puts a complete upload's file in place, or returns false if it has the wrong checksum. It's safe
 // to call again after a crash or a failure.
 pub fn Folder.publish(self, upload: Upload) -> Bool {
+  // Only a file that has just passed the check is moved into place, or reported as being there.
+  claim before io.rename_new(from, to, _) {
+    to == @finished_path(upload.manifest) and last has_checksum(from, upload.manifest) returned true
+  }
+
+  claim if succeeds and result {
+    io.rename_new returned _ or has_checksum(@finished_path(upload.manifest), _) returned true
+  }
+
+  claim if succeeds and result { last has_checksum(_, upload.manifest) returned true }
+
   finished = @finished_path(upload.manifest)
   if io.exists(finished) {
     // Either an earlier try got this far, or some other file is in the way.
@@ -69,16 +81,43 @@ fn Folder.assemble(self, upload: Upload, whole: Path) {
 }
 
 fn has_checksum(path: Path, manifest: Manifest) -> Bool {
-  file = io.open(path)
-  var hash = sha256.Sha256.new()
-  file.read_with(f: bytes => {
-    hash.add(bytes)
+  claim never uses files except [files.read]
+  claim every contents: List<u8> {
+    if succeeds and io.holds(path.display(), contents) {
+      result == (contents.size == manifest.size and sha256.sha256_of(contents) == manifest.checksum)
+    }
+  }
+
+  var input = io.reader(path), hash = sha256.Sha256.new()
+  spec var hashed: List<u8> = []
+  while input.fill(1) > 0 {
+    invariant input.name == path.display() and input.end == system.no_limit
+    invariant hash.has_input(hashed) and hashed.size == input.position()
+    invariant every contents: List<u8> {
+      if io.holds(path.display(), contents) {
+        input.position() <= contents.size and hashed == contents[..input.position()]
+      }
+    }
+
+    spec before = hash
+    hash.add(input.buffered())
+    proof hash.add_appends_input(before, hashed, input.buffered())
+    prove every contents: List<u8> {
+      if io.holds(path.display(), contents) {
+        input.position() + input.buffered().size <= contents.size
+          and hashed + input.buffered() == contents[..input.position() + input.buffered().size]
+      }
+    }
+
+    spec hashed += input.buffered()
+    input.skip(input.buffered().size)
 
     // A large file takes seconds, and the other clients mustn't wait for it.
-    if not tasks.yield_now() { fail file.error(:canceled) }
-  })
+    if not tasks.yield_now() { fail io.error(path, :canceled) }
+  }
 
-  hash.size() == manifest.size and hash.digest() == manifest.checksum
+  proof hash.digest_matches_spec(hashed)
+  input.position() == manifest.size and hash.digest() == manifest.checksum
 }
 
 // Compares a late chunk with the finished file, unless the staff have taken that away.

@@ -16,6 +16,24 @@ const header_size = 16
 // Adds the bytes that the upload lacks, if the rest agree with those that it holds. Returns the
 // log's new size, once it's on disk.
 pub fn add_chunk(path: Path, upload: Upload, chunk: Chunk) -> Size {
+  // A chunk only ever goes into the upload of the file that it was sent for.
+  proved require chunk.manifest == upload.manifest
+
+  // A chunk that has any byte already held is compared before anything is written.
+  claim before io.Appender.add(_, _) {
+    check_agreement returned _
+      or every at in chunk.range.start..chunk.range.end { upload.gaps.has(at) }
+  }
+
+  claim if fails Refusal(_) {
+    io.Appender.add never called and io.Appender.cut_to never called
+  }
+
+  claim if succeeds { io.Appender.add returned _ }
+  claim if succeeds {
+    after io.Appender.add(_, _) returned _ { io.Appender.sync returned _ }
+  }
+
   var log = io.open_appender(path)
   missing = upload.gaps.missing_in(chunk.range)
   if missing != [chunk.range] { check_agreement(log.file, upload, chunk) }

@@ -16,6 +16,8 @@ pub fn Request.manifest(self) -> Manifest {
 }
 
 pub fn parse(body: [u8]) -> Request fails Refusal {
+  claim never panics
+
   var input = cursor.new(body)
   request = read_request(edit input) catch cursor.Error(_) { fail Refusal.bad_frame }
   if not input.is_at_end() { fail Refusal.bad_frame }

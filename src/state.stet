@@ -50,6 +50,20 @@ pub State is saved_state.Stored {
 
 // How far exactly this file has got.
 pub fn State.progress(self, manifest: Manifest) -> Progress fails Refusal {
+  // A request never reaches another file's upload, or is told that another file's save is its own.
+  claim if succeeds {
+    match result {
+      :under_way(upload) => upload.manifest == manifest and @uploads.get(manifest.key()) == upload
+      :saved => @saved.get(manifest.key()) == manifest
+    }
+  }
+
+  // And it's only refused if its own file isn't there.
+  claim if fails {
+    @saved.get(manifest.key()) != manifest
+      and (@saved.has(manifest.key()) or @uploads.get(manifest.key())?.manifest != manifest)
+  }
+
   if @saved.get(manifest.key()) is some(saved) {
     if saved != manifest { fail Refusal.revision_taken }
     return :saved
@@ -79,6 +93,20 @@ pub fn State.mark_active(edit self, manifest: Manifest, now: Moment) {
 
 // Records that the chunk's bytes are on disk, in a log of this size.
 pub fn State.record_arrival(edit self, manifest: Manifest, range: Range, log_size: Size) {
+  claim succeeds == ((old @uploads).get(manifest.key())?.manifest == manifest)
+  claim if succeeds {
+    (old @uploads).get(manifest.key()) is some(was)
+      and @uploads.get(manifest.key()) is some(now)
+      and every at: Int {
+        now.gaps.has(at) == (was.gaps.has(at) and not (range.start <= at < range.end))
+      }
+  }
+
+  // No other revision is touched.
+  claim every key: RevisionKey {
+    if key != manifest.key() { @uploads.get(key) == (old @uploads).get(key) }
+  }
+
   upload = @upload(manifest)
   @uploads.put(manifest.key(), Upload { ..upload, gaps: upload.gaps.without(range), log_size })
 }

@@ -43,6 +43,10 @@ fn report(folder: Folder, manifest: Manifest) -> Reply {
 }
 
 fn receive(folder: Folder, chunk: Chunk) -> Reply {
+  // A chunk is recorded only once it's on disk, and acknowledged only once it's recorded.
+  claim before record_arrival(_, log_size) { pieces.add_chunk returned log_size }
+  claim if succeeds and result is :stored { record_arrival(chunk, _) returned _ }
+
   :under_way(upload) = settle(folder, chunk.manifest) else {
     folder.check_against_finished(chunk)
     return :saved
@@ -52,16 +56,22 @@ fn receive(folder: Folder, chunk: Chunk) -> Reply {
 
   // The bytes go first. A crash between these two steps leaves them in a gap, to be sent again.
   log_size = pieces.add_chunk(folder.log_path(upload), upload, chunk)
+  record_arrival(chunk, log_size)
+  if settle(folder, chunk.manifest) is :saved { :saved } else { :stored }
+}
+
+fn record_arrival(chunk: Chunk, log_size: Size) {
   database.change(
     rules.no_caller(),
     (state, _) => state.record_arrival(chunk.manifest, chunk.range, log_size),
   )
-  if settle(folder, chunk.manifest) is :saved { :saved } else { :stored }
 }
 
 // Returns how far the file has got, after saving it if it's complete, or dropping it if it can
 // never be. Every request calls this, so whichever comes next picks up a save that was interrupted.
 fn settle(folder: Folder, manifest: Manifest) -> Progress {
+  claim if succeeds and result is :under_way(found) { found.manifest == manifest }
+
   :under_way(upload) = database.state().progress(manifest) else return :saved
   if folder.has_lost_bytes(upload) {
     discard(folder, upload, "its pieces are no longer on disk")
