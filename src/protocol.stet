@@ -52,6 +52,7 @@ fn read_chunk(edit input: Cursor) -> Chunk {
   manifest = read_manifest(edit input)
   offset = input.be64()
   bytes = input.bytes(input.remaining())
+  if bytes.size > spread.max_chunk_size { fail Refusal.too_large }
   start = Offset.of(offset) else fail Refusal.out_of_range
   if bytes.size > manifest.size - start { fail Refusal.out_of_range }
   Chunk { manifest, range: Range { start, end: start + bytes.size }, bytes }

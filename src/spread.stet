@@ -35,7 +35,9 @@ pub fn Range.overlap(self, other: Range) -> Range? {
 
 // Some of the bytes of the file that the manifest describes.
 pub data Chunk { manifest: Manifest, range: Range, bytes: List<u8> }
-  where range.end <= manifest.size and bytes.size == range.end - range.start
+  where range.end <= manifest.size
+    and bytes.size == range.end - range.start
+    and bytes.size <= max_chunk_size
 
 // The bytes for a part of this chunk's range.
 pub fn Chunk.bytes_in(self, part: Range) -> [u8] {

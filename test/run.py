@@ -72,11 +72,17 @@ def keeps_many_revisions_apart():
     assert os.listdir("data/incoming") == []
 
 
-def refuses_an_oversized_frame():
+def refuses_oversized_frames_and_chunks():
     with server():
         assert refusal(connect(), CHUNK + bytes(MIB + 256)) == "bad_frame"
+
+        # With a short name, a chunk that's over its limit still fits in a frame.
+        client, spread = connect(), manifest(b"a", 1, 2 * MIB, bytes(32))
+        client.request(ANNOUNCE + spread)
+        assert refusal(client, CHUNK + spread + bytes(8) + bytes(MIB + 1)) == "too_large"
+        assert client.request(ASK + spread) == [(0, 2 * MIB)]
 
 
 resumes_after_a_kill()
 keeps_many_revisions_apart()
-refuses_an_oversized_frame()
+refuses_oversized_frames_and_chunks()
