@@ -8,7 +8,7 @@ pub const max_chunk_size = 1 << 20
 pub type Name = Text where is_name(it)
 pub type Offset = Int where 0 <= it <= max_spread_size
 
-// A name has to be usable as one visible folder, on any system.
+// A name has to be usable as the name of one folder, and mustn't hide it.
 fn is_name(text: Str) -> Bool {
   1 <= text.size <= max_name_size
     and not text.starts_with(".")

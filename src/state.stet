@@ -14,7 +14,7 @@ pub data Upload {
   id: Text,
   manifest: Manifest,
   gaps: Gaps,
-  log_size: Size = 0,
+  log_size: Size = 0,  // how much of that file counts (see pieces.stet)
   last_active: Moment,
 }
 
