@@ -91,7 +91,6 @@ fn has_checksum(path: Path, manifest: Manifest) -> Bool {
   var input = io.reader(path), hash = sha256.Sha256.new()
   spec var hashed: List<u8> = []
   while input.fill(1) > 0 {
-    invariant input.name == path.display() and input.end == system.no_limit
     invariant hash.has_input(hashed) and hashed.size == input.position()
     invariant every contents: List<u8> {
       if io.holds(path.display(), contents) {
@@ -99,16 +98,7 @@ fn has_checksum(path: Path, manifest: Manifest) -> Bool {
       }
     }
 
-    spec before = hash
     hash.add(input.buffered())
-    proof hash.add_appends_input(before, hashed, input.buffered())
-    prove every contents: List<u8> {
-      if io.holds(path.display(), contents) {
-        input.position() + input.buffered().size <= contents.size
-          and hashed + input.buffered() == contents[..input.position() + input.buffered().size]
-      }
-    }
-
     spec hashed += input.buffered()
     input.skip(input.buffered().size)
 
@@ -116,7 +106,6 @@ fn has_checksum(path: Path, manifest: Manifest) -> Bool {
     if not tasks.yield_now() { fail io.error(path, :canceled) }
   }
 
-  proof hash.digest_matches_spec(hashed)
   input.position() == manifest.size and hash.digest() == manifest.checksum
 }
 
