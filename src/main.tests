@@ -339,6 +339,14 @@ test "a bad frame closes the connection, and the frames after it aren't run" {
   })
 }
 
+test "requests that are sent together are answered in order" {
+  with_server(() => {
+    requests = [cover.announce(), cover.chunk(4, "456789"), cover.ask(), cover.chunk(0, "0123")]
+    reply = write_bytes("ann", requests.join([]), 1s)
+    expect replies_in(reply.bytes()) == ["gaps 0..10", "stored", "gaps 0..4", "saved"]
+  })
+}
+
 test "a shutdown doesn't wait for an idle client" {
   with_server(() => {
     expect send("ann", cover.announce()) == "gaps 0..10"

@@ -80,6 +80,14 @@ fn State.upload(self, manifest: Manifest) -> Upload fails Refusal {
 
 // Starts an upload, unless its revision number is already in use.
 pub fn State.announce(edit self, manifest: Manifest, new_id: Str, now: Moment) {
+  claim if (old @saved).has(manifest.key()) or (old @uploads).has(manifest.key()) {
+    @uploads.get(manifest.key()) == (old @uploads).get(manifest.key())
+  } else {
+    @uploads.get(manifest.key()) is some(started)
+      and started.manifest == manifest
+      and every at: Int { started.gaps.has(at) == (0 <= at < manifest.size) }
+  }
+
   if @saved.has(manifest.key()) or @uploads.has(manifest.key()) { return }
   upload = Upload { id: new_id, manifest, gaps: Gaps(manifest.size), last_active: now }
   @uploads.insert(manifest.key(), upload)
