@@ -1,7 +1,7 @@
 # Notes
 
 ## Open questions
-- **What if every byte arrives and the checksum doesn't match?** SPEC.md says that acknowledged bytes are never requested again, but nothing can tell which of them are wrong. The server drops that upload, says so, and the client has to announce it again. That, and an abandoned upload being cleared away, are the only ways that acknowledged bytes are lost.
+- **What if every byte arrives and the checksum doesn't match?** SPEC.md says that acknowledged bytes are never requested again, but nothing can tell which of them are wrong. The server drops that upload, says so, and the client has to announce it again. That, and an abandoned upload being cleared away, are the only times that the server gives up bytes that it has acknowledged and still has.
 - **What if two students give different files the same revision number?** The first to announce has the number. The other is refused, and has to pick another.
 - **Who may upload?** SPEC.md has no accounts, so anyone who can reach the port may.
 
