@@ -41,10 +41,47 @@ pub State is saved_state.Stored {
       was is none or now is none or was?.manifest == now?.manifest
     })
 
-    tx.guard_rule("an upload's manifest never changes", keeps_manifest)
+    kept_manifest = tx.keeps_rule("an upload's manifest never changes", keeps_manifest)
+    proved require kept_manifest
+
+    keeps_log = after.uploads.all_changes(before.uploads, (_, was, now) => {
+      was is none or now is none or was?.id == now?.id
+    })
+
+    kept_log = tx.keeps_rule("an upload never moves to another log", keeps_log)
+    proved require kept_log
 
     saved_are_fixed = after.saved.all_old_rows(before.saved, _ => false)
-    tx.guard_rule("a saved revision is never changed or forgotten", saved_are_fixed)
+    kept_saved = tx.keeps_rule("a saved revision is never changed or forgotten", saved_are_fixed)
+    proved require kept_saved
+
+    was_complete = after.saved.all_new_values(
+      before.saved,
+      saved => saved,
+      saved => {
+        before.uploads.get(saved.key()) is some(upload)
+          and upload.manifest == saved
+          and upload.gaps.is_empty()
+      },
+    )
+
+    tx.guard_rule("only an upload that has all of its bytes becomes saved", was_complete)
+
+    // This one is only proved, since testing it would walk up to 65,536 gaps at every request.
+    if not tx.skips_proof {
+      proved require no_gap_grows(before, after)
+    }
+  }
+}
+
+// A byte that an upload holds is never missing from it again.
+spec fn no_gap_grows(before: State, after: State) -> Bool {
+  every key: RevisionKey {
+    if before.uploads.row(key) is some(was) and after.uploads.row(key) is some(now) {
+      every at: Int {
+        if now.gaps.has(at) { was.gaps.has(at) }
+      }
+    }
   }
 }
 
@@ -85,8 +122,13 @@ pub fn State.announce(edit self, manifest: Manifest, new_id: Str, now: Moment) {
   } else {
     @uploads.get(manifest.key()) is some(started)
       and started.manifest == manifest
+      and started.id == new_id
+      and started.log_size == 0
+      and started.last_active == now
       and every at: Int { started.gaps.has(at) == (0 <= at < manifest.size) }
   }
+
+  claim @uploads.differs_only_at(old @uploads, manifest.key())
 
   if @saved.has(manifest.key()) or @uploads.has(manifest.key()) { return }
   upload = Upload { id: new_id, manifest, gaps: Gaps(manifest.size), last_active: now }
@@ -94,6 +136,19 @@ pub fn State.announce(edit self, manifest: Manifest, new_id: Str, now: Moment) {
 }
 
 pub fn State.mark_active(edit self, manifest: Manifest, now: Moment) {
+  // Only the time changes, and only in the upload of exactly this file.
+  claim every key: RevisionKey {
+    if succeeds and key == manifest.key() and not @saved.has(key) {
+      (old @uploads).get(key) is some(was)
+        and was.manifest == manifest
+        and @uploads.get(key) == Upload { ..was, last_active: now }
+    } else {
+      @uploads.get(key) == (old @uploads).get(key)
+    }
+  }
+
+  claim succeeds == ((old self).progress(manifest) succeeds)
+
   if @progress(manifest) is :under_way(upload) {
     @uploads.put(manifest.key(), Upload { ..upload, last_active: now })
   }
@@ -105,6 +160,8 @@ pub fn State.record_arrival(edit self, manifest: Manifest, range: Range, log_siz
   claim if succeeds {
     (old @uploads).get(manifest.key()) is some(was)
       and @uploads.get(manifest.key()) is some(now)
+      and now.log_size == log_size
+      and now.last_active == was.last_active
       and every at: Int {
         now.gaps.has(at) == (was.gaps.has(at) and not (range.start <= at < range.end))
       }
@@ -120,9 +177,19 @@ pub fn State.record_arrival(edit self, manifest: Manifest, range: Range, log_siz
 }
 
 pub fn State.mark_saved(edit self, upload: Upload) {
+  claim @saved.get(upload.manifest.key()) == upload.manifest
+  claim not @uploads.has(upload.manifest.key())
+  claim @saved.differs_only_at(old @saved, upload.manifest.key())
+  claim @uploads.differs_only_at(old @uploads, upload.manifest.key())
+
   @uploads.remove(upload.manifest.key())
   @saved.insert(upload.manifest.key(), upload.manifest)
 }
 
 // Forgets an upload, which frees its revision number.
-pub fn State.discard(edit self, upload: Upload) { @uploads.remove(upload.manifest.key()) }
+pub fn State.discard(edit self, upload: Upload) {
+  claim not @uploads.has(upload.manifest.key())
+  claim @uploads.differs_only_at(old @uploads, upload.manifest.key())
+
+  @uploads.remove(upload.manifest.key())
+}
