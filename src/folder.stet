@@ -19,8 +19,18 @@ pub fn Folder.open(data: Path) -> Folder {
 
 pub fn Folder.log_path(self, upload: Upload) -> Path { "{@incoming}/{upload.id}" }
 
+fn Folder.whole_path(self, upload: Upload) -> Path { "{@incoming}/{upload.id}.whole" }
+
 // Whether something else has removed or cut short the upload's log, as a partial restore might.
 pub fn Folder.has_lost_bytes(self, upload: Upload) -> Bool {
+  claim if succeeds {
+    any io.stat(path) returned found {
+      path == @log_path(upload)
+        and result
+          == if found is some(log) { log.size < upload.log_size } else { upload.log_size > 0 }
+    }
+  }
+
   (io.stat(@log_path(upload))?.size else 0) < upload.log_size
 }
 
@@ -44,6 +54,31 @@ pub fn Folder.publish(self, upload: Upload) -> Bool {
 
   claim if succeeds and result { last has_checksum(_, upload.manifest) returned true }
 
+  // It only gives up on a file that it has put together and found to be wrong.
+  claim if succeeds and not result {
+    Folder.assemble(_, upload, _) returned _
+      and last has_checksum(_, upload.manifest) returned false
+  }
+
+  claim before has_checksum(path, _) {
+    path == @finished_path(upload.manifest) or Folder.assemble(_, upload, path) returned _
+  }
+
+  // Nothing is removed or created but its own scratch file, so a finished file is never replaced.
+  claim before io.remove(path, _) { path == @whole_path(upload) }
+  claim before io.create_new(path, _) { path == @whole_path(upload) }
+  claim never uses files except [
+    files.read,
+    io.remove,
+    io.create_new,
+    io.File.write_at_yielding,
+    io.File.sync,
+    io.File.close,
+    io.make_folders,
+    io.rename_new,
+    io.sync_parent,
+  ]
+
   finished = @finished_path(upload.manifest)
   if io.exists(finished) {
     // Either an earlier try got this far, or some other file is in the way.
@@ -52,7 +87,7 @@ pub fn Folder.publish(self, upload: Upload) -> Bool {
     return true
   }
 
-  whole: Path = "{@incoming}/{upload.id}.whole"
+  whole = @whole_path(upload)
   @assemble(upload, whole) catch e {
     io.remove(whole)  // It may be what filled the disk.
     fail e
@@ -120,7 +155,12 @@ pub fn Folder.check_against_finished(self, chunk: Chunk) {
 
 // ## Clearing away
 
-pub fn Folder.remove_log(self, upload: Upload) { io.remove(@log_path(upload)) }
+pub fn Folder.remove_log(self, upload: Upload) {
+  claim before io.remove(path, _) { path == @log_path(upload) }
+  claim never uses files except [io.remove]
+
+  io.remove(@log_path(upload))
+}
 
 // Removes the files that belong to no upload, which a crash can leave.
 pub fn Folder.remove_strays(self, ids_in_use: fn() -> Set<Text>) {

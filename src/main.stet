@@ -8,9 +8,72 @@ import tasks
 import server/listener
 import server/saved_state
 import ./folder { Folder }
-import ./state { database }
+import ./pieces
+import ./state { database, State, Upload }
 import ./sweep
 import ./talk
+import ./uploads
+
+// ## Rules for the whole program
+// These cover any code that's added later. Each one looks back only over one revision's turn.
+
+// A revision is marked as saved only once its file is in place.
+claim before uploads.mark_saved(upload) inside uploads.in_turn {
+  last Folder.publish(_, upload) returned true
+}
+
+// And that's only tried once no byte is missing.
+claim before Folder.publish(_, upload) inside uploads.in_turn {
+  uploads.is_current(upload, upload.manifest) and every at: Int { not upload.gaps.has(at) }
+}
+
+// Acknowledged bytes are given up for just three reasons: they're gone from the disk, they add up
+// to the wrong file, or the upload has been abandoned.
+claim before uploads.forget(upload) inside uploads.in_turn {
+  uploads.is_current(upload, upload.manifest)
+    and (last Folder.has_lost_bytes(_, upload) returned true
+      or last Folder.publish(_, upload) returned false
+      or last Upload.is_abandoned(upload, _) returned true)
+}
+
+// Bytes are only written, and recorded, for the upload of the file that they were sent for.
+claim before pieces.add_chunk(_, upload, chunk) inside uploads.in_turn {
+  uploads.is_current(upload, chunk.manifest)
+}
+
+claim before uploads.record_arrival(chunk, log_size) inside uploads.in_turn {
+  last pieces.add_chunk(chunk: chunk) returned log_size
+}
+
+// An upload's log outlasts its row.
+claim before Folder.remove_log(_, upload) inside uploads.in_turn {
+  uploads.mark_saved(upload) returned _ or uploads.forget(upload) returned _
+}
+
+// And there are no ways around those steps.
+claim never uses State.mark_saved except [uploads.mark_saved]
+claim never uses State.discard except [uploads.forget]
+claim never uses State.record_arrival except [uploads.record_arrival]
+claim never uses Upload.is_abandoned except [uploads.tidy]
+
+claim never uses saved_state.Database.change except [
+  uploads.mark_active,
+  uploads.record_arrival,
+  uploads.mark_saved,
+  uploads.forget,
+]
+
+claim never uses files except [
+  files.read,
+  saved_state.Store,
+  saved_state.Database.open_in,
+  saved_state.Database.attend,
+  Folder.open,
+  pieces.add_chunk,
+  Folder.publish,
+  Folder.remove_log,
+  Folder.remove_strays,
+]
 
 data Options is cli.Cli {
   listen: net.Address,  // where clients connect

@@ -20,6 +20,8 @@ pub data Upload {
 
 // An upload that has all of its bytes is never abandoned, since it's only waiting for the server.
 pub fn Upload.is_abandoned(self, now: Moment) -> Bool {
+  claim result == (now - @last_active >= 24h * 30 and any at: Int { @gaps.has(at) })
+
   not @gaps.is_empty() and now - @last_active >= abandoned_after
 }
 
@@ -27,7 +29,7 @@ pub type Progress = under_way(Upload) | saved
 
 pub type State {
   pub readonly uploads: store.Table<RevisionKey, Upload> = store.Table(max_rows: max_uploads),
-  saved: store.Table<RevisionKey, Manifest> = store.Table(),
+  pub readonly saved: store.Table<RevisionKey, Manifest> = store.Table(),
 }
 
 pub State is store.Tables

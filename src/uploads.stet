@@ -1,30 +1,79 @@
 // Carries out requests. A reply is only given once what it reports is safely on disk.
 import server/rules
+import server/saved_state
 import server/slots
 import ./folder { Folder }
 import ./pieces
 import ./protocol { Reply, Request }
 import ./refusal { Refusal }
 import ./spread { Chunk, Manifest }
-import ./state { database, Progress, Upload }
+import ./state { database, Progress, State, Upload }
 
 const max_gaps = 65_536  // so that the list of them fits in one frame
 const max_wait_for_turn = 1m
 
+// Whether this is the file's upload, in the state as it was last read.
+pub spec fn is_current(upload: Upload, manifest: Manifest) -> Bool {
+  last saved_state.Database<State>.state returned stored
+    and stored.uploads.row(manifest.key()) == upload
+    and upload.manifest == manifest
+}
+
+// Whether the store has this very file as saved, or has just been made to.
+spec fn is_saved(manifest: Manifest) -> Bool {
+  (last saved_state.Database<State>.state returned stored
+      and stored.saved.row(manifest.key()) == manifest)
+    or any mark_saved(upload) returned _ { upload.manifest == manifest }
+}
+
 pub fn run(folder: Folder, request: Request) -> Reply {
+  // A reply tells the client about its own file, just as that's stored.
+  claim if succeeds {
+    match result {
+      :gaps(ranges) => request is not :chunk(_)
+        and last settle(_, _) returned :under_way(upload)
+        and is_current(upload, request.manifest())
+        and ranges == upload.gaps.ranges
+      :stored => request is :chunk(chunk) and record_arrival(chunk, _) returned _
+      :saved => is_saved(request.manifest())
+      :refused(_) => false
+    }
+  }
+
+  claim before in_turn(locked, _) { locked == request.manifest() }
+
+  // No request is carried out until it has restarted its upload's 30 days.
+  claim before settle(_, manifest) {
+    manifest == request.manifest() and mark_active(request) returned _
+  }
+
   manifest = request.manifest()
   in_turn(manifest, () => {
-    // This also writes the row afresh. So if an earlier change to it failed but still reached the
-    // disk, that one can't come back after a crash and vouch for pieces that were cut off since.
-    database.change(rules.no_caller(), (state, tx) => {
-      if request is :announce(_) { state.announce(manifest, tx.new_id(), tx.now) }
-      state.mark_active(manifest, tx.now)
-    })
-
+    mark_active(request)
     match request {
       :announce(_) | :ask(_) => report(folder, manifest)
       :chunk(chunk) => receive(folder, chunk)
     }
+  })
+}
+
+// This also writes the row afresh. So if an earlier change to it failed but still reached the disk,
+// that one can't come back after a crash and vouch for pieces that were cut off since.
+fn mark_active(request: Request) {
+  // Only an announcement starts an upload, and it always gets a new id.
+  claim before State.announce(_, manifest, id, _) {
+    request == :announce(manifest) and saved_state.Tx.new_id returned id
+  }
+
+  claim if succeeds {
+    any State.mark_active(_, manifest, _) returned _ { manifest == request.manifest() }
+  }
+
+  database.change(rules.no_caller(), (state, tx) => {
+    claim before State.mark_active(_, _, now) { now == old tx.now }
+
+    if request is :announce(manifest) { state.announce(manifest, tx.new_id(), tx.now) }
+    state.mark_active(request.manifest(), tx.now)
   })
 }
 
@@ -44,8 +93,16 @@ fn report(folder: Folder, manifest: Manifest) -> Reply {
 
 fn receive(folder: Folder, chunk: Chunk) -> Reply {
   // A chunk is recorded only once it's on disk, and acknowledged only once it's recorded.
-  claim before record_arrival(_, log_size) { pieces.add_chunk returned log_size }
+  claim before record_arrival(recorded, log_size) {
+    recorded == chunk and pieces.add_chunk(chunk: chunk) returned log_size
+  }
+
   claim if succeeds and result is :stored { record_arrival(chunk, _) returned _ }
+
+  // It's written to the log of its own file's upload.
+  claim before pieces.add_chunk(path, upload, added) {
+    added == chunk and is_current(upload, chunk.manifest) and path == folder.log_path(upload)
+  }
 
   :under_way(upload) = settle(folder, chunk.manifest) else {
     folder.check_against_finished(chunk)
@@ -61,6 +118,13 @@ fn receive(folder: Folder, chunk: Chunk) -> Reply {
 }
 
 fn record_arrival(chunk: Chunk, log_size: Size) {
+  // The range that leaves the gaps is the chunk's own.
+  claim before State.record_arrival(_, manifest, range, size) {
+    manifest == chunk.manifest and range == chunk.range and size == log_size
+  }
+
+  claim if succeeds { State.record_arrival returned _ }
+
   database.change(
     rules.no_caller(),
     (state, _) => state.record_arrival(chunk.manifest, chunk.range, log_size),
@@ -70,7 +134,12 @@ fn record_arrival(chunk: Chunk, log_size: Size) {
 // Returns how far the file has got, after saving it if it's complete, or dropping it if it can
 // never be. Every request calls this, so whichever comes next picks up a save that was interrupted.
 fn settle(folder: Folder, manifest: Manifest) -> Progress {
-  claim if succeeds and result is :under_way(found) { found.manifest == manifest }
+  claim if succeeds {
+    match result {
+      :under_way(found) => is_current(found, manifest) and not found.gaps.is_empty()
+      :saved => is_saved(manifest)
+    }
+  }
 
   :under_way(upload) = database.state().progress(manifest) else return :saved
   if folder.has_lost_bytes(upload) {
@@ -85,14 +154,25 @@ fn settle(folder: Folder, manifest: Manifest) -> Progress {
     fail Refusal.bad_checksum
   }
 
-  database.change(rules.no_caller(), (state, _) => state.mark_saved(upload))
+  mark_saved(upload)
   Log.line("saved revision {manifest.revision} of {manifest.name}")
   folder.remove_log(upload) catch e { Log.line("can't remove a saved upload's pieces yet: {e}") }
   :saved
 }
 
+fn mark_saved(upload: Upload) {
+  claim before State.mark_saved(_, saved) { saved == upload }
+  claim if succeeds { State.mark_saved returned _ }
+
+  database.change(rules.no_caller(), (state, _) => state.mark_saved(upload))
+}
+
 // Saves a revision if it's complete, and clears it away if it's abandoned.
 pub fn tidy(folder: Folder, manifest: Manifest) {
+  claim before in_turn(locked, _) { locked == manifest }
+  claim before settle(_, settled) { settled == manifest }
+  claim before Upload.is_abandoned(_, now) { Clock.now returned now }
+
   in_turn(manifest, () => {
     if settle(folder, manifest) is :under_way(upload) and upload.is_abandoned(Clock.now()) {
       discard(folder, upload, "it was abandoned")
@@ -102,7 +182,14 @@ pub fn tidy(folder: Folder, manifest: Manifest) {
 
 // The row goes first, so that no row is ever left to vouch for bytes that are gone.
 fn discard(folder: Folder, upload: Upload, reason: LogLine) {
-  database.change(rules.no_caller(), (state, _) => state.discard(upload))
+  forget(upload)
   Log.line("dropped revision {upload.manifest.revision} of {upload.manifest.name}: {reason}")
   folder.remove_log(upload)
+}
+
+fn forget(upload: Upload) {
+  claim before State.discard(_, dropped) { dropped == upload }
+  claim if succeeds { State.discard returned _ }
+
+  database.change(rules.no_caller(), (state, _) => state.discard(upload))
 }
