@@ -7,6 +7,7 @@
 // Only the first `upload.log_size` bytes of a log count. Any more were never acknowledged.
 import io
 import tasks
+import ./layout { contradicts, has_byte, is_whole, number_at }
 import ./refusal { Refusal }
 import ./spread { Chunk, Offset, Range }
 import ./state { Upload }
@@ -55,37 +56,92 @@ fn encode(parts: [Range], chunk: Chunk) -> List<u8> {
   pieces
 }
 
+// Whether the file holds `contents`, and the part of those that counts is made of whole pieces.
+spec fn is_log(name: Str, upload: Upload, contents: [u8]) -> Bool {
+  io.holds(name, contents)
+    and upload.log_size <= contents.size
+    and is_whole(contents[..upload.log_size], 0)
+}
+
 fn check_agreement(log: io.File, upload: Upload, chunk: Chunk) {
-  each_piece(log, upload, (piece, position) => {
+  // A chunk passes if it differs from no byte that's held, and is only refused if it does differ.
+  claim never uses files except [files.read]
+  claim every contents: List<u8> {
+    if is_log(log.name, upload, contents) {
+      if succeeds { not contradicts(chunk, contents[..upload.log_size], 0) }
+    }
+  }
+
+  claim every contents: List<u8> {
+    if is_log(log.name, upload, contents) {
+      if fails Refusal(_) { contradicts(chunk, contents[..upload.log_size], 0) }
+    }
+  }
+
+  var position = 0
+  while position < upload.log_size {
+    invariant every contents: List<u8> {
+      if is_log(log.name, upload, contents) {
+        counted = contents[..upload.log_size]
+        is_whole(counted, position)
+          and contradicts(chunk, counted, 0) == contradicts(chunk, counted, position)
+      }
+    }
+
+    piece = read_header(log, position)
     if piece.overlap(chunk.range) is some(part) {
-      held = read_bytes(log, position + part.start - piece.start, part.size())
+      held = read_bytes(log, position + header_size + part.start - piece.start, part.size())
+      prove every contents: List<u8> {
+        if is_log(log.name, upload, contents) and held != chunk.bytes_in(part) {
+          contradicts(chunk, contents[..upload.log_size], position)
+        }
+      } by {
+        layout.difference_contradicts(
+          chunk,
+          contents[..upload.log_size],
+          position,
+          part.start,
+          part.end,
+        )
+      }
+
       if held != chunk.bytes_in(part) { fail Refusal.contradiction }
     }
-  })
+
+    position += header_size + piece.size()
+  }
 }
 
 // Writes each piece at its own offset in `whole`.
 pub fn assemble(log: io.File, upload: Upload, whole: io.File) {
-  each_piece(log, upload, (piece, position) => {
-    whole.write_at_yielding(piece.start, read_bytes(log, position, piece.size()))
-  })
-}
-
-// Calls `visit` with each piece's range, and the position of its bytes in the log.
-fn each_piece<E>(log: io.File, upload: Upload, visit: fn(Range, Int) fails E | io.Error)
-    fails E | io.Error {
   var position = 0
   while position < upload.log_size {
-    piece = decode_header(read_bytes(log, position, header_size)) else fail log.error(:changed)
-    visit(piece, position + header_size)
+    piece = read_header(log, position)
+    whole.write_at_yielding(piece.start, read_bytes(log, position + header_size, piece.size()))
     position += header_size + piece.size()
-
-    // A large log takes seconds, and the other clients mustn't wait for it.
-    if not tasks.yield_now() { fail log.error(:canceled) }
   }
 }
 
+// Returns the range of the piece at this position.
+fn read_header(log: io.File, position: Int) -> Range {
+  claim every contents: List<u8> {
+    if succeeds and io.holds(log.name, contents) {
+      0 <= position <= contents.size - 16
+        and result.start == number_at(contents, position)
+        and result.end == number_at(contents, position + 8)
+    }
+  }
+
+  // A large log takes seconds, and the other clients mustn't wait for it.
+  if not tasks.yield_now() { fail log.error(:canceled) }
+  decode_header(read_bytes(log, position, header_size)) else fail log.error(:changed)
+}
+
 fn decode_header(header: [u8]) -> Range? {
+  claim if result is some(piece) {
+    piece.start == number_at(header, 0) and piece.end == number_at(header, 8)
+  }
+
   start = try Offset.of(try header.be64(0))
   end = try Offset.of(try header.be64(8))
   if 0 < end - start <= spread.max_chunk_size { Range { start, end } } else { none }
