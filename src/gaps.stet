@@ -58,7 +58,7 @@ pub fn Gaps.missing_in(self, range: Range) -> List<Range> {
     covers(result, at) == (range.start <= at < range.end and @has(at))
   }
 
-  claim every part in result { range.start <= part.start and part.end <= range.end }
+  claim every part in result { range.start <= part.start < part.end <= range.end }
 
   var parts = List<Range>()
   for gap in @ranges {

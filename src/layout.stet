@@ -1,6 +1,7 @@
 // What the bytes of a log mean, for the claims in pieces.stet. None of this is built, and it shares
 // no code with what reads and writes a log.
-import ./spread { Chunk }
+import ./gaps { covers, Gaps }
+import ./spread { Chunk, Offset, Range }
 
 pub spec fn number_at(log: [u8], position: Int) -> Int {
   claim result >= 0
@@ -72,4 +73,115 @@ pub proof fn difference_contradicts(chunk: Chunk, log: [u8], position: Int, star
   prove if not contradicts(chunk, log, position) {
     every at in start..end { chunk_has(chunk, at, log[shift + at]) }
   }
+}
+
+// ## Adding to a log
+
+// Whether the log is whole pieces, with a byte for each offset that isn't in a gap, and no others.
+pub spec fn matches_gaps(log: [u8], gaps: Gaps, size: Int) -> Bool {
+  is_whole(log, 0) and every at: Int {
+    (any byte: u8 { has_byte(log, 0, at, byte) }) == (0 <= at < size and not gaps.has(at))
+  }
+}
+
+// Whether these pieces are the chunk's bytes for these ranges, and nothing else.
+pub spec fn are_pieces_for(pieces: [u8], ranges: [Range], chunk: Chunk) -> Bool {
+  is_whole(pieces, 0) and every at: Int {
+    every byte: u8 {
+      has_byte(pieces, 0, at, byte) == (covers(ranges, at) and chunk_has(chunk, at, byte))
+    }
+  }
+}
+
+// Each chunk that's added keeps a log in step with the gaps. The log then has every byte that it
+// had, and every byte of the chunk, and no others.
+pub proof fn chunk_keeps_log_exact(log: [u8], gaps: Gaps, chunk: Chunk, pieces: [u8]) {
+  require matches_gaps(log, gaps, chunk.manifest.size)
+  require not contradicts(chunk, log, 0)
+  require are_pieces_for(pieces, gaps.ranges, chunk)
+
+  claim every at: Int {
+    every byte: u8 {
+      has_byte(log + pieces, 0, at, byte)
+        == (has_byte(log, 0, at, byte) or chunk_has(chunk, at, byte))
+    }
+  }
+
+  claim matches_gaps(log + pieces, gaps.without(chunk.range), chunk.manifest.size)
+
+  joined_logs(log, pieces, 0)
+  prove every at in chunk.range.start..chunk.range.end {
+    has_byte(log + pieces, 0, at, chunk.bytes[at - chunk.range.start])
+  }
+}
+
+// And a new upload starts out that way.
+pub proof fn empty_log_is_exact(size: Offset) { claim matches_gaps([], Gaps(size), size) }
+
+proof fn joined_logs(a: [u8], b: [u8], position: Int) {
+  require is_whole(a, position) and is_whole(b, 0)
+  decreases a.size - position
+
+  claim is_whole(a + b, position)
+  claim every at: Int {
+    every byte: u8 {
+      has_byte(a + b, position, at, byte)
+        == (has_byte(a, position, at, byte) or has_byte(b, 0, at, byte))
+    }
+  }
+
+  if has_piece_at(a, position) {
+    prove number_at(a + b, position) == number_at(a, position)
+    prove number_at(a + b, position + 8) == number_at(a, position + 8)
+    joined_logs(a, b, piece_end(a, position))
+  } else {
+    later_log(a, b, 0)
+  }
+}
+
+proof fn later_log(a: [u8], b: [u8], position: Int) {
+  require 0 <= position
+  decreases b.size - position
+
+  claim is_whole(a + b, a.size + position) == is_whole(b, position)
+  claim every at: Int {
+    every byte: u8 {
+      has_byte(a + b, a.size + position, at, byte) == has_byte(b, position, at, byte)
+    }
+  }
+
+  prove number_at(a + b, a.size + position) == number_at(b, position)
+  prove number_at(a + b, a.size + position + 8) == number_at(b, position + 8)
+
+  if has_piece_at(b, position) { later_log(a, b, piece_end(b, position)) }
+}
+
+pub spec fn piece_for(part: Range, chunk: Chunk) -> [u8] {
+  require chunk.range.start <= part.start and part.end <= chunk.range.end
+
+  big_endian_bytes(part.start, 8)
+    + big_endian_bytes(part.end, 8)
+    + chunk.bytes[part.start - chunk.range.start..part.end - chunk.range.start]
+}
+
+pub proof fn one_more_piece(pieces: [u8], parts: [Range], part: Range, chunk: Chunk) {
+  require are_pieces_for(pieces, parts, chunk)
+  require chunk.range.start <= part.start < part.end <= chunk.range.end
+
+  claim are_pieces_for(pieces + piece_for(part, chunk), parts + [part], chunk)
+
+  spec piece = piece_for(part, chunk)
+  prove piece[0..8] == big_endian_bytes(part.start, 8)
+    and piece[8..16] == big_endian_bytes(part.end, 8)
+  prove number_at(piece, 0) == part.start and number_at(piece, 8) == part.end
+  prove has_piece_at(piece, 0) and piece_end(piece, 0) == piece.size
+  prove is_whole(piece, piece.size)
+  prove every at: Int {
+    every byte: u8 {
+      has_byte(piece, 0, at, byte) == piece_has(piece, 0, at, byte)
+    }
+  }
+
+  prove are_pieces_for(piece, [part], chunk)
+  joined_logs(pieces, piece, 0)
 }

@@ -7,7 +7,7 @@
 // Only the first `upload.log_size` bytes of a log count. Any more were never acknowledged.
 import io
 import tasks
-import ./layout { contradicts, has_byte, is_whole, number_at }
+import ./layout { are_pieces_for, contradicts, has_byte, is_whole, matches_gaps, number_at }
 import ./refusal { Refusal }
 import ./spread { Chunk, Offset, Range }
 import ./state { Upload }
@@ -30,7 +30,46 @@ pub fn add_chunk(path: Path, upload: Upload, chunk: Chunk) -> Size {
     io.Appender.add never called and io.Appender.cut_to never called
   }
 
-  claim if succeeds { io.Appender.add returned _ }
+  // Nothing changes if the chunk differs from a byte that's held, and it's only refused if it does.
+  claim before io.Appender.cut_to(_, _) {
+    every contents: List<u8> {
+      if is_log(path.display(), upload, contents)
+          and matches_gaps(contents[..upload.log_size], upload.gaps, upload.manifest.size) {
+        not contradicts(chunk, contents[..upload.log_size], 0)
+      }
+    }
+  }
+
+  claim every contents: List<u8> {
+    if fails Refusal(_) and is_log(path.display(), upload, contents) {
+      contradicts(chunk, contents[..upload.log_size], 0)
+    }
+  }
+
+  // The part of the log that counts is kept, and the chunk's missing bytes go straight after it.
+  // `layout.chunk_keeps_log_exact` says what the log then holds.
+  claim never uses files except [
+    files.read,
+    io.open_appender,
+    io.Appender.cut_to,
+    io.Appender.add,
+    io.Appender.sync,
+  ]
+  claim before io.open_appender(opened, _, _, _) { opened == path }
+  claim before io.Appender.cut_to(_, size) {
+    size == upload.log_size and io.Appender.add never called
+  }
+
+  claim before io.Appender.add(log, pieces) {
+    io.Appender.cut_to returned _
+      and log.size == upload.log_size
+      and are_pieces_for(pieces, upload.gaps.ranges, chunk)
+  }
+
+  claim if succeeds {
+    any io.Appender.add(_, pieces) returned _ { result == upload.log_size + pieces.size }
+  }
+
   claim if succeeds {
     after io.Appender.add(_, _) returned _ { io.Appender.sync returned _ }
   }
@@ -46,11 +85,23 @@ pub fn add_chunk(path: Path, upload: Upload, chunk: Chunk) -> Size {
 }
 
 fn encode(parts: [Range], chunk: Chunk) -> List<u8> {
+  proved require every part in parts {
+    chunk.range.start <= part.start < part.end <= chunk.range.end
+  }
+
+  claim are_pieces_for(result, parts, chunk)
+
   var pieces = List<u8>()
-  for part in parts {
+  for done, part in parts {
+    invariant are_pieces_for(pieces, parts[..done], chunk)
+
+    spec earlier = pieces
+    proof layout.one_more_piece(pieces, parts[..done], part, chunk)
     pieces.put_be64(u64(part.start))
     pieces.put_be64(u64(part.end))
     pieces.extend(chunk.bytes_in(part))
+    prove pieces == earlier + layout.piece_for(part, chunk)
+    prove parts[..done + 1] == parts[..done] + [part]
   }
 
   pieces
