@@ -106,6 +106,17 @@ pub fn Folder.publish(self, upload: Upload) -> Bool {
 }
 
 fn Folder.assemble(self, upload: Upload, whole: Path) {
+  // The file is made from the upload's own log, and is synced after its last write.
+  claim before pieces.assemble(log, assembled, file) {
+    assembled == upload and log.name == @log_path(upload).display() and file.name == whole.display()
+  }
+
+  claim if succeeds { upload.log_size == 0 or pieces.assemble returned _ }
+  claim before io.File.write_at_yielding(_, _, _) { io.File.sync never called }
+  claim if succeeds {
+    any io.File.sync(file) returned _ { file.name == whole.display() }
+  }
+
   io.remove(whole)  // What an earlier try left may have been in a failed sync.
   file = io.create_new(whole, replacing: none)
 
@@ -146,6 +157,19 @@ fn has_checksum(path: Path, manifest: Manifest) -> Bool {
 
 // Compares a late chunk with the finished file, unless the staff have taken that away.
 pub fn Folder.check_against_finished(self, chunk: Chunk) {
+  claim never uses files except [files.read]
+  claim every contents: List<u8> {
+    path = @finished_path(chunk.manifest)
+    if io.holds(path.display(), contents) and contents.size == chunk.manifest.size {
+      agrees = contents[chunk.range.start..chunk.range.end] == chunk.bytes
+      if succeeds {
+        agrees or io.exists(path) returned false
+      } else if fails Refusal(_) {
+        not agrees
+      }
+    }
+  }
+
   path = @finished_path(chunk.manifest)
   if not io.exists(path) { return }
   held =

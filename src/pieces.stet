@@ -163,10 +163,41 @@ fn check_agreement(log: io.File, upload: Upload, chunk: Chunk) {
   }
 }
 
+spec fn was_written(at: Int, byte: u8) -> Bool {
+  any io.File.write_at_yielding(_, start, bytes) returned _ {
+    start <= at < start + bytes.size and bytes[at - start] == byte
+  }
+}
+
 // Writes each piece at its own offset in `whole`.
 pub fn assemble(log: io.File, upload: Upload, whole: io.File) {
+  // It writes every byte that the log holds, and no other.
+  claim never uses files except [files.read, io.File.write_at_yielding]
+  claim before io.File.write_at_yielding(file, _, _) { file.name == whole.name }
+  claim every contents: List<u8> {
+    if succeeds and is_log(log.name, upload, contents) {
+      every at: Int {
+        every byte: u8 {
+          was_written(at, byte) == has_byte(contents[..upload.log_size], 0, at, byte)
+        }
+      }
+    }
+  }
+
   var position = 0
   while position < upload.log_size {
+    invariant every contents: List<u8> {
+      if is_log(log.name, upload, contents) {
+        counted = contents[..upload.log_size]
+        is_whole(counted, position) and every at: Int {
+          every byte: u8 {
+            has_byte(counted, 0, at, byte)
+              == (was_written(at, byte) or has_byte(counted, position, at, byte))
+          }
+        }
+      }
+    }
+
     piece = read_header(log, position)
     whole.write_at_yielding(piece.start, read_bytes(log, position + header_size, piece.size()))
     position += header_size + piece.size()

@@ -99,6 +99,11 @@ fn receive(folder: Folder, chunk: Chunk) -> Reply {
 
   claim if succeeds and result is :stored { record_arrival(chunk, _) returned _ }
 
+  // No chunk is accepted without being compared with what's held.
+  claim if succeeds {
+    pieces.add_chunk(chunk: chunk) returned _ or Folder.check_against_finished(_, chunk) returned _
+  }
+
   // It's written to the log of its own file's upload.
   claim before pieces.add_chunk(path, upload, added) {
     added == chunk and is_current(upload, chunk.manifest) and path == folder.log_path(upload)
