@@ -193,6 +193,8 @@ pub fn Folder.remove_strays(self, ids_in_use: fn() -> Set<Text>) {
   names = io.list_names(@incoming)
   ids = ids_in_use()
   for name in names {
-    if not ids.has(name.trim_suffix(".whole")) { io.remove("{@incoming}/{name}") }
+    if not ids.has(name.trim_suffix(".whole")) { @remove_stray(name) }
   }
 }
+
+fn Folder.remove_stray(self, name: Str) { io.remove("{@incoming}/{name}") }

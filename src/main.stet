@@ -54,6 +54,7 @@ claim before Folder.remove_log(_, upload) inside uploads.in_turn {
 claim never uses State.mark_saved except [uploads.mark_saved]
 claim never uses State.discard except [uploads.forget]
 claim never uses State.record_arrival except [uploads.record_arrival]
+claim never uses Folder.remove_stray except [sweep.remove_strays]
 claim never uses Upload.is_abandoned except [uploads.tidy]
 
 claim never uses saved_state.Database.change except [
@@ -72,7 +73,7 @@ claim never uses files except [
   pieces.add_chunk,
   Folder.publish,
   Folder.remove_log,
-  Folder.remove_strays,
+  Folder.remove_stray,
 ]
 
 data Options is cli.Cli {

@@ -305,6 +305,24 @@ test "a start removes stray partial files, and finishes a save with no client's 
   })
 }
 
+test "an upload that starts during a sweep isn't taken for a stray" {
+  with_server(() => {
+    kill()
+    for index in 0..3 {
+      write_file("data/incoming/stray-{index}", "no upload has this")
+    }
+
+    simulate(only: [], () => {
+      start([])
+      reply = write_bytes("ann", cover.announce() + cover.chunk(0, "01234"), 1s)
+      expect replies_in(reply.bytes()) == ["gaps 0..10", "stored"]
+    })
+
+    expect count_files_containing("no upload has this") == 0
+    expect send("ann", cover.chunk(5, "56789")) == "saved"
+  })
+}
+
 test "an upload whose pieces were deleted is dropped, and its gaps aren't misreported" {
   with_server(() => {
     expect send("ann", cover.announce()) == "gaps 0..10"

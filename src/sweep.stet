@@ -1,15 +1,18 @@
 // The work that no client asks for: finishing saves that were interrupted, and clearing away
 // abandoned uploads. It runs at each start and then hourly, so whatever fails is tried again.
+import io
 import tasks
+import server/saved_state
 import ./folder { Folder }
 import ./refusal { Refusal }
-import ./state { database }
+import ./spread { RevisionKey }
+import ./state { database, State }
 import ./uploads
 
 pub fn run(folder: Folder) {
   loop {
     tidy_uploads(folder)
-    folder.remove_strays(ids_in_use) catch e { Log.line("can't remove stray files: {e}") }
+    remove_strays(folder) catch e { Log.line("can't remove stray files: {e}") }
     if tasks.sleep(1h) is not :woke { return }
   }
 }
@@ -26,6 +29,23 @@ fn tidy_uploads(folder: Folder) {
   }
 }
 
+fn remove_strays(folder: Folder) {
+  // A file is only removed if no upload had its id, in the state as it was after the listing.
+  claim before saved_state.Database.state(_) { io.list_names returned _ }
+  claim before Folder.remove_stray(_, name) {
+    last saved_state.Database<State>.state returned stored
+      and every key: RevisionKey { stored.uploads.row(key)?.id != name.trim_suffix(".whole") }
+  }
+
+  folder.remove_strays(ids_in_use)
+}
+
 fn ids_in_use() -> Set<Text> {
-  Set.of(database.state().uploads.all().map(row => row.value().id))
+  claim last saved_state.Database<State>.state returned stored and every key: RevisionKey {
+    if stored.uploads.row(key) is some(upload) { result.has(upload.id) }
+  }
+
+  var ids = Set<Text>()
+  for row in database.state().uploads.all() { ids.add(row.value().id) }
+  ids
 }
