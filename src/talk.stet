@@ -19,11 +19,22 @@ pub const options: listener.Options = listener.Options {
 }
 
 pub fn handle_connection(edit connection: listener.Connection, folder: Folder) {
+  // A request is only carried out once all of its frame has arrived.
+  claim before respond(_, body) { last read_frame returned some(whole) and whole == body }
+  claim never uses listener.Connection.read_exact except [read_frame]
+
+  // The client is sent the answer to its latest frame.
+  claim before listener.Connection.send(_, bytes) {
+    last Reply.frame(reply) returned framed
+      and framed == bytes
+      and ((last respond returned answer and answer == reply)
+        or (last read_frame returned none and reply is :refused(:bad_frame)))
+  }
+
   loop {
     connection.mark_idle()  // A shutdown doesn't wait for a connection that is between requests.
-    size = connection.read_exact(4).be32(0) else panic("four bytes were read")
-    reply: Reply = if size <= protocol.max_body_size {
-      respond(folder, connection.read_exact(size))
+    reply: Reply = if read_frame(edit connection) is some(body) {
+      respond(folder, body)
     } else {
       :refused(:bad_frame)
     }
@@ -36,7 +47,20 @@ pub fn handle_connection(edit connection: listener.Connection, folder: Folder) {
   }
 }
 
+// Returns the next frame's body, or none if it's too long.
+fn read_frame(edit connection: listener.Connection) -> List<u8>? {
+  claim if succeeds and result is some(body) {
+    connection.consumed == old connection.consumed + big_endian_bytes(body.size, 4) + body
+  }
+
+  size = connection.read_exact(4).be32(0) else panic("four bytes were read")
+  if size <= protocol.max_body_size { connection.read_exact(size) } else { none }
+}
+
 fn respond(folder: Folder, body: [u8]) -> Reply {
+  claim before uploads.run(_, request) { protocol.parse(body) returned request }
+  claim result is :refused(_) or uploads.run returned result
+
   uploads.run(folder, protocol.parse(body)) catch e {
     match e {
       Refusal(reason) => :refused(reason)
