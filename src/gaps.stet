@@ -29,17 +29,26 @@ pub fn Gaps.is_empty(self) -> Bool {
   @ranges.is_empty()
 }
 
+pub spec fn Gaps.is_split_by(self, range: Range) -> Bool {
+  any gap in @ranges { gap.start < range.start and range.end < gap.end }
+}
+
 // The gaps that are left once these bytes have arrived.
 pub fn Gaps.without(self, arrived: Range) -> Gaps {
   claim every at: Int {
     result.has(at) == (@has(at) and not (arrived.start <= at < arrived.end))
   }
 
+  // There are only more gaps than before if the range was in the middle of one.
+  claim if not @is_split_by(arrived) { result.ranges.size <= @ranges.size }
+
   // An empty range would cut a gap into two that touch.
   if arrived.size() == 0 { return self }
 
   var left = List<Range>()
-  for gap in @ranges {
+  for done, gap in @ranges {
+    invariant if not @is_split_by(arrived) { left.size <= done }
+
     if gap.start < arrived.start {
       left.push(Range { start: gap.start, end: min(gap.end, arrived.start) })
     }

@@ -1,4 +1,13 @@
-// These tests break each rule in `State.rules` on purpose, which the requests never do.
+// Tests that edit the state directly.
+import bytes
+import io
+import server/rules
+import server/scenarios { run_command, start }
+import ./client { Draft, draft, send }
+import ./main
+
+// ## Rules
+// These break each rule that `State.rules` tests, which the requests never do.
 
 const first = Manifest { name: "cover", revision: 1, size: 0, checksum: [1; 32] }
 const second = Manifest { ..first, revision: 2 }
@@ -45,4 +54,106 @@ test "only a complete upload of the same file becomes saved" {
   ] {
     expect not is_allowed(state => state.saved.put(manifest.key(), manifest))
   }
+}
+
+// ## Limits
+// It takes minutes to reach a limit by requests, as slow/largest.py does. So these scenes start the
+// real server on data that's one short of it.
+
+type Seed = many_uploads | many_gaps
+
+fn with_seeded_server(seed: Seed, scene: fn()) {
+  scenarios.run(
+    main.main,
+    autostart: false,
+    settings: ["--listen", "127.0.0.1:8090"],
+    other_programs: _ => {
+      with saved_state.Store = database.open_in("data") {
+        match seed {
+          :many_uploads => seed_uploads()
+          :many_gaps => seed_sieve()
+        }
+
+        database.close()
+      }
+
+      0
+    },
+    () => {
+      expect run_command("", program: "seed").exit_code == 0
+      start([])
+      scene()
+    },
+  )
+}
+
+fn seed_uploads() {
+  database.change(rules.no_caller(), (state, tx) => {
+    for revision in u32(0)..9_999 {
+      state.announce(Manifest { ..third, name: "other", revision }, tx.new_id(), tx.now)
+    }
+  })
+}
+
+test "the 10,001st unfinished upload has to wait until another is finished" with scenarios {
+  with_seeded_server(:many_uploads, () => {
+    (fits, extra) = (draft("cover", 1, "ab"), draft("cover", 2, "cd"))
+    expect send("ann", fits.announce()) == "gaps 0..2"
+    expect send("bo", extra.announce()) == "refused 5 try_later"
+    expect send("bo", extra.ask()) == "refused 6 not_announced"
+
+    // Those that are under way carry on.
+    expect send("ann", fits.announce()) == "gaps 0..2"
+    expect send("ann", fits.chunk(0, "a")) == "stored"
+    expect send("ann", fits.chunk(1, "b")) == "saved"
+    expect send("bo", extra.announce()) == "gaps 0..2"
+  })
+}
+
+// This is saved just as a `Gaps` is, which would take too long to split 65,534 times.
+data SavedGaps { ranges: List<Range> }
+
+const sieve = Draft { name: "sieve", revision: 1, size: 200_000, checksum: [1; 32] }
+
+// Stores `sieve` with its first 65,534 odd bytes, which leaves 65,535 gaps.
+fn seed_sieve() {
+  var ranges = List<Range>(), log = List<u8>(), row = List<u8>()
+  for at in 1..131_068 by 2 {
+    ranges.push(Range { start: at - 1, end: at })
+    log.put_be64(u64(at))
+    log.put_be64(u64(at + 1))
+    log.push('x')
+  }
+
+  ranges.push(Range { start: 131_068, end: 200_000 })
+  bytes.write_row(SavedGaps { ranges }, edit row) catch _ { panic("a list of gaps is shallow") }
+  gaps = bytes.read_row<Gaps>(row) else panic("these gaps are valid")
+  manifest = Manifest { name: "sieve", revision: 1, size: 200_000, checksum: [1; 32] }
+  io.make_folders("data/incoming")
+  io.save("data/incoming/sieve", log)
+  database.change(rules.no_caller(), (state, tx) => {
+    state.uploads.put(manifest.key(), Upload {
+      id: "sieve",
+      manifest,
+      gaps,
+      log_size: log.size,
+      last_active: tx.now,
+    })
+  })
+}
+
+test "a chunk that would make the 65,537th gap is refused until another is filled" with scenarios {
+  with_seeded_server(:many_gaps, () => {
+    expect send("ann", sieve.chunk(150_000, "x")) == "stored"
+    expect send("ann", sieve.chunk(160_000, "wrong")) == "refused 9 too_many_gaps"
+    gaps = send("ann", sieve.ask())
+    expect gaps.count("..") == 65_536
+    expect gaps.last_bytes(45) == " 131066..131067 131068..150000 150001..200000"
+
+    // A gap can still be shortened, or filled.
+    expect send("ann", sieve.chunk(150_001, "x")) == "stored"
+    expect send("ann", sieve.chunk(160_000, "wrong")) == "refused 9 too_many_gaps"
+    expect send("ann", sieve.chunk(0, "x")) == "stored"
+    expect send("ann", sieve.chunk(160_000, "right")) == "stored"
+  })
 }

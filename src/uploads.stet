@@ -3,10 +3,11 @@ import server/rules
 import server/saved_state
 import server/slots
 import ./folder { Folder }
+import ./gaps { Gaps }
 import ./pieces
 import ./protocol { Reply, Request }
 import ./refusal { Refusal }
-import ./spread { Chunk, Manifest }
+import ./spread { Chunk, Manifest, Range }
 import ./state { database, Progress, State, Upload }
 
 const max_gaps = 65_536  // so that the list of them fits in one frame
@@ -109,17 +110,30 @@ fn receive(folder: Folder, chunk: Chunk) -> Reply {
     added == chunk and is_current(upload, chunk.manifest) and path == folder.log_path(upload)
   }
 
+  claim before pieces.add_chunk(_, upload, _) {
+    check_gap_limit(upload.gaps, chunk.range) returned _
+  }
+
   :under_way(upload) = settle(folder, chunk.manifest) else {
     folder.check_against_finished(chunk)
     return :saved
   }
 
-  if upload.gaps.without(chunk.range).ranges.size > max_gaps { fail Refusal.too_many_gaps }
+  check_gap_limit(upload.gaps, chunk.range)
 
   // The bytes go first. A crash between these two steps leaves them in a gap, to be sent again.
   log_size = pieces.add_chunk(folder.log_path(upload), upload, chunk)
   record_arrival(chunk, log_size)
   if settle(folder, chunk.manifest) is :saved { :saved } else { :stored }
+}
+
+fn check_gap_limit(gaps: Gaps, range: Range) {
+  claim fails == (gaps.without(range).ranges.size > 65_536)
+
+  // An upload that's at the limit isn't stuck, since any gap can be filled from either end.
+  claim if gaps.ranges.size <= 65_536 and not gaps.is_split_by(range) { succeeds }
+
+  if gaps.without(range).ranges.size > max_gaps { fail Refusal.too_many_gaps }
 }
 
 fn record_arrival(chunk: Chunk, log_size: Size) {
