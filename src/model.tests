@@ -1,62 +1,73 @@
 // Compares the whole server with a plain model of README.md's rules, on random requests.
-import server/scenarios { close, power_loss, read_file, start, write_bytes }
+import random
+import server/scenarios {
+  close, day, kill, move_clock, power_loss, read_file_bytes, start, wait, write_bytes,
+}
 import ./client { Draft, draft, send }
 import ./main
 
 with scenarios
 
 // There are few of each, so that steps often meet. Both students' files have the same name.
-table Student | contents: Str {
-  ann         | "abcd"
-  bo          | "abyz"
-}
-
+type Student = ann | bo
 type Revision = u32 where it <= 1
-type Place = Int where 0 <= it <= 4
 data Target { student: Student, revision: Revision }
 
-// A chunk has the bytes of `bytes_of`'s file, which may be the wrong one.
 type Step =
   | announce(Target)
   | ask(Target)
-  | chunk(Target, Place, Place, bytes_of: Student)
+  | chunk(Target, offset: Int, bytes: List<u8>)
   | cut_off(Target)
   | restart
-
-type Steps = List<Step> where it.size <= 12
+  | days_pass(Int)
 
 // What the server should know of one revision.
-data Held { owner: Student, bytes: List<u8?> }
-type Model { revisions: Map<u32, Held> = Map() }
+data Held { owner: Student, bytes: List<u8?>, quiet_days: Int = 0 }
+type Model { size: Size, revisions: Map<u32, Held> = Map() }
 
 fn Held.is_complete(self) -> Bool { not @bytes.has(none) }
 
+fn Held.gaps(self) -> List<(Int, Int)> {
+  var gaps = List<(Int, Int)>(), from = 0
+  for at, byte in @bytes {
+    if byte is not none {
+      from = at + 1
+    } else if at == @bytes.size - 1 or @bytes[at + 1] is not none {
+      gaps.push((from, at + 1))
+    }
+  }
+
+  gaps
+}
+
+// The two students' files have the same first half.
+fn Model.contents(self, student: Student) -> List<u8> {
+  List.filled_by(@size, at => u8(at % 251) + if student is :bo and at >= @size / 2 { 1 } else { 0 })
+}
+
+fn Model.draft(self, target: Target) -> Draft {
+  draft("p", target.revision, @contents(target.student))
+}
+
 fn Model.announce(edit self, target: Target) -> Text {
-  _ = @revisions.get_or_insert(target.revision, Held {
-    owner: target.student,
-    bytes: [none, none, none, none],
-  })
+  if not @revisions.has(target.revision) {
+    @revisions[target.revision] = Held { owner: target.student, bytes: List.filled(@size, none) }
+  }
 
   @ask(target)
 }
 
-fn Model.ask(self, target: Target) -> Text {
-  held = @revisions.get(target.revision) else return "refused 6 not_announced"
+fn Model.ask(edit self, target: Target) -> Text {
+  edit held = @revisions.get(target.revision) else return "refused 6 not_announced"
   if held.owner != target.student { return "refused 4 revision_taken" }
   if held.is_complete() { return "saved" }
-
-  var reply = "gaps"
-  for at, byte in held.bytes {
-    if byte is not none { continue }
-    if at == 0 or held.bytes[at - 1] is not none { reply.add(" {at}..") }
-    if at == 3 or held.bytes[at + 1] is not none { reply.add("{at + 1}") }
-  }
-
-  reply
+  held.quiet_days = 0
+  "gaps" + held.gaps().map(((from, to)) => " {from}..{to}").join("")
 }
 
 fn Model.chunk(edit self, target: Target, offset: Int, bytes: [u8]) -> Text {
-  if @ask(target).starts_with("refused") { return @ask(target) }
+  status = @ask(target)
+  if status.starts_with("refused") { return status }
   var held = copy @revisions[target.revision]
   for i, byte in bytes {
     if held.bytes[offset + i] is some(earlier) and earlier != byte {
@@ -68,25 +79,27 @@ fn Model.chunk(edit self, target: Target, offset: Int, bytes: [u8]) -> Text {
 
   @revisions[target.revision] = held
   if not held.is_complete() { return "stored" }
-  if held.bytes.filter_map(byte => byte) == target.student.contents.bytes { return "saved" }
+  if held.bytes.filter_map(byte => byte) == @contents(target.student) { return "saved" }
   _ = @revisions.swap_remove(target.revision)
   "refused 10 bad_checksum"
 }
 
-fn Target.draft(self) -> Draft { draft("p", @revision, @student.contents) }
+fn Model.pass_days(edit self, days: Int) {
+  for _, edit held in @revisions { held.quiet_days += days }
+  @revisions.retain((_, held) => held.is_complete() or held.quiet_days < 30)
+}
 
 fn take_step(edit model: Model, connection: Str, step: Step) {
   match step {
     :announce(target) =>
-      expect send(connection, target.draft().announce()) == model.announce(target)
-    :ask(target) => expect send(connection, target.draft().ask()) == model.ask(target)
-    :chunk(target, a, b, bytes_of) => {
-      (offset, bytes) = (min(a, b), bytes_of.contents.bytes[min(a, b)..max(a, b)])
-      expect send(connection, target.draft().chunk(u64(offset), bytes))
-        == model.chunk(target, offset, bytes)
-    }
+      expect send(connection, model.draft(target).announce()) == model.announce(target)
+    :ask(target) => expect send(connection, model.draft(target).ask()) == model.ask(target)
+    :chunk(target, offset, bytes) => expect send(
+      connection,
+      model.draft(target).chunk(u64(offset), bytes),
+    ) == model.chunk(target, offset, bytes)
     :cut_off(target) => {
-      whole = target.draft().chunk(0, target.student.contents)
+      whole = model.draft(target).chunk(0, model.contents(target.student))
       _ = write_bytes(connection, whole[..whole.size - 1], 100ms)
       close(connection)
     }
@@ -94,19 +107,113 @@ fn take_step(edit model: Model, connection: Str, step: Step) {
       power_loss()
       start([])
     }
+    :days_pass(days) => {
+      kill()
+      move_clock(day * days)
+      start([])
+      wait(1s)
+      model.pass_days(days)
+    }
   }
 }
 
-test "the server agrees with the model" (steps: Steps) {
+fn expect_finished_files(model: Model) {
+  for revision in u32(0)..2 {
+    held = model.revisions.get(revision)
+    saved: List<u8>? = if held is some(all) and all.is_complete() {
+      model.contents(all.owner)
+    } else {
+      none
+    }
+
+    expect read_file_bytes("data/spreads/p/r{revision}-p") == saved
+  }
+}
+
+// Takes the steps, and then has each upload's owner send just what's missing.
+fn compare(size: Size, steps: [Step]) {
   scenarios.run(main.main, settings: ["--listen", "127.0.0.1:8090"], () => {
-    var model = Model {}
+    var model = Model { size }
     take_step(edit model, "first", :announce(Target { student: :ann, revision: 0 }))
     for index, step in steps { take_step(edit model, "step-{index}", step) }
+    expect_finished_files(model)
 
     for revision in u32(0)..2 {
-      held = model.revisions.get(revision)
-      saved: Text? = if held is some(all) and all.is_complete() { all.owner.contents } else { none }
-      expect read_file("data/spreads/p/r{revision}-p") == saved
+      held = copy model.revisions.get(revision) else continue
+      target = Target { student: held.owner, revision }
+      take_step(edit model, "last", :ask(target))
+      for (from, to) in held.gaps() {
+        take_step(edit model, "last", :chunk(target, from, model.contents(held.owner)[from..to]))
+      }
     }
+
+    expect_finished_files(model)
   })
+}
+
+// ## Short runs on files of four bytes, which shrink well when they fail
+
+type Place = Int where 0 <= it <= 4
+
+// A chunk has the bytes of `bytes_of`'s file, which may be the wrong one.
+type SmallStep =
+  | announce(Target)
+  | ask(Target)
+  | chunk(Target, Place, Place, bytes_of: Student)
+  | cut_off(Target)
+  | restart
+
+type SmallSteps = List<SmallStep> where it.size <= 12
+
+fn SmallStep.step(self) -> Step {
+  match self {
+    :announce(target) => :announce(target)
+    :ask(target) => :ask(target)
+    :chunk(target, a, b, bytes_of) =>
+      :chunk(target, min(a, b), Model { size: 4 }.contents(bytes_of)[min(a, b)..max(a, b)])
+    :cut_off(target) => :cut_off(target)
+    :restart => :restart
+  }
+}
+
+test "the server agrees with the model" (steps: SmallSteps) {
+  compare(4, steps.map(step => step.step()))
+}
+
+// ## Long runs on larger files
+
+// Most chunks are short, so that a long one spans many pieces. Some have one wrong byte.
+fn random_chunk(edit rng: random.Rng, size: Size, target: Target) -> Step {
+  offset = rng.below(size)
+  longest = if rng.below(5) == 0 { size } else { size / 20 + 1 }
+  end = min(offset + rng.below(longest + 1), size)
+  var bytes = copy Model { size }.contents(target.student)[offset..end]
+  if bytes.size > 0 and rng.below(6) == 0 { bytes[rng.below(bytes.size)] = 0xff }
+  :chunk(target, offset, bytes)
+}
+
+fn random_step(edit rng: random.Rng, size: Size) -> Step {
+  // Ann mostly sends revision 0, and Bo revision 1.
+  revision = rng.below(2)
+  target = Target {
+    student: Student.all[if rng.below(8) == 0 { 1 - revision } else { revision }],
+    revision: u32(revision),
+  }
+
+  match rng.below(40) {
+    0 => :restart
+    1 => :days_pass([1, 15, 29, 30][rng.below(4)])
+    2 => :cut_off(target)
+    3..=6 => :announce(target)
+    7..=10 => :ask(target)
+    else => random_chunk(edit rng, size, target)
+  }
+}
+
+test "the server agrees with the model over 80 steps, on files of up to 9,000 bytes" (seed: u64) {
+  set_time_limit(120s)
+  var rng = random.new(seed), steps = List<Step>()
+  size = 1 + rng.below([30, 600, 9_000][rng.below(3)])
+  for _ in 0..80 { steps.push(random_step(edit rng, size)) }
+  compare(size, steps)
 }
