@@ -1,7 +1,8 @@
 // These scenes run many times, each with a different fault inside `simulate`: a crash, a power
 // loss, a full disk or a failed sync, at each write and sync in turn.
 import server/scenarios {
-  count_files_containing, day, kill, move_clock, power_loss, read_file, set_disk_fault, start, wait,
+  count_files_containing, count_writes_containing, day, kill, move_clock, power_loss, read_file,
+  set_disk_fault, start, wait,
 }
 import ./client { draft, send }
 import ./main
@@ -152,5 +153,16 @@ test "a chunk isn't acknowledged while the disk is full" {
     set_disk_fault(:ok)
     expect send("ann", cover.ask()) == "gaps 0..10"
     expect send("ann", cover.chunk(0, "0123456789")) == "saved"
+  })
+}
+
+// `uploads.mark_active` relies on this to overrule a failed change that did reach the disk.
+test "a request writes its upload's row afresh, even if nothing in it has changed" {
+  with_server(() => {
+    expect send("ann", cover.announce()) == "gaps 0..10"
+    move_clock(day * -1)
+    writes = count_writes_containing("cover.pdf")
+    expect send("ann", cover.ask()) == "gaps 0..10"
+    expect count_writes_containing("cover.pdf") == writes + 1
   })
 }

@@ -71,16 +71,16 @@ pub State is saved_state.Stored {
 
     // This one is only proved, since testing it would walk up to 65,536 gaps at every request.
     if not tx.skips_proof {
-      proved require no_gap_grows(before, after)
+      proved require no_upload_goes_back(before, after)
     }
   }
 }
 
-// A byte that an upload holds is never missing from it again.
-spec fn no_gap_grows(before: State, after: State) -> Bool {
+// A byte that an upload holds is never missing from it again, and nothing brings its expiry closer.
+spec fn no_upload_goes_back(before: State, after: State) -> Bool {
   every key: RevisionKey {
     if before.uploads.row(key) is some(was) and after.uploads.row(key) is some(now) {
-      every at: Int {
+      now.last_active >= was.last_active and every at: Int {
         if now.gaps.has(at) { was.gaps.has(at) }
       }
     }
@@ -143,7 +143,7 @@ pub fn State.mark_active(edit self, manifest: Manifest, now: Moment) {
     if succeeds and key == manifest.key() and not @saved.has(key) {
       (old @uploads).get(key) is some(was)
         and was.manifest == manifest
-        and @uploads.get(key) == Upload { ..was, last_active: now }
+        and @uploads.get(key) == Upload { ..was, last_active: max(was.last_active, now) }
     } else {
       @uploads.get(key) == (old @uploads).get(key)
     }
@@ -152,7 +152,8 @@ pub fn State.mark_active(edit self, manifest: Manifest, now: Moment) {
   claim succeeds == ((old self).progress(manifest) succeeds)
 
   if @progress(manifest) is :under_way(upload) {
-    @uploads.put(manifest.key(), Upload { ..upload, last_active: now })
+    // A clock that's behind, as after a flat battery, mustn't make the upload look abandoned.
+    @uploads.put(manifest.key(), Upload { ..upload, last_active: max(upload.last_active, now) })
   }
 }
 
