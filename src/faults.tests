@@ -1,5 +1,6 @@
 // These scenes run many times, each with a different fault inside `simulate`: a crash, a power
 // loss, a full disk or a failed sync, at each write and sync in turn.
+import tasks
 import server/scenarios {
   count_files_containing, count_writes_containing, day, kill, move_clock, power_loss, read_file,
   set_disk_fault, start, wait,
@@ -164,5 +165,47 @@ test "a request writes its upload's row afresh, even if nothing in it has change
     writes = count_writes_containing("cover.pdf")
     expect send("ann", cover.ask()) == "gaps 0..10"
     expect count_writes_containing("cover.pdf") == writes + 1
+  })
+}
+
+test "whatever fails, two revisions that are sent at once each keep their own bytes" {
+  contents = ["aaabbb", "cccddd"]
+  drafts = [draft("cover.pdf", 0, contents[0]), draft("cover.pdf", 1, contents[1])]
+  with_server(() => {
+    for own in drafts { expect send("before", own.announce()) == "gaps 0..6" }
+    replies = simulate(
+      () => tasks.map_index(2, i => send("student-{i}", drafts[i].chunk(0, contents[i][..3])))
+    )
+
+    cut_power()
+    for i, own in drafts {
+      gaps = send("after", own.ask())
+      if gaps != "gaps 3..6" {
+        expect gaps == "gaps 0..6" and replies[i] != "stored"
+        expect send("after", own.chunk(0, contents[i][..3])) == "stored"
+      }
+
+      expect send("after", own.chunk(3, contents[i][3..])) == "saved"
+      expect read_file("data/spreads/cover.pdf/r{i}-cover.pdf") == contents[i]
+    }
+  })
+}
+
+test "a request that waits a minute for its turn is refused, and counts for nothing" {
+  with_server(() => {
+    expect send("ann", cover.announce()) == "gaps 0..10"
+    set_disk_fault(:slow(25s))
+    replies = tasks.all(
+      () => send("ann", cover.chunk(0, "01234")),
+      () => {
+        wait(1s)
+        reply = send("bo", cover.chunk(5, "56789"))
+        set_disk_fault(:ok)
+        reply
+      },
+    )
+
+    expect replies == ("stored", "refused 5 try_later")
+    expect send("ann", cover.ask()) == "gaps 5..10"
   })
 }

@@ -2,7 +2,7 @@
 import tasks
 import server/scenarios {
   checkpoint, close, stored_rows, day, hour, kill, move_clock, wait, count_files_containing,
-  power_loss, read_file, remove_file, write_file, send_sigterm, start, write_bytes,
+  power_loss, read_file, read_file_bytes, remove_file, write_file, send_sigterm, start, write_bytes,
 }
 import ./client { Draft, draft, frame, replies_in, send }
 
@@ -334,14 +334,54 @@ test "an upload that starts during a sweep isn't taken for a stray" {
   })
 }
 
-test "an upload whose pieces were deleted is dropped, and its gaps aren't misreported" {
+// ## Damage from outside
+
+// Where the only upload's pieces are.
+fn log_path() -> Text {
+  id = stored_rows("uploads")[0].value.cut_text(`"id":"`).1?.cut('"').0 else panic("no id")
+  "data/incoming/{id}"
+}
+
+fn edit_log(change: fn(edit List<u8>)) {
+  var log = read_file_bytes(log_path()) else panic("no log")
+  change(edit log)
+  write_file(log_path(), log)
+}
+
+test "an upload whose pieces were deleted or cut short is dropped, and its gaps aren't misreported" {
+  is_deleted = each(true, false)
   with_server(() => {
     expect send("ann", cover.announce()) == "gaps 0..10"
     expect send("ann", cover.chunk(0, "01234")) == "stored"
-    id = stored_rows("uploads")[0].value.cut_text(`"id":"`).1?.cut('"').0 else panic("no id")
-    remove_file("data/incoming/{id}")
+    if is_deleted {
+      remove_file(log_path())
+    } else {
+      edit_log(log => { _ = log.pop() })
+    }
 
     expect send("ann", cover.ask()) == "refused 6 not_announced"
+    expect send("ann", cover.announce()) == "gaps 0..10"
+    expect send("ann", cover.chunk(0, "0123456789")) == "saved"
+  })
+}
+
+test "whichever byte of a log is damaged, a wrong file is never saved" {
+  position = each(0..21)
+  with_server(() => {
+    expect send("ann", cover.announce()) == "gaps 0..10"
+    expect send("ann", cover.chunk(0, "01234")) == "stored"
+    edit_log(log => { log[position] ^= 0x80 })
+
+    // A piece's first 16 bytes are its range, and the log can't be read past a damaged one.
+    reply = send("ann", cover.chunk(5, "56789"))
+    expect reply == if position < 16 { "refused 5 try_later" } else { "refused 10 bad_checksum" }
+    expect read_file(cover_path) is none
+
+    if position < 16 {
+      remove_file(log_path())
+      expect send("ann", cover.ask()) == "refused 6 not_announced"
+    }
+
     expect send("ann", cover.announce()) == "gaps 0..10"
     expect send("ann", cover.chunk(0, "0123456789")) == "saved"
   })
