@@ -29,6 +29,16 @@ def refusal(client, body):
         return str(reason)
 
 
+def gaps_in(is_held):
+    gaps, end = [], 0
+    while (start := is_held.find(0, end)) >= 0:
+        end = is_held.find(1, start)
+        if end < 0:
+            end = len(is_held)
+        gaps.append((start, end))
+    return gaps
+
+
 def resumes_after_a_kill():
     name = "x" * 200  # With this name, a full chunk is the largest of valid frames.
     contents = rng.randbytes(32 * MIB)
@@ -72,6 +82,32 @@ def keeps_many_revisions_apart():
     assert os.listdir("data/incoming") == []
 
 
+def compares_large_overlaps():
+    """Chunks of up to 1 MiB overlap at random, and some have one wrong byte where bytes are held."""
+    contents, is_held = rng.randbytes(24 * MIB), bytearray(24 * MIB)
+    spread = manifest(b"overlaps", 1, len(contents), hashlib.sha256(contents).digest())
+    with server():
+        client = connect()
+        client.request(ANNOUNCE + spread)
+        for _ in range(150):
+            start = rng.randrange(1, len(contents))  # Byte 0 is left for last.
+            data = contents[start:start + rng.choice([rng.randrange(5000), rng.randrange(MIB), MIB])]
+            end = start + len(data)
+            if 1 in is_held[start:end]:
+                wrong = bytearray(data)
+                wrong[rng.choice([is_held.find, is_held.rfind])(1, start, end) - start] ^= 1
+                body = CHUNK + spread + struct.pack(">Q", start) + wrong
+                assert refusal(client, body) == "contradiction"
+                assert client.request(ASK + spread) == gaps_in(is_held)
+            assert client.chunk(spread, start, data) == STORED
+            is_held[start:end] = b"\x01" * len(data)
+            assert client.request(ASK + spread) == gaps_in(is_held)
+
+        pathlib.Path("overlaps").write_bytes(contents)
+        assert client.upload("overlaps", 1) == is_held.count(0)
+        assert pathlib.Path(finished_path("overlaps", 1)).read_bytes() == contents
+
+
 def refuses_oversized_frames_and_chunks():
     with server():
         assert refusal(connect(), CHUNK + bytes(MIB + 256)) == "bad_frame"
@@ -85,4 +121,5 @@ def refuses_oversized_frames_and_chunks():
 
 resumes_after_a_kill()
 keeps_many_revisions_apart()
+compares_large_overlaps()
 refuses_oversized_frames_and_chunks()
