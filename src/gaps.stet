@@ -46,9 +46,7 @@ pub fn Gaps.without(self, arrived: Range) -> Gaps {
   if arrived.size() == 0 { return self }
 
   var left = List<Range>()
-  for done, gap in @ranges {
-    invariant if not @is_split_by(arrived) { left.size <= done }
-
+  for gap in @ranges {
     if gap.start < arrived.start {
       left.push(Range { start: gap.start, end: min(gap.end, arrived.start) })
     }

@@ -131,8 +131,6 @@ proof fn joined_logs(a: [u8], b: [u8], position: Int) {
   }
 
   if has_piece_at(a, position) {
-    prove number_at(a + b, position) == number_at(a, position)
-    prove number_at(a + b, position + 8) == number_at(a, position + 8)
     joined_logs(a, b, piece_end(a, position))
   } else {
     later_log(a, b, 0)
@@ -149,9 +147,6 @@ proof fn later_log(a: [u8], b: [u8], position: Int) {
       has_byte(a + b, a.size + position, at, byte) == has_byte(b, position, at, byte)
     }
   }
-
-  prove number_at(a + b, a.size + position) == number_at(b, position)
-  prove number_at(a + b, a.size + position + 8) == number_at(b, position + 8)
 
   if has_piece_at(b, position) { later_log(a, b, piece_end(b, position)) }
 }
@@ -171,17 +166,12 @@ pub proof fn one_more_piece(pieces: [u8], parts: [Range], part: Range, chunk: Ch
   claim are_pieces_for(pieces + piece_for(part, chunk), parts + [part], chunk)
 
   spec piece = piece_for(part, chunk)
-  prove piece[0..8] == big_endian_bytes(part.start, 8)
-    and piece[8..16] == big_endian_bytes(part.end, 8)
   prove number_at(piece, 0) == part.start and number_at(piece, 8) == part.end
-  prove has_piece_at(piece, 0) and piece_end(piece, 0) == piece.size
-  prove is_whole(piece, piece.size)
   prove every at: Int {
     every byte: u8 {
       has_byte(piece, 0, at, byte) == piece_has(piece, 0, at, byte)
     }
   }
 
-  prove are_pieces_for(piece, [part], chunk)
   joined_logs(pieces, piece, 0)
 }

@@ -93,15 +93,13 @@ fn encode(parts: [Range], chunk: Chunk) -> List<u8> {
 
   var pieces = List<u8>()
   for done, part in parts {
+    // What has been encoded so far reads back as the parts that are done.
     invariant are_pieces_for(pieces, parts[..done], chunk)
 
-    spec earlier = pieces
     proof layout.one_more_piece(pieces, parts[..done], part, chunk)
     pieces.put_be64(u64(part.start))
     pieces.put_be64(u64(part.end))
     pieces.extend(chunk.bytes_in(part))
-    prove pieces == earlier + layout.piece_for(part, chunk)
-    prove parts[..done + 1] == parts[..done] + [part]
   }
 
   pieces
