@@ -7,7 +7,7 @@ import ./gaps { Gaps }
 import ./pieces
 import ./protocol { Reply, Request }
 import ./refusal { Refusal }
-import ./spread { Chunk, Manifest, Range }
+import ./spread { Chunk, Manifest, Range, RevisionKey }
 import ./state { database, Progress, State, Upload }
 
 const max_gaps = 65_536  // so that the list of them fits in one frame
@@ -25,6 +25,13 @@ spec fn is_saved(manifest: Manifest) -> Bool {
   (last saved_state.Database<State>.state returned stored
       and stored.saved.row(manifest.key()) == manifest)
     or any mark_saved(upload) returned _ { upload.manifest == manifest }
+}
+
+// Whether a change has kept every upload, other than the one with this key.
+spec fn drops_none_but(dropped: RevisionKey?, before: State, after: State) -> Bool {
+  every key: RevisionKey {
+    if before.uploads.row(key) is not none and dropped != key { after.uploads.row(key) is not none }
+  }
 }
 
 pub fn run(folder: Folder, request: Request) -> Reply {
@@ -72,6 +79,7 @@ fn mark_active(request: Request) {
 
   database.change(rules.no_caller(), (state, tx) => {
     claim before State.mark_active(_, _, now) { now == old tx.now }
+    claim drops_none_but(none, old state, state)
 
     if request is :announce(manifest) { state.announce(manifest, tx.new_id(), tx.now) }
     state.mark_active(request.manifest(), tx.now)
@@ -144,10 +152,11 @@ fn record_arrival(chunk: Chunk, log_size: Size) {
 
   claim if succeeds { State.record_arrival returned _ }
 
-  database.change(
-    rules.no_caller(),
-    (state, _) => state.record_arrival(chunk.manifest, chunk.range, log_size),
-  )
+  database.change(rules.no_caller(), (state, _) => {
+    claim drops_none_but(none, old state, state)
+
+    state.record_arrival(chunk.manifest, chunk.range, log_size)
+  })
 }
 
 // Returns how far the file has got, after saving it if it's complete, or dropping it if it can
@@ -183,7 +192,11 @@ fn mark_saved(upload: Upload) {
   claim before State.mark_saved(_, saved) { saved == upload }
   claim if succeeds { State.mark_saved returned _ }
 
-  database.change(rules.no_caller(), (state, _) => state.mark_saved(upload))
+  database.change(rules.no_caller(), (state, _) => {
+    claim drops_none_but(upload.manifest.key(), old state, state)
+
+    state.mark_saved(upload)
+  })
 }
 
 // Saves a revision if it's complete, and clears it away if it's abandoned.
@@ -210,5 +223,9 @@ fn forget(upload: Upload) {
   claim before State.discard(_, dropped) { dropped == upload }
   claim if succeeds { State.discard returned _ }
 
-  database.change(rules.no_caller(), (state, _) => state.discard(upload))
+  database.change(rules.no_caller(), (state, _) => {
+    claim drops_none_but(upload.manifest.key(), old state, state)
+
+    state.discard(upload)
+  })
 }
