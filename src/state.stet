@@ -39,19 +39,12 @@ pub const database = saved_state.Database<State>.new()
 pub State is saved_state.Stored {
   // This runs after every change, and nothing is saved if a rule is broken.
   fn rules(before: State, after: State, edit tx: saved_state.Tx) {
-    keeps_manifest = after.uploads.all_changes(before.uploads, (_, was, now) => {
-      was is none or now is none or was?.manifest == now?.manifest
+    is_same_upload = after.uploads.all_changes(before.uploads, (_, was, now) => {
+      was is none or now is none or (was?.manifest == now?.manifest and was?.id == now?.id)
     })
 
-    kept_manifest = tx.keeps_rule("an upload's manifest never changes", keeps_manifest)
-    proved require kept_manifest
-
-    keeps_log = after.uploads.all_changes(before.uploads, (_, was, now) => {
-      was is none or now is none or was?.id == now?.id
-    })
-
-    kept_log = tx.keeps_rule("an upload never moves to another log", keeps_log)
-    proved require kept_log
+    kept_upload = tx.keeps_rule("an upload's manifest and id never change", is_same_upload)
+    proved require kept_upload
 
     saved_are_fixed = after.saved.all_old_rows(before.saved, _ => false)
     kept_saved = tx.keeps_rule("a saved revision is never changed or forgotten", saved_are_fixed)
