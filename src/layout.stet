@@ -166,6 +166,8 @@ pub proof fn one_more_piece(pieces: [u8], parts: [Range], part: Range, chunk: Ch
   claim are_pieces_for(pieces + piece_for(part, chunk), parts + [part], chunk)
 
   spec piece = piece_for(part, chunk)
+
+  // The header reads back as the part's range, so this is one whole piece.
   prove number_at(piece, 0) == part.start and number_at(piece, 8) == part.end
   prove every at: Int {
     every byte: u8 {
