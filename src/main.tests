@@ -316,6 +316,19 @@ test "a start removes stray partial files, and finishes a save with no client's 
   })
 }
 
+test "the sweep leaves the staff's own files, and goes on past what it can't remove" {
+  stray = "data/incoming/{"f".repeat(32)}"
+  with_server(() => {
+    kill()
+    write_file("data/incoming/Ann's photo.jpg", "the only copy")
+    write_file("data/incoming/{"a".repeat(32)}/in a folder.jpg", "the only copy")
+    write_file(stray, "no upload has this")
+    start([])
+    wait(1s)
+    expect (count_files_containing("the only copy"), read_file(stray)) == (2, none)
+  })
+}
+
 test "an upload that starts during a sweep isn't taken for a stray" {
   with_server(() => {
     kill()
