@@ -5,6 +5,7 @@ import server/scenarios {
   power_loss, read_file, read_file_bytes, remove_file, write_file, send_sigterm, start, write_bytes,
 }
 import ./client { Draft, draft, frame, replies_in, send }
+import ./spread { Name }
 
 with scenarios
 
@@ -326,6 +327,27 @@ test "the sweep leaves the staff's own files, and goes on past what it can't rem
     start([])
     wait(1s)
     expect (count_files_containing("the only copy"), read_file(stray)) == (2, none)
+  })
+}
+
+type StaffName = Name where it.size != 32  // One of that size could be an upload's id.
+
+test "no file of the staff's is touched, whatever its name and wherever it is" (name: StaffName) {
+  id = "0123456789abcdef".repeat(2)
+  names = [name, "{name}.whole", "{id}{name}", "{name}{id}", id[1..], id.upper_ascii()]
+  places = ["data/incoming", "data/spreads/cover.pdf"]
+  paths = places.flat_map(place => names.map(own => "{place}/{own}"))
+  with_server(() => {
+    for path in paths { write_file(path, "the only copy") }
+    expect send("ann", cover.announce()) == "gaps 0..10"
+    expect send("ann", cover.chunk(0, "wrong56789")) == "refused 10 bad_checksum"
+    expect send("ann", cover.announce()) == "gaps 0..10"
+    expect send("ann", cover.chunk(0, "0123456789")) == "saved"
+
+    kill()
+    start([])
+    wait(1s)
+    for path in paths { expect read_file(path) == "the only copy" }
   })
 }
 
