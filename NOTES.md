@@ -22,5 +22,6 @@
 - A complete upload that couldn't be saved is never cleared away as abandoned. The save is tried again at each request for it, at each start, and hourly. It needs room for a second copy of the file while it runs.
 - The 30 days go by the machine's clock, including time that the server was off, and are checked at each start and hourly. They run from the latest time that a request saw, so setting the clock back never shortens them. Requests for a different file under the same number don't restart them.
 - An upload whose file in `DATA/incoming` has been deleted or cut short is dropped, and gets `not_announced`. If that file has been changed in some other way, the upload may end in `bad_checksum`, or get `try_later` until the file is deleted.
+- A file in `DATA/incoming` that no upload has is removed only if it's named as the server's are: 32 lowercase hex digits, with or without `.whole`.
 - At most 10,000 uploads can be unfinished at once, and a further announcement gets `try_later`. So does any request for an unfinished upload while nothing can be written to the disk, and one that has waited a minute for others on the same revision.
 - A connection is closed after 5 minutes of silence between frames, 1 minute of silence inside a frame, or 15 minutes on one frame.

@@ -186,15 +186,23 @@ pub fn Folder.remove_log(self, upload: Upload) {
   io.remove(@log_path(upload))
 }
 
-// Removes the files that belong to no upload, which a crash can leave.
+// Removes the files of uploads that are gone, which a crash can leave.
 pub fn Folder.remove_strays(self, ids_in_use: fn() -> Set<Text>) {
   // An upload's row is saved before its files are made. So the files have to be listed first, or a
   // new upload's could be taken for strays.
   names = io.list_names(@incoming)
   ids = ids_in_use()
   for name in names {
-    if not ids.has(name.trim_suffix(".whole")) { @remove_stray(name) }
+    id = name.trim_suffix(".whole")
+    if is_upload_id(id) and not ids.has(id) {
+      @remove_stray(name) catch e { Log.line("can't remove a stray file: {e}") }
+    }
   }
+}
+
+// Whether it's like the ids that `Tx.new_id` makes. Any other file isn't the server's to remove.
+fn is_upload_id(text: Str) -> Bool {
+  text.size == 32 and text.bytes.all(byte => byte is '0'..='9' | 'a'..='f')
 }
 
 fn Folder.remove_stray(self, name: Str) { io.remove("{@incoming}/{name}") }

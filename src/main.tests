@@ -302,18 +302,24 @@ test "a chunk that arrives as its upload is cleared away is either kept or refus
 
 test "a start removes stray partial files, and finishes a save with no client's help" {
   with_server(() => {
+    // These are the names that an upload really had.
+    earlier = draft("index.pdf", 1, "a")
+    expect send("ann", earlier.announce()) == "gaps 0..1"
+    strays = [log_path(), "{log_path()}.whole"]
+    expect send("ann", earlier.chunk(0, "a")) == "saved"
+
     write_file(cover_path, "in the way")
     expect send("ann", cover.announce()) == "gaps 0..10"
     expect send("ann", cover.chunk(0, "0123456789")) == "refused 5 try_later"
 
     kill()
     remove_file(cover_path)
-    write_file("data/incoming/stray", "no upload has this")
+    for stray in strays { write_file(stray, "no upload has this") }
     move_clock(day * 90)
     start([])
     wait(1s)
     expect read_file(cover_path) == "0123456789"
-    expect read_file("data/incoming/stray") is none
+    for stray in strays { expect read_file(stray) is none }
   })
 }
 
@@ -355,7 +361,7 @@ test "an upload that starts during a sweep isn't taken for a stray" {
   with_server(() => {
     kill()
     for index in 0..3 {
-      write_file("data/incoming/stray-{index}", "no upload has this")
+      write_file("data/incoming/{index.hex(32)}", "no upload has this")
     }
 
     simulate(only: [], () => {

@@ -12,7 +12,7 @@ import ./uploads
 pub fn run(folder: Folder) {
   loop {
     tidy_uploads(folder)
-    remove_strays(folder) catch e { Log.line("can't remove stray files: {e}") }
+    remove_strays(folder) catch e { Log.line("can't look for stray files: {e}") }
     if tasks.sleep(1h) is not :woke { return }
   }
 }
