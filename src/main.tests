@@ -285,6 +285,17 @@ test "a request while the clock is wrong doesn't get an upload cleared away soon
   })
 }
 
+test "an upload that starts while the clock is behind outlasts the clock being put right" {
+  with_server(() => {
+    move_clock(day * -365)
+    expect send("first", cover.announce()) == "gaps 0..10"
+    expect send("first", cover.chunk(0, "01")) == "stored"
+    move_clock(day * 365)
+    wait(hour * 2, jumps: 8)
+    expect send("second", cover.ask()) == "gaps 2..10"
+  })
+}
+
 test "a chunk that arrives as its upload is cleared away is either kept or refused" {
   with_server(() => {
     expect send("first", cover.announce()) == "gaps 0..10"
