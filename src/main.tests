@@ -296,6 +296,27 @@ test "an upload that starts while the clock is behind outlasts the clock being p
   })
 }
 
+test "however the clock is set, and whenever, an upload gets its 30 days and no more" {
+  moves = [each(-365, 0, 365), each(-365, 0, 365), each(-365, 0, 365)]
+  has_restart = each(true, false)
+  with_server(() => {
+    move_clock(day * moves[0])
+    expect send("ann", cover.announce()) == "gaps 0..10"
+    move_clock(day * moves[1])
+    expect send("ann", cover.chunk(0, "left beh")) == "stored"
+    wait(day * 15, jumps: 400)
+
+    if has_restart { kill() }
+    move_clock(day * moves[2])
+    if has_restart { start([]) }
+
+    wait(day * 15 - 1m, jumps: 400)
+    expect count_files_containing("left beh") == 1
+    wait(hour * 3, jumps: 8)
+    expect count_files_containing("left beh") == 0
+  })
+}
+
 test "a chunk that arrives as its upload is cleared away is either kept or refused" {
   with_server(() => {
     expect send("first", cover.announce()) == "gaps 0..10"

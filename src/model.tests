@@ -20,6 +20,7 @@ type Step =
   | cut_off(Target)
   | restart
   | days_pass(Int)
+  | clock_moves(days: Int)
 
 // What the server should know of one revision.
 data Held { owner: Student, bytes: List<u8?>, quiet_days: Int = 0 }
@@ -109,10 +110,16 @@ fn take_step(edit model: Model, connection: Str, step: Step) {
     }
     :days_pass(days) => {
       kill()
+      start([])  // so that the last sweep comes just as the days end
+      wait(day * days + 30m, jumps: 24 * days + 1)
+      model.pass_days(days)
+    }
+    // Setting the clock makes no time pass, so the model isn't told.
+    :clock_moves(days) => {
+      kill()
       move_clock(day * days)
       start([])
       wait(1s)
-      model.pass_days(days)
     }
   }
 }
@@ -206,6 +213,7 @@ fn random_step(edit rng: random.Rng, size: Size) -> Step {
     2 => :cut_off(target)
     3..=6 => :announce(target)
     7..=10 => :ask(target)
+    11 => :clock_moves(days: rng.below(800) - 400)
     else => random_chunk(edit rng, size, target)
   }
 }
