@@ -3,6 +3,7 @@
 ## Open questions
 - **What if every byte arrives and the checksum doesn't match?** SPEC.md says that acknowledged bytes are never requested again, but nothing can tell which of them are wrong. The server drops that upload, says so, and the client has to announce it again. That, and an abandoned upload being cleared away, are the only times that the server gives up bytes that it has acknowledged and still has.
 - **What if two students give different files the same revision number?** The first to announce has the number. The other is refused, and has to pick another.
+- **Should time that the server is off count toward an upload's 30 days?** It doesn't, since the server couldn't tell that from a clock that was wrong. So on a machine that's only on in school hours, an abandoned upload keeps its space and its revision number for about four months.
 - **Who may upload?** SPEC.md has no accounts, so anyone who can reach the port may.
 
 ## Rules that must always hold
@@ -20,7 +21,7 @@
 - A chunk for a saved revision is compared with the finished file, and gets `saved` or `contradiction`. The staff may move a finished file away, and it's then still reported as saved.
 - If some other file is already at a finished file's path, it's left alone, and requests for that revision get `try_later` until it's moved.
 - A complete upload that couldn't be saved is never cleared away as abandoned. The save is tried again at each request for it, at each start, and hourly. It needs room for a second copy of the file while it runs.
-- The 30 days go by the machine's clock, including time that the server was off, and are checked at each start and hourly. They run from the latest time that a request saw, so setting the clock back never shortens them. Requests for a different file under the same number don't restart them.
+- The 30 days are counted in whole hours that the server has run, and are checked at each start and hourly. The machine's clock plays no part. Requests for a different file under the same number don't restart them.
 - An upload whose file in `DATA/incoming` has been deleted or cut short is dropped, and gets `not_announced`. If that file has been changed in some other way, the upload may end in `bad_checksum`, or get `try_later` until the file is deleted.
 - A file in `DATA/incoming` that no upload has is removed only if it's named as the server's are: 32 lowercase hex digits, with or without `.whole`.
 - At most 10,000 uploads can be unfinished at once, and a further announcement gets `try_later`. So does any request for an unfinished upload while nothing can be written to the disk, and one that has waited a minute for others on the same revision.

@@ -129,12 +129,8 @@ test "whatever fails, an abandoned upload is either all there or all gone" {
   with_server(() => {
     expect send("before", cover.announce()) == "gaps 0..10"
     expect send("before", cover.chunk(0, "01234")) == "stored"
-    kill()
-    move_clock(day * 31)
-    simulate(() => {
-      start([])
-      wait(1s)
-    })
+    wait(day * 30 + 59m, jumps: 800)
+    simulate(() => wait(2m))
 
     gaps = send("after", cover.announce())
     if gaps != "gaps 5..10" {

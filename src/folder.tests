@@ -9,12 +9,7 @@ fn manifest_for(name: Name, revision: u32) -> Manifest {
 }
 
 test "each upload has a log of its own, even if it's of the same file" (a: u64, b: u64) {
-  upload = Upload {
-    id: a.hex(32),
-    manifest: manifest_for("p", 1),
-    gaps: Gaps(1),
-    last_active: Moment.epoch(),
-  }
+  upload = Upload { id: a.hex(32), manifest: manifest_for("p", 1), gaps: Gaps(1) }
 
   other = Upload { ..upload, id: b.hex(32) }
   expect folder.log_path(upload).is_valid()

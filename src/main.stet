@@ -56,12 +56,14 @@ claim never uses State.discard except [uploads.forget]
 claim never uses State.record_arrival except [uploads.record_arrival]
 claim never uses Folder.remove_stray except [sweep.remove_strays]
 claim never uses Upload.is_abandoned except [uploads.tidy]
+claim never uses uploads.count_hour except [sweep.run]
 
 claim never uses saved_state.Database.change except [
   uploads.mark_active,
   uploads.record_arrival,
   uploads.mark_saved,
   uploads.forget,
+  uploads.count_hour,
 ]
 
 claim never uses files except [

@@ -1,8 +1,9 @@
 // These tests run the real main on a simulated network, disk and clock.
 import tasks
 import server/scenarios {
-  checkpoint, close, stored_rows, day, hour, kill, move_clock, wait, count_files_containing,
-  power_loss, read_file, read_file_bytes, remove_file, write_file, send_sigterm, start, write_bytes,
+  checkpoint, close, set_disk_fault, stored_rows, day, hour, kill, move_clock, wait,
+  count_files_containing, power_loss, read_file, read_file_bytes, remove_file, write_file,
+  send_sigterm, start, write_bytes,
 }
 import ./client { Draft, draft, frame, replies_in, send }
 import ./spread { Name }
@@ -241,8 +242,7 @@ test "an upload is cleared away after 30 quiet days, and a finished file never i
     expect send("ann", second.announce()) == "gaps 0..11"
     expect send("ann", second.chunk(0, "left beh")) == "stored"
 
-    move_clock(day * 30 - hour * 2)
-    wait(hour, jumps: 4)
+    wait(day * 30, jumps: 800)
     expect count_files_containing("left beh") == 1
 
     // Someone else's claim on the number doesn't keep it alive.
@@ -266,9 +266,9 @@ test "any accepted request starts the 30 days again" {
   with_server(() => {
     expect send("first", cover.announce()) == "gaps 0..10"
     expect send("first", cover.chunk(0, "01")) == "stored"
-    move_clock(day * 29)
+    wait(day * 29, jumps: 800)
     _ = send("second", request)
-    move_clock(day * 29)
+    wait(day * 29, jumps: 800)
     wait(hour * 2, jumps: 8)
     expect send("third", cover.ask()) == "gaps 2..10"
   })
@@ -318,12 +318,18 @@ test "however the clock is set, and whenever, an upload gets its 30 days and no 
 }
 
 test "a chunk that arrives as its upload is cleared away is either kept or refused" {
+  delay = 500ms * each(0..8)
   with_server(() => {
     expect send("first", cover.announce()) == "gaps 0..10"
+    wait(day * 30 + 30m, jumps: 800)
     kill()
-    move_clock(day * 31)
+    start([])  // so that the sweep which clears it is exactly an hour away
+    wait(hour - 1s)
+
+    // A slow disk draws the sweep out, so that the chunk comes before, during and after it.
+    set_disk_fault(:slow(1s))
     reply = simulate(only: [], () => {
-      start([])
+      wait(delay)
       send("second", cover.chunk(0, "01"))
     })
 
@@ -344,10 +350,10 @@ test "a start removes stray partial files, and finishes a save with no client's 
     expect send("ann", cover.announce()) == "gaps 0..10"
     expect send("ann", cover.chunk(0, "0123456789")) == "refused 5 try_later"
 
+    wait(day * 90, jumps: 2400)
     kill()
     remove_file(cover_path)
     for stray in strays { write_file(stray, "no upload has this") }
-    move_clock(day * 90)
     start([])
     wait(1s)
     expect read_file(cover_path) == "0123456789"

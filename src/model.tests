@@ -87,7 +87,7 @@ fn Model.chunk(edit self, target: Target, offset: Int, bytes: [u8]) -> Text {
 
 fn Model.pass_days(edit self, days: Int) {
   for _, edit held in @revisions { held.quiet_days += days }
-  @revisions.retain((_, held) => held.is_complete() or held.quiet_days < 30)
+  @revisions.retain((_, held) => held.is_complete() or held.quiet_days <= 30)
 }
 
 fn take_step(edit model: Model, connection: Str, step: Step) {
@@ -209,7 +209,7 @@ fn random_step(edit rng: random.Rng, size: Size) -> Step {
 
   match rng.below(40) {
     0 => :restart
-    1 => :days_pass([1, 15, 29, 30][rng.below(4)])
+    1 => :days_pass([1, 15, 29, 30, 31][rng.below(5)])
     2 => :cut_off(target)
     3..=6 => :announce(target)
     7..=10 => :ask(target)

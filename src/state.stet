@@ -6,7 +6,7 @@ import ./refusal { Refusal }
 import ./spread { Manifest, Range, RevisionKey }
 
 const max_uploads = 10_000
-const abandoned_after = 24h * 30  // longer than any holiday within a school year
+const max_quiet_hours = 24 * 30  // longer than any holiday within a school year
 
 // A revision that has been announced, and isn't saved yet. Its id names the file that holds its
 // bytes, and is never used again, so it can't come upon bytes that an earlier upload left.
@@ -14,15 +14,18 @@ pub data Upload {
   id: Text,
   manifest: Manifest,
   gaps: Gaps,
-  log_size: Size = 0,  // how much of that file counts (see pieces.stet)
-  last_active: Moment,
+  log_size: Size = 0,     // how much of that file counts (see pieces.stet)
+  active_hour: Size = 0,  // what `State.hours_run` was at its last request
 }
 
-// An upload that has all of its bytes is never abandoned, since it's only waiting for the server.
-pub fn Upload.is_abandoned(self, now: Moment) -> Bool {
-  claim result == (now - @last_active >= 24h * 30 and any at: Int { @gaps.has(at) })
+pub Upload is store.Row { removed = ["last_active"] }
 
-  not @gaps.is_empty() and now - @last_active >= abandoned_after
+// An upload that has all of its bytes is never abandoned, since it's only waiting for the server.
+pub fn Upload.is_abandoned(self, hours_run: Size) -> Bool {
+  claim result == (hours_run - @active_hour > 24 * 30 and any at: Int { @gaps.has(at) })
+
+  // The hour that the last request came in wasn't a quiet one.
+  not @gaps.is_empty() and hours_run - @active_hour > max_quiet_hours
 }
 
 pub type Progress = under_way(Upload) | saved
@@ -30,6 +33,9 @@ pub type Progress = under_way(Upload) | saved
 pub type State {
   pub readonly uploads: store.Table<RevisionKey, Upload> = store.Table(max_rows: max_uploads),
   pub readonly saved: store.Table<RevisionKey, Manifest> = store.Table(),
+
+  // Uploads age by this and not by the machine's clock, which can be years out either way.
+  pub readonly hours_run: Size = 0,
 }
 
 pub State is store.Tables
@@ -69,11 +75,12 @@ pub State is saved_state.Stored {
   }
 }
 
-// A byte that an upload holds is never missing from it again, and nothing brings its expiry closer.
+// A byte that an upload holds is never missing from it again, and its last request is never
+// backdated.
 spec fn no_upload_goes_back(before: State, after: State) -> Bool {
   every key: RevisionKey {
     if before.uploads.row(key) is some(was) and after.uploads.row(key) is some(now) {
-      now.last_active >= was.last_active and every at: Int {
+      (now.active_hour == was.active_hour or now.active_hour == after.hours_run) and every at: Int {
         if now.gaps.has(at) { was.gaps.has(at) }
       }
     }
@@ -111,7 +118,7 @@ fn State.upload(self, manifest: Manifest) -> Upload fails Refusal {
 }
 
 // Starts an upload, unless its revision number is already in use.
-pub fn State.announce(edit self, manifest: Manifest, new_id: Str, now: Moment) {
+pub fn State.announce(edit self, manifest: Manifest, new_id: Str) {
   claim if (old @saved).has(manifest.key()) or (old @uploads).has(manifest.key()) {
     @uploads.get(manifest.key()) == (old @uploads).get(manifest.key())
   } else {
@@ -119,24 +126,24 @@ pub fn State.announce(edit self, manifest: Manifest, new_id: Str, now: Moment) {
       and started.manifest == manifest
       and started.id == new_id
       and started.log_size == 0
-      and started.last_active == now
+      and started.active_hour == @hours_run
       and every at: Int { started.gaps.has(at) == (0 <= at < manifest.size) }
   }
 
   claim @uploads.differs_only_at(old @uploads, manifest.key())
 
   if @saved.has(manifest.key()) or @uploads.has(manifest.key()) { return }
-  upload = Upload { id: new_id, manifest, gaps: Gaps(manifest.size), last_active: now }
+  upload = Upload { id: new_id, manifest, gaps: Gaps(manifest.size), active_hour: @hours_run }
   @uploads.insert(manifest.key(), upload)
 }
 
-pub fn State.mark_active(edit self, manifest: Manifest, now: Moment) {
+pub fn State.mark_active(edit self, manifest: Manifest) {
   // Only the time changes, and only in the upload of exactly this file.
   claim every key: RevisionKey {
     if succeeds and key == manifest.key() and not @saved.has(key) {
       (old @uploads).get(key) is some(was)
         and was.manifest == manifest
-        and @uploads.get(key) == Upload { ..was, last_active: max(was.last_active, now) }
+        and @uploads.get(key) == Upload { ..was, active_hour: @hours_run }
     } else {
       @uploads.get(key) == (old @uploads).get(key)
     }
@@ -145,8 +152,7 @@ pub fn State.mark_active(edit self, manifest: Manifest, now: Moment) {
   claim succeeds == ((old self).progress(manifest) succeeds)
 
   if @progress(manifest) is :under_way(upload) {
-    // A clock that's behind, as after a flat battery, mustn't make the upload look abandoned.
-    @uploads.put(manifest.key(), Upload { ..upload, last_active: max(upload.last_active, now) })
+    @uploads.put(manifest.key(), Upload { ..upload, active_hour: @hours_run })
   }
 }
 
@@ -157,7 +163,7 @@ pub fn State.record_arrival(edit self, manifest: Manifest, range: Range, log_siz
     (old @uploads).get(manifest.key()) is some(was)
       and @uploads.get(manifest.key()) is some(now)
       and now.log_size == log_size
-      and now.last_active == was.last_active
+      and now.active_hour == was.active_hour
       and every at: Int {
         now.gaps.has(at) == (was.gaps.has(at) and not (range.start <= at < range.end))
       }
@@ -188,4 +194,10 @@ pub fn State.discard(edit self, upload: Upload) {
   claim @uploads.differs_only_at(old @uploads, upload.manifest.key())
 
   @uploads.remove(upload.manifest.key())
+}
+
+pub fn State.count_hour(edit self) {
+  claim @hours_run == old @hours_run + 1
+
+  @hours_run += 1
 }

@@ -18,8 +18,8 @@ const third = Manifest { ..first, revision: 3, size: 5 }
 fn is_allowed(make_edit: fn(edit State)) -> Bool {
   var before = State {}
   before.saved.put(first.key(), first)
-  before.announce(second, "id", Moment.epoch())
-  before.announce(third, "other id", Moment.epoch())
+  before.announce(second, "id")
+  before.announce(third, "other id")
 
   var after = copy before, tx = saved_state.fake_tx("", Moment.epoch())
   make_edit(edit after)
@@ -90,7 +90,7 @@ fn with_seeded_server(seed: Seed, scene: fn()) {
 fn seed_uploads() {
   database.change(rules.no_caller(), (state, tx) => {
     for revision in u32(0)..9_999 {
-      state.announce(Manifest { ..third, name: "other", revision }, tx.new_id(), tx.now)
+      state.announce(Manifest { ..third, name: "other", revision }, tx.new_id())
     }
   })
 }
@@ -131,14 +131,8 @@ fn seed_sieve() {
   manifest = Manifest { name: "sieve", revision: 1, size: 200_000, checksum: [1; 32] }
   io.make_folders("data/incoming")
   io.save("data/incoming/sieve", log)
-  database.change(rules.no_caller(), (state, tx) => {
-    state.uploads.put(manifest.key(), Upload {
-      id: "sieve",
-      manifest,
-      gaps,
-      log_size: log.size,
-      last_active: tx.now,
-    })
+  database.change(rules.no_caller(), (state, _) => {
+    state.uploads.put(manifest.key(), Upload { id: "sieve", manifest, gaps, log_size: log.size })
   })
 }
 

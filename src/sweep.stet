@@ -14,6 +14,7 @@ pub fn run(folder: Folder) {
     tidy_uploads(folder)
     remove_strays(folder) catch e { Log.line("can't look for stray files: {e}") }
     if tasks.sleep(1h) is not :woke { return }
+    uploads.count_hour() catch e { Log.line("can't count the last hour: {e}") }
   }
 }
 

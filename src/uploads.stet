@@ -69,20 +69,20 @@ pub fn run(folder: Folder, request: Request) -> Reply {
 // that one can't come back after a crash and vouch for pieces that were cut off since.
 fn mark_active(request: Request) {
   // Only an announcement starts an upload, and it always gets a new id.
-  claim before State.announce(_, manifest, id, _) {
+  claim before State.announce(_, manifest, id) {
     request == :announce(manifest) and saved_state.Tx.new_id returned id
   }
 
   claim if succeeds {
-    any State.mark_active(_, manifest, _) returned _ { manifest == request.manifest() }
+    any State.mark_active(_, manifest) returned _ { manifest == request.manifest() }
   }
 
   database.change(rules.no_caller(), (state, tx) => {
-    claim before State.mark_active(_, _, now) { now == old tx.now }
     claim drops_none_but(none, old state, state)
+    claim state.hours_run == old state.hours_run
 
-    if request is :announce(manifest) { state.announce(manifest, tx.new_id(), tx.now) }
-    state.mark_active(request.manifest(), tx.now)
+    if request is :announce(manifest) { state.announce(manifest, tx.new_id()) }
+    state.mark_active(request.manifest())
   })
 }
 
@@ -154,6 +154,7 @@ fn record_arrival(chunk: Chunk, log_size: Size) {
 
   database.change(rules.no_caller(), (state, _) => {
     claim drops_none_but(none, old state, state)
+    claim state.hours_run == old state.hours_run
 
     state.record_arrival(chunk.manifest, chunk.range, log_size)
   })
@@ -194,6 +195,7 @@ fn mark_saved(upload: Upload) {
 
   database.change(rules.no_caller(), (state, _) => {
     claim drops_none_but(upload.manifest.key(), old state, state)
+    claim state.hours_run == old state.hours_run
 
     state.mark_saved(upload)
   })
@@ -203,10 +205,13 @@ fn mark_saved(upload: Upload) {
 pub fn tidy(folder: Folder, manifest: Manifest) {
   claim before in_turn(locked, _) { locked == manifest }
   claim before settle(_, settled) { settled == manifest }
-  claim before Upload.is_abandoned(_, now) { Clock.now returned now }
+  claim before Upload.is_abandoned(_, hours_run) {
+    any saved_state.Database<State>.state returned stored { hours_run == stored.hours_run }
+  }
 
   in_turn(manifest, () => {
-    if settle(folder, manifest) is :under_way(upload) and upload.is_abandoned(Clock.now()) {
+    hours_run = database.state().hours_run
+    if settle(folder, manifest) is :under_way(upload) and upload.is_abandoned(hours_run) {
       discard(folder, upload, "it was abandoned")
     }
   })
@@ -225,7 +230,19 @@ fn forget(upload: Upload) {
 
   database.change(rules.no_caller(), (state, _) => {
     claim drops_none_but(upload.manifest.key(), old state, state)
+    claim state.hours_run == old state.hours_run
 
     state.discard(upload)
+  })
+}
+
+// Records that the server has run for another hour.
+pub fn count_hour() {
+  database.change(rules.no_caller(), (state, tx) => {
+    claim drops_none_but(none, old state, state)
+    claim state.hours_run == old state.hours_run + 1
+
+    tx.allow_when_full()  // Abandoned uploads may be what has filled the disk.
+    state.count_hour()
   })
 }
