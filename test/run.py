@@ -108,6 +108,24 @@ def compares_large_overlaps():
         assert pathlib.Path(finished_path("overlaps", 1)).read_bytes() == contents
 
 
+def count_reads(process):
+    return int(pathlib.Path(f"/proc/{process.pid}/io").read_text().split("syscr:")[1].split()[0])
+
+
+def compares_repeats_in_few_reads():
+    """This counts the server's reads, which unlike its time don't depend on the machine."""
+    count, size = 600, 4096
+    contents = rng.randbytes((count + 1) * size)
+    spread = manifest(b"repeats", 1, len(contents), hashlib.sha256(contents).digest())
+    with server() as process:
+        client, before = connect(), count_reads(process)
+        client.request(ANNOUNCE + spread)
+        for at in [*range(0, count * size, size)] * 2:
+            assert client.chunk(spread, at, contents[at:at + size]) == STORED
+        reads = (count_reads(process) - before) // (2 * count)
+        assert reads <= 10, f"{reads} reads for each chunk"
+
+
 def refuses_oversized_frames_and_chunks():
     with server():
         assert refusal(connect(), CHUNK + bytes(MIB + 256)) == "bad_frame"
@@ -122,4 +140,5 @@ def refuses_oversized_frames_and_chunks():
 resumes_after_a_kill()
 keeps_many_revisions_apart()
 compares_large_overlaps()
+compares_repeats_in_few_reads()
 refuses_oversized_frames_and_chunks()
