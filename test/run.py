@@ -115,15 +115,33 @@ def count_reads(process):
 def compares_repeats_in_few_reads():
     """This counts the server's reads, which unlike its time don't depend on the machine."""
     count, size = 600, 4096
-    contents = rng.randbytes((count + 1) * size)
-    spread = manifest(b"repeats", 1, len(contents), hashlib.sha256(contents).digest())
+    contents = rng.randbytes((count + 2) * size)
+    checksum = hashlib.sha256(contents).digest()
+    chunks = [(at, at + size) for at in range(0, count * size, size)]
+    orders = {
+        "twice": chunks + chunks,
+        "in step": sorted(chunks + chunks),
+        "backwards": chunks + chunks[::-1],
+        "shuffled": rng.sample(chunks + chunks, 2 * count),
+        "overlapping": [(start, end + rng.randrange(size)) for start, end in chunks],
+    }
     with server() as process:
-        client, before = connect(), count_reads(process)
-        client.request(ANNOUNCE + spread)
-        for at in [*range(0, count * size, size)] * 2:
-            assert client.chunk(spread, at, contents[at:at + size]) == STORED
-        reads = (count_reads(process) - before) // (2 * count)
-        assert reads <= 10, f"{reads} reads for each chunk"
+        for name, ranges in orders.items():
+            # Two revisions take turns, and the connection keeps dropping.
+            spreads = [manifest(name.encode(), revision, len(contents), checksum) for revision in (1, 2)]
+            client, before = connect(), count_reads(process)
+            for spread in spreads:
+                client.request(ANNOUNCE + spread)
+            for start, end in ranges:
+                if rng.randrange(4) == 0:
+                    client.close()
+                    client = connect()
+                for spread in spreads:
+                    assert client.chunk(spread, start, contents[start:end]) == STORED
+                    wrong = struct.pack(">QB", start, contents[start] ^ 1)
+                    assert refusal(client, CHUNK + spread + wrong) == "contradiction"
+            reads = (count_reads(process) - before) // (4 * len(ranges))
+            assert reads <= 10, f"{name}: {reads} reads for each chunk"
 
 
 def refuses_oversized_frames_and_chunks():
