@@ -1,6 +1,7 @@
 // What the bytes of a log mean, for the claims in pieces.stet. None of this is built, and it shares
 // no code with what reads and writes a log.
 import ./gaps { covers, Gaps }
+import ./headers { Header }
 import ./spread { Chunk, Offset, Range }
 
 pub spec fn number_at(log: [u8], position: Int) -> Int {
@@ -26,6 +27,14 @@ pub spec fn is_whole(log: [u8], position: Int) -> Bool {
     is_whole(log, piece_end(log, position))
   } else {
     position == log.size
+  }
+}
+
+pub spec fn are_headers_of(known: [Header], log: [u8]) -> Bool {
+  every header in known {
+    0 <= header.position <= log.size - 16
+      and header.range.start == number_at(log, header.position)
+      and header.range.end == number_at(log, header.position + 8)
   }
 }
 
@@ -117,6 +126,13 @@ pub proof fn chunk_keeps_log_exact(log: [u8], gaps: Gaps, chunk: Chunk, pieces: 
 
 // And a new upload starts out that way.
 pub proof fn empty_log_is_exact(size: Offset) { claim matches_gaps([], Gaps(size), size) }
+
+// A header that's remembered stays right as its log grows.
+pub proof fn headers_stay_right(known: [Header], log: [u8], pieces: [u8]) {
+  require are_headers_of(known, log)
+
+  claim are_headers_of(known, log + pieces)
+}
 
 proof fn joined_logs(a: [u8], b: [u8], position: Int) {
   require is_whole(a, position) and is_whole(b, 0)

@@ -37,7 +37,7 @@ claim before uploads.forget(upload) inside uploads.in_turn {
 }
 
 // Bytes are only written, and recorded, for the upload of the file that they were sent for.
-claim before pieces.add_chunk(_, upload, chunk) inside uploads.in_turn {
+claim before pieces.add_chunk(_, upload, chunk, _) inside uploads.in_turn {
   uploads.is_current(upload, chunk.manifest)
 }
 

@@ -7,7 +7,10 @@
 // Only the first `upload.log_size` bytes of a log count. Any more were never acknowledged.
 import io
 import tasks
-import ./layout { are_pieces_for, contradicts, has_byte, is_whole, matches_gaps, number_at }
+import ./headers { Header }
+import ./layout {
+  are_headers_of, are_pieces_for, contradicts, has_byte, is_whole, matches_gaps, number_at,
+}
 import ./refusal { Refusal }
 import ./spread { Chunk, Offset, Range }
 import ./state { Upload }
@@ -16,7 +19,7 @@ const header_size = 16
 
 // Adds the bytes that the upload lacks, if the rest agree with those that it holds. Returns the
 // log's new size, once it's on disk.
-pub fn add_chunk(path: Path, upload: Upload, chunk: Chunk) -> Size {
+pub fn add_chunk(path: Path, upload: Upload, chunk: Chunk, edit known: List<Header>) -> Size {
   // A chunk only ever goes into the upload of the file that it was sent for.
   proved require chunk.manifest == upload.manifest
 
@@ -33,7 +36,7 @@ pub fn add_chunk(path: Path, upload: Upload, chunk: Chunk) -> Size {
   // Nothing changes if the chunk differs from a byte that's held, and it's only refused if it does.
   claim before io.Appender.cut_to(_, _) {
     every contents: List<u8> {
-      if is_log(path.display(), upload, contents)
+      if is_known_log(path.display(), upload, old known, contents)
           and matches_gaps(contents[..upload.log_size], upload.gaps, upload.manifest.size) {
         not contradicts(chunk, contents[..upload.log_size], 0)
       }
@@ -41,8 +44,15 @@ pub fn add_chunk(path: Path, upload: Upload, chunk: Chunk) -> Size {
   }
 
   claim every contents: List<u8> {
-    if fails Refusal(_) and is_log(path.display(), upload, contents) {
+    if fails Refusal(_) and is_known_log(path.display(), upload, old known, contents) {
       contradicts(chunk, contents[..upload.log_size], 0)
+    }
+  }
+
+  // Only the log's own headers are remembered.
+  claim every contents: List<u8> {
+    if is_known_log(path.display(), upload, old known, contents) {
+      are_headers_of(known, contents[..upload.log_size])
     }
   }
 
@@ -76,7 +86,7 @@ pub fn add_chunk(path: Path, upload: Upload, chunk: Chunk) -> Size {
 
   var log = io.open_appender(path)
   missing = upload.gaps.missing_in(chunk.range)
-  if missing != [chunk.range] { check_agreement(log.file, upload, chunk) }
+  if missing != [chunk.range] { check_agreement(log.file, upload, chunk, edit known) }
 
   log.cut_to(upload.log_size)
   log.add(encode(missing, chunk))
@@ -112,36 +122,57 @@ spec fn is_log(name: Str, upload: Upload, contents: [u8]) -> Bool {
     and is_whole(contents[..upload.log_size], 0)
 }
 
-fn check_agreement(log: io.File, upload: Upload, chunk: Chunk) {
+// The same, and the headers that are remembered for it are its own.
+spec fn is_known_log(name: Str, upload: Upload, known: [Header], contents: [u8]) -> Bool {
+  is_log(name, upload, contents) and are_headers_of(known, contents[..upload.log_size])
+}
+
+fn check_agreement(log: io.File, upload: Upload, chunk: Chunk, edit known: List<Header>) {
   // A chunk passes if it differs from no byte that's held, and is only refused if it does differ.
   claim never uses files except [files.read]
   claim every contents: List<u8> {
-    if is_log(log.name, upload, contents) {
+    if is_known_log(log.name, upload, old known, contents) {
       if succeeds { not contradicts(chunk, contents[..upload.log_size], 0) }
     }
   }
 
   claim every contents: List<u8> {
-    if is_log(log.name, upload, contents) {
+    if is_known_log(log.name, upload, old known, contents) {
       if fails Refusal(_) { contradicts(chunk, contents[..upload.log_size], 0) }
     }
   }
 
-  var position = 0
+  claim every contents: List<u8> {
+    if is_known_log(log.name, upload, old known, contents) {
+      are_headers_of(known, contents[..upload.log_size])
+    }
+  }
+
+  var position = 0, index = 0
   while position < upload.log_size {
     invariant every contents: List<u8> {
-      if is_log(log.name, upload, contents) {
+      if is_known_log(log.name, upload, old known, contents) {
         counted = contents[..upload.log_size]
         is_whole(counted, position)
+          and are_headers_of(known, counted)
           and contradicts(chunk, counted, 0) == contradicts(chunk, counted, position)
       }
     }
 
-    piece = read_header(log, position)
+    piece = if known.get(index) is some(header) and header.position == position {
+      header.range
+    } else {
+      read_header(log, position)
+    }
+
+    if index == known.size and index < headers.max_headers {
+      known.push(Header { position, range: piece })
+    }
+
     if piece.overlap(chunk.range) is some(part) {
       held = read_bytes(log, position + header_size + part.start - piece.start, part.size())
       prove every contents: List<u8> {
-        if is_log(log.name, upload, contents) and held != chunk.bytes_in(part) {
+        if is_known_log(log.name, upload, old known, contents) and held != chunk.bytes_in(part) {
           contradicts(chunk, contents[..upload.log_size], position)
         }
       } by {
@@ -158,6 +189,7 @@ fn check_agreement(log: io.File, upload: Upload, chunk: Chunk) {
     }
 
     position += header_size + piece.size()
+    index += 1
   }
 }
 
@@ -212,8 +244,6 @@ fn read_header(log: io.File, position: Int) -> Range {
     }
   }
 
-  // A large log takes seconds, and the other clients mustn't wait for it.
-  if not tasks.yield_now() { fail log.error(:canceled) }
   decode_header(read_bytes(log, position, header_size)) else fail log.error(:changed)
 }
 
@@ -229,5 +259,7 @@ fn decode_header(header: [u8]) -> Range? {
 
 // A log can only end early, or have a bad header, if something else has changed it.
 fn read_bytes(log: io.File, position: Int, size: Int) -> List<u8> {
+  // A large log takes seconds, and the other clients mustn't wait for it.
+  if not tasks.yield_now() { fail log.error(:canceled) }
   log.read_exact(position, size) else fail log.error(:changed)
 }

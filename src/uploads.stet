@@ -4,6 +4,7 @@ import server/saved_state
 import server/slots
 import ./folder { Folder }
 import ./gaps { Gaps }
+import ./headers
 import ./pieces
 import ./protocol { Reply, Request }
 import ./refusal { Refusal }
@@ -114,11 +115,11 @@ fn receive(folder: Folder, chunk: Chunk) -> Reply {
   }
 
   // It's written to the log of its own file's upload.
-  claim before pieces.add_chunk(path, upload, added) {
+  claim before pieces.add_chunk(path, upload, added, _) {
     added == chunk and is_current(upload, chunk.manifest) and path == folder.log_path(upload)
   }
 
-  claim before pieces.add_chunk(_, upload, _) {
+  claim before pieces.add_chunk(_, upload, _, _) {
     check_gap_limit(upload.gaps, chunk.range) returned _
   }
 
@@ -130,7 +131,10 @@ fn receive(folder: Folder, chunk: Chunk) -> Reply {
   check_gap_limit(upload.gaps, chunk.range)
 
   // The bytes go first. A crash between these two steps leaves them in a gap, to be sent again.
-  log_size = pieces.add_chunk(folder.log_path(upload), upload, chunk)
+  log_size = headers.with_known(upload.id, known => {
+    pieces.add_chunk(folder.log_path(upload), upload, chunk, edit known)
+  })
+
   record_arrival(chunk, log_size)
   if settle(folder, chunk.manifest) is :saved { :saved } else { :stored }
 }
