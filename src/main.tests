@@ -232,6 +232,17 @@ test "a file that's in the way is never replaced, and a finished one may be take
   })
 }
 
+test "a chunk that's sent again is harmless after the staff have edited the finished file" {
+  edited = each("cropped", "with the adviser's corrections")
+  with_server(() => {
+    expect send("ann", cover.announce()) == "gaps 0..10"
+    expect send("ann", cover.chunk(0, "0123456789")) == "saved"
+    write_file(cover_path, edited)
+    expect send("ann", cover.chunk(5, "56789")) == "saved"
+    expect read_file(cover_path) == edited
+  })
+}
+
 // ## Clearing away
 
 test "an upload is cleared away after 30 quiet days, and a finished file never is" {
