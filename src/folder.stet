@@ -170,6 +170,13 @@ pub fn Folder.check_against_finished(self, chunk: Chunk) {
     }
   }
 
+  // A file of another size isn't the one that was saved, so it never counts against a chunk.
+  claim every contents: List<u8> {
+    if io.holds(@finished_path(chunk.manifest).display(), contents) and fails Refusal(_) {
+      contents.size == chunk.manifest.size
+    }
+  }
+
   path = @finished_path(chunk.manifest)
   if not io.exists(path) { return }
   held =
