@@ -18,7 +18,7 @@
 - Names are compared byte for byte, so `Cover.pdf` and `cover.pdf` are different spreads. Revision numbers needn't be in order, and a newer revision never cancels an older one.
 - Clients that announce the same file share one upload, and each one's chunks count for both.
 - A revision number stays taken for good once its file is saved. It's free again if its upload is dropped.
-- A chunk for a saved revision is compared with the finished file, and gets `saved` or `contradiction`. The staff may move a finished file away, and it's then still reported as saved.
+- A chunk for a saved revision is compared with the finished file, and gets `saved` or `contradiction`. The staff may move a finished file away or edit it, and it's then still reported as saved. If it's gone or has another size, any chunk for it gets `saved`.
 - If some other file is already at a finished file's path, it's left alone, and requests for that revision get `try_later` until it's moved.
 - A complete upload that couldn't be saved is never cleared away as abandoned. The save is tried again at each request for it, at each start, and hourly. It needs room for a second copy of the file while it runs.
 - The 30 days are counted in whole hours that the server has run, and are checked at each start and hourly. The machine's clock plays no part. Requests for a different file under the same number don't restart them.

@@ -155,7 +155,8 @@ fn has_checksum(path: Path, manifest: Manifest) -> Bool {
   input.position() == manifest.size and hash.digest() == manifest.checksum
 }
 
-// Compares a late chunk with the finished file, unless the staff have taken that away.
+// Compares a late chunk with the finished file, unless the staff have taken that away or resized
+// it.
 pub fn Folder.check_against_finished(self, chunk: Chunk) {
   claim never uses files except [files.read]
   claim every contents: List<u8> {
@@ -179,8 +180,9 @@ pub fn Folder.check_against_finished(self, chunk: Chunk) {
 
   path = @finished_path(chunk.manifest)
   if not io.exists(path) { return }
-  held =
-    io.open(path).read_exact(chunk.range.start, chunk.bytes.size) else fail io.error(path, :changed)
+  file = io.open(path)
+  if file.size() != chunk.manifest.size { return }
+  held = file.read_exact(chunk.range.start, chunk.bytes.size) else fail io.error(path, :changed)
   if held != chunk.bytes { fail Refusal.contradiction }
 }
 
