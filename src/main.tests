@@ -1,7 +1,8 @@
 // These tests run the real main on a simulated network, disk and clock.
+import io
 import tasks
 import server/scenarios {
-  checkpoint, close, set_disk_fault, stored_rows, day, hour, kill, move_clock, wait,
+  checkpoint, close, main_host, set_disk_fault, stored_rows, day, hour, kill, move_clock, wait,
   count_files_containing, power_loss, read_file, read_file_bytes, remove_file, write_file,
   send_sigterm, start, write_bytes,
 }
@@ -448,6 +449,18 @@ test "an upload whose pieces were deleted or cut short is dropped, and its gaps 
     } else {
       edit_log(log => { _ = log.pop() })
     }
+
+    expect send("ann", cover.ask()) == "refused 6 not_announced"
+    expect send("ann", cover.announce()) == "gaps 0..10"
+    expect send("ann", cover.chunk(0, "0123456789")) == "saved"
+  })
+}
+
+test "an upload can start again after the whole of incoming/ is deleted" {
+  with_server(() => {
+    expect send("ann", cover.announce()) == "gaps 0..10"
+    expect send("ann", cover.chunk(0, "01234")) == "stored"
+    main_host().run_function(() => io.remove_tree("data/incoming"))
 
     expect send("ann", cover.ask()) == "refused 6 not_announced"
     expect send("ann", cover.announce()) == "gaps 0..10"
