@@ -468,6 +468,25 @@ test "an upload can start again after the whole of incoming/ is deleted" {
   })
 }
 
+test "whichever folder is deleted, an upload that had no bytes there is saved" {
+  folders: List<Path> = ["data/incoming", "data/spreads", "data/spreads/cover.pdf"]
+  deleted = folders[each(0..3)]
+  own = each("", "abc")
+  is_announced_first = each(true, false) and own != ""
+  with_server(() => {
+    expect send("ann", cover.announce()) == "gaps 0..10"
+    expect send("ann", cover.chunk(0, "0123456789")) == "saved"
+    second = draft("cover.pdf", 2, own)
+    if is_announced_first { _ = send("bo", second.announce()) }
+    main_host().run_function(() => io.remove_tree(deleted))
+    if not is_announced_first { _ = send("bo", second.announce()) }
+    expect send("bo", second.chunk(0, own)) == "saved"
+
+    power_loss()
+    expect read_file("data/spreads/cover.pdf/r2-cover.pdf") == own
+  })
+}
+
 test "whichever byte of a log is damaged, a wrong file is never saved" {
   position = each(0..21)
   with_server(() => {
