@@ -13,8 +13,15 @@ pub type Folder { incoming: Path, spreads: Path }
 
 pub fn Folder.open(data: Path) -> Folder {
   folder = Folder { incoming: "{data}/incoming", spreads: "{data}/spreads" }
-  io.make_folders(folder.incoming)
+  folder.make_incoming()
   folder
+}
+
+// This is called again before an upload's first file is made, in case the folder has been deleted.
+pub fn Folder.make_incoming(self) {
+  claim never uses files except [io.make_folders]
+
+  io.make_folders(@incoming)
 }
 
 pub fn Folder.log_path(self, upload: Upload) -> Path { "{@incoming}/{upload.id}" }
@@ -117,6 +124,7 @@ fn Folder.assemble(self, upload: Upload, whole: Path) {
     any io.File.sync(file) returned _ { file.name == whole.display() }
   }
 
+  @make_incoming()
   io.remove(whole)  // What an earlier try left may have been in a failed sync.
   file = io.create_new(whole, replacing: none)
 

@@ -71,7 +71,7 @@ claim never uses files except [
   saved_state.Store,
   saved_state.Database.open_in,
   saved_state.Database.attend,
-  Folder.open,
+  Folder.make_incoming,
   pieces.add_chunk,
   Folder.publish,
   Folder.remove_log,

@@ -3,8 +3,8 @@ import io
 import tasks
 import server/scenarios {
   checkpoint, close, main_host, set_disk_fault, stored_rows, day, hour, kill, move_clock, wait,
-  count_files_containing, power_loss, read_file, read_file_bytes, remove_file, write_file,
-  send_sigterm, start, write_bytes,
+  count_files_containing, power_loss, read_file, read_file_bytes, remove_file, write_bytes_until,
+  write_file, send_sigterm, start, write_bytes,
 }
 import ./client { Draft, draft, frame, replies_in, send }
 import ./spread { Name }
@@ -416,7 +416,8 @@ test "an upload that starts during a sweep isn't taken for a stray" {
 
     simulate(only: [], () => {
       start([])
-      reply = write_bytes("ann", cover.announce() + cover.chunk(0, "01234"), 1s)
+      requests = cover.announce() + cover.chunk(0, "01234")
+      reply = write_bytes_until("ann", requests, 1s, so_far => replies_in(so_far.bytes()).size == 2)
       expect replies_in(reply.bytes()) == ["gaps 0..10", "stored"]
     })
 

@@ -129,6 +129,7 @@ fn receive(folder: Folder, chunk: Chunk) -> Reply {
   }
 
   check_gap_limit(upload.gaps, chunk.range)
+  if upload.log_size == 0 { folder.make_incoming() }
 
   // The bytes go first. A crash between these two steps leaves them in a gap, to be sent again.
   log_size = headers.with_known(upload.id, known => {
