@@ -157,7 +157,6 @@ test "a chunk isn't acknowledged while the disk is full" {
 test "a request writes its upload's row afresh, even if nothing in it has changed" {
   with_server(() => {
     expect send("ann", cover.announce()) == "gaps 0..10"
-    move_clock(day * -1)
     writes = count_writes_containing("cover.pdf")
     expect send("ann", cover.ask()) == "gaps 0..10"
     expect count_writes_containing("cover.pdf") == writes + 1

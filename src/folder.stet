@@ -163,8 +163,7 @@ fn has_checksum(path: Path, manifest: Manifest) -> Bool {
   input.position() == manifest.size and hash.digest() == manifest.checksum
 }
 
-// Compares a late chunk with the finished file, unless the staff have taken that away or resized
-// it.
+// Compares a late chunk with the finished file, unless the staff have moved or resized that.
 pub fn Folder.check_against_finished(self, chunk: Chunk) {
   claim never uses files except [files.read]
   claim every contents: List<u8> {
