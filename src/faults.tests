@@ -126,6 +126,7 @@ test "whatever fails, a file with the wrong checksum is never saved" {
 }
 
 test "whatever fails, an abandoned upload is either all there or all gone" {
+  set_time_limit(120s)
   with_server(() => {
     expect send("before", cover.announce()) == "gaps 0..10"
     expect send("before", cover.chunk(0, "01234")) == "stored"
