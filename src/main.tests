@@ -510,6 +510,64 @@ test "whichever byte of a log is damaged, a wrong file is never saved" {
   })
 }
 
+fn incoming_files() -> List<Text> {
+  main_host().run_function(() => io.list_names("data/incoming"))
+}
+
+test "an upload whose log is found damaged as it's saved is dropped, and can start again" {
+  with_server(() => {
+    expect send("ann", cover.announce()) == "gaps 0..10"
+    expect send("ann", cover.chunk(0, "01234")) == "stored"
+    edit_log(log => { log[0] = 0xff })
+
+    since = checkpoint()
+    expect send("ann", cover.chunk(5, "56789")) == "refused 6 not_announced"
+    expect since.was_logged("its log is damaged")
+    expect incoming_files().is_empty() and read_file(cover_path) is none
+
+    expect send("ann", cover.announce()) == "gaps 0..10"
+    expect send("ann", cover.chunk(0, "0123456789")) == "saved"
+    expect read_file(cover_path) == "0123456789"
+  })
+}
+
+test "an upload whose log is found damaged by an overlap is dropped, and frees its number" {
+  with_server(() => {
+    expect send("ann", cover.announce()) == "gaps 0..10"
+    expect send("ann", cover.chunk(0, "01234")) == "stored"
+    edit_log(log => { log[0] = 0xff })
+
+    since = checkpoint()
+    expect send("ann", cover.chunk(0, "012")) == "refused 6 not_announced"
+    expect since.was_logged("its log is damaged")
+    expect incoming_files().is_empty()
+    expect send("bo", draft("cover.pdf", 1, "abc").announce()) == "gaps 0..3"
+  })
+}
+
+test "a start drops a complete upload whose log is damaged, and no other" {
+  second = draft("cover.pdf", 2, "0123456789")
+  with_server(() => {
+    // A file in the way leaves the upload complete, but not saved.
+    write_file(cover_path, "in the way")
+    expect send("ann", cover.announce()) == "gaps 0..10"
+    expect send("ann", cover.chunk(0, "01234")) == "stored"
+    expect send("ann", cover.chunk(5, "56789")) == "refused 5 try_later"
+    edit_log(log => { log[0] = 0xff })
+    expect send("bo", second.announce()) == "gaps 0..10"
+    expect send("bo", second.chunk(0, "01234")) == "stored"
+
+    kill()
+    remove_file(cover_path)
+    start([])
+    wait(1s)
+    expect incoming_files().size == 1
+    expect send("later", cover.ask()) == "refused 6 not_announced"
+    expect send("later", cover.announce()) == "gaps 0..10"
+    expect send("later", second.ask()) == "gaps 5..10"
+  })
+}
+
 // ## Connections
 
 test "a bad frame closes the connection, and the frames after it aren't run" {
