@@ -1,9 +1,10 @@
 // These scenes run many times, each with a different fault inside `simulate`: a crash, a power
 // loss, a full disk or a failed sync, at each write and sync in turn.
+import io
 import tasks
 import server/scenarios {
-  count_files_containing, count_writes_containing, day, kill, move_clock, power_loss, read_file,
-  set_disk_fault, start, wait,
+  count_files_containing, count_writes_containing, day, kill, main_host, move_clock, power_loss,
+  read_file, send_sigterm, set_disk_fault, start, wait,
 }
 import ./client { draft, send }
 import ./main
@@ -203,5 +204,75 @@ test "a request that waits a minute for its turn is refused, and counts for noth
 
     expect replies == ("stored", "refused 5 try_later")
     expect send("ann", cover.ask()) == "gaps 5..10"
+  })
+}
+
+// ## A failure that passes isn't damage
+
+test "an upload keeps its bytes while its log can't be read" {
+  with_server(() => {
+    expect send("ann", cover.announce()) == "gaps 0..10"
+    expect send("ann", cover.chunk(0, "01234")) == "stored"
+    ids = main_host().run_function(() => io.list_names("data/incoming"))
+    main_host().edit_disk(disk => disk.denied.push("data/incoming/{ids[0]}"))
+    expect send("ann", cover.chunk(0, "012")) == "refused 5 try_later"
+
+    main_host().edit_disk(disk => disk.denied.clear())
+    expect send("ann", cover.ask()) == "gaps 5..10"
+    expect send("ann", cover.chunk(5, "56789")) == "saved"
+  })
+}
+
+// This chunk is compared with the log and completes it, so the log is read in both ways.
+const last_chunk = cover.chunk(3, "3456789")
+
+fn expect_no_bytes_lost(reply: Str) {
+  status = send("after", cover.ask())
+  if status != "saved" {
+    expect status == "gaps 5..10" and reply != "saved"
+    expect send("after", cover.chunk(5, "56789")) == "saved"
+  }
+
+  expect read_file(cover_path) == "0123456789"
+}
+
+const max_disk_calls = 200
+
+test "whichever call to the disk fails, even a read, no acknowledged byte is lost" {
+  calls_before = each(0..=max_disk_calls)
+  with_server(() => {
+    expect send("before", cover.announce()) == "gaps 0..10"
+    expect send("before", cover.chunk(0, "01234")) == "stored"
+    main_host().edit_disk(disk => { disk.failing_calls = [calls_before] })
+    reply = send("during", last_chunk)
+    expect reply is "saved" | "refused 5 try_later"
+
+    // The last run shows that there are no more calls to try.
+    unused = main_host().edit_disk(disk => replace(edit disk.failing_calls, []))
+    if calls_before == max_disk_calls { expect not unused.is_empty() }
+    expect_no_bytes_lost(reply)
+  })
+}
+
+test "whenever a shutdown comes, no acknowledged byte is lost" {
+  delay = 1s * each(0..12)
+  with_server(() => {
+    expect send("before", cover.announce()) == "gaps 0..10"
+    expect send("before", cover.chunk(0, "01234")) == "stored"
+
+    // A slow disk draws the request out, so that the shutdown has to cut it short.
+    set_disk_fault(:slow(3s))
+    (reply, _) = tasks.all(
+      () => send("during", last_chunk),
+      () => {
+        wait(delay + 500ms)
+        send_sigterm()
+      },
+    )
+
+    expect reply is "" | "saved" | "refused 5 try_later"
+    set_disk_fault(:ok)
+    start([])
+    expect_no_bytes_lost(reply)
   })
 }

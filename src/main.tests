@@ -568,6 +568,64 @@ test "a start drops a complete upload whose log is damaged, and no other" {
   })
 }
 
+// The log that's damaged below has 37 bytes, with a header at 0 and another at 19.
+type LogPosition = Int where 0 <= it <= 37
+type PieceIndex = Int where 0 <= it <= 1
+
+type Damage =
+  | deleted
+  | overwritten(LogPosition, List<u8>)
+  | spliced(from: LogPosition, to: LogPosition, List<u8>)
+  | given_range(PieceIndex, start: u32, size: u8)
+
+fn damage_log(damage: Damage) {
+  match damage {
+    :deleted => remove_file(log_path())
+    :overwritten(at, bytes) => edit_log(log => {
+      log = concat([log[..at], bytes, log[min(at + bytes.size, 37)..]])
+    })
+    :spliced(from, to, bytes) => edit_log(log => { log = concat([log[..from], bytes, log[to..]]) })
+    :given_range(piece, start, size) => {
+      header = concat([u64(start).be_bytes(), (u64(start) + size).be_bytes()])
+      damage_log(:overwritten(19 * piece, header))
+    }
+  }
+}
+
+// Damages an upload's log, and then does what any client would. It has to start again once at most.
+fn expect_saved_despite(damage: Damage, repeats_before: Bool, repeats_after: Bool) {
+  with_server(() => {
+    expect send("ann", cover.announce()) == "gaps 0..10"
+    expect send("ann", cover.chunk(0, "012")) == "stored"
+    expect send("ann", cover.chunk(3, "34")) == "stored"
+    if repeats_before { expect send("ann", cover.chunk(0, "01234")) == "stored" }
+    damage_log(damage)
+    if repeats_after {
+      expect send("ann", cover.chunk(0, "01234")) is "stored" | "refused 6 not_announced"
+        | "refused 8 contradiction"
+    }
+
+    var reply = send("ann", cover.announce())
+    if reply == "gaps 5..10" { reply = send("ann", cover.chunk(5, "56789")) }
+    if reply is "refused 6 not_announced" | "refused 10 bad_checksum" {
+      expect incoming_files().is_empty() and read_file(cover_path) is none
+      reply = send("ann", cover.announce())
+    }
+
+    if reply == "gaps 0..10" { reply = send("ann", cover.chunk(0, "0123456789")) }
+    expect reply == "saved" and read_file(cover_path) == "0123456789"
+  })
+}
+
+test "whatever happens to a log, its file can be saved" (damage: Damage, repeats: (Bool, Bool)) {
+  expect_saved_despite(damage, repeats.0, repeats.1)
+}
+
+// It's further out than this disk lets a file reach, so it could never be written there.
+test "a piece that has moved far outside its file doesn't stop that being saved" {
+  expect_saved_despite(:given_range(1, start: 3 << 30, size: 2), false, each(true, false))
+}
+
 // ## Connections
 
 test "a bad frame closes the connection, and the frames after it aren't run" {

@@ -128,6 +128,9 @@ spec fn is_known_log(name: Str, upload: Upload, known: [Header], contents: [u8])
 }
 
 fn check_agreement(log: io.File, upload: Upload, chunk: Chunk, edit known: List<Header>) {
+  // Nothing that the log holds can make this fail as if the disk had.
+  claim if fails io.Error(e) { e.reason is :canceled or io.File.read_exact failed _ }
+
   // A chunk passes if it differs from no byte that's held, and is only refused if it does differ.
   claim never uses files except [files.read]
   claim every contents: List<u8> {
@@ -201,6 +204,15 @@ spec fn was_written(at: Int, byte: u8) -> Bool {
 
 // Writes each piece at its own offset in `whole`.
 pub fn assemble(log: io.File, upload: Upload, whole: io.File) {
+  // Nothing that the log holds can make this fail as if the disk had, or write outside the spread.
+  claim if fails io.Error(e) {
+    e.reason is :canceled or io.File.read_exact failed _ or io.File.write_at_yielding failed _
+  }
+
+  claim before io.File.write_at_yielding(_, start, bytes) {
+    start + bytes.size <= upload.manifest.size
+  }
+
   // It writes every byte that the log holds, and no other.
   claim never uses files except [files.read, io.File.write_at_yielding]
   claim before io.File.write_at_yielding(file, _, _) { file.name == whole.name }
