@@ -1,15 +1,16 @@
 # Notes
 
 ## Open questions
-- **Should an upload with a damaged log be dropped at once?** If a piece's header can't be read, it's kept, in case the log can be restored. Once complete, it gets `try_later` and holds its revision number until someone deletes the file that the server's log names.
+None.
 
 ## Rules that must always hold
-1. I'm told exactly what's missing: every byte that the server lacks, and none that it has acknowledged, even after it crashes or loses power. The one exception is an upload that's dropped, which has to be sent again in full. That only happens if every byte arrived and the checksum is wrong, if it was abandoned, or if its log (its file in `DATA/incoming`) was deleted or cut short.
+1. I'm told exactly what's missing: every byte that the server lacks, and none that it has acknowledged, even after it crashes or loses power. The one exception is an upload that's dropped, which has to be sent again in full. That only happens if every byte arrived and the checksum is wrong, if it was abandoned, or if its log (its file in `DATA/incoming`) was deleted, cut short or found damaged. A disk failure that passes never costs me acknowledged bytes.
 2. A frame that's cut off midway counts for nothing.
 3. My revision never gets bytes that were sent for another, even if we upload the same spread at once.
 4. Sending bytes again does no harm. A range that contradicts what's held is refused whole, and changes nothing.
 5. A finished file appears only when it's complete and has the checksum that I announced, and it's never replaced.
 6. My upload isn't cleared away while I'm still working on it, and a finished file never is.
+7. Whatever has happened to my upload's log, if the disk works I can get my file saved by announcing it and sending what's missing, with nobody's help.
 
 ## Other rules that a user would notice
 - Names are compared byte for byte, so `Cover.pdf` and `cover.pdf` are different spreads. Revision numbers needn't be in order, and a newer revision never cancels an older one.
@@ -19,7 +20,9 @@
 - If some other file is already at a finished file's path, it's left alone, and requests for that revision get `try_later` until it's moved.
 - A complete upload that couldn't be saved is never cleared away as abandoned. The save is tried again at each request for it, at each start, and hourly. It needs room for a second copy of the file while it runs.
 - The 30 days are counted in whole hours that the server has run, and are checked at each start and hourly. Time that it's off doesn't count, and the machine's clock plays no part. Requests for a different file under the same number don't restart them.
-- An upload whose file in `DATA/incoming` has been deleted or cut short is dropped, and gets `not_announced`. If that file has been changed in some other way, the upload may end in `bad_checksum`, or get `try_later` until the file is deleted.
+- An upload whose log has been deleted or cut short, or is found damaged, is dropped: its files are removed, its revision number is free, and the server logs why. The request that finds it gets `not_announced`, even if it's an announcement.
+- A log is damaged if it was read, and the part that counts can't be made into whole pieces that lie inside the file. It's only read to compare an overlap or to save the file, so until then the gaps are reported as before. Other changes to it may give `contradiction`, and end in `bad_checksum`.
+- A read or write that fails, a full disk and a shutdown aren't damage, and get `try_later`. That includes a log that the server can't open, as when it lacks permission or a folder is in its place.
 - A file in `DATA/incoming` that no upload has is removed only if it's named as the server's are: 32 lowercase hex digits, with or without `.whole`.
 - `DATA/spreads` has to be on the same file system as `DATA/incoming`, and can't be a link to somewhere outside `DATA`, or every save gets `try_later`.
 - At most 10,000 uploads can be unfinished at once, and a further announcement gets `try_later`. So does any request for an unfinished upload while nothing can be written to the disk, and one that has waited a minute for others on the same revision.

@@ -4,7 +4,7 @@ import io
 import tasks
 import server/scenarios {
   count_files_containing, count_writes_containing, day, kill, main_host, move_clock, power_loss,
-  read_file, send_sigterm, set_disk_fault, start, wait,
+  read_file, send_sigterm, set_disk_fault, start, wait, write_file,
 }
 import ./client { draft, send }
 import ./main
@@ -17,6 +17,11 @@ fn with_server(scene: fn()) {
 
 const cover = draft("cover.pdf", 1, "0123456789")
 const cover_path = "data/spreads/cover.pdf/r1-cover.pdf"
+
+// Where the only upload's pieces are.
+fn log_path() -> Text {
+  "data/incoming/{main_host().run_function(() => io.list_names("data/incoming"))[0]}"
+}
 
 fn cut_power() {
   power_loss()
@@ -126,6 +131,23 @@ test "whatever fails, a file with the wrong checksum is never saved" {
   })
 }
 
+test "whatever fails, an upload with a damaged log can start again" {
+  chunk = each(cover.chunk(0, "012"), cover.chunk(5, "56789"))
+  with_server(() => {
+    expect send("before", cover.announce()) == "gaps 0..10"
+    expect send("before", cover.chunk(0, "01234")) == "stored"
+    write_file(log_path(), List.filled(21, u8(0xff)))
+    expect simulate(() => send("during", chunk)) is "" | "refused 5 try_later"
+      | "refused 6 not_announced"
+
+    cut_power()
+    expect send("after", chunk) == "refused 6 not_announced"
+    expect send("after", cover.announce()) == "gaps 0..10"
+    expect send("after", cover.chunk(0, "0123456789")) == "saved"
+    expect read_file(cover_path) == "0123456789"
+  })
+}
+
 test "whatever fails, an abandoned upload is either all there or all gone" {
   set_time_limit(120s)
   with_server(() => {
@@ -213,8 +235,8 @@ test "an upload keeps its bytes while its log can't be read" {
   with_server(() => {
     expect send("ann", cover.announce()) == "gaps 0..10"
     expect send("ann", cover.chunk(0, "01234")) == "stored"
-    ids = main_host().run_function(() => io.list_names("data/incoming"))
-    main_host().edit_disk(disk => disk.denied.push("data/incoming/{ids[0]}"))
+    log = log_path()
+    main_host().edit_disk(disk => disk.denied.push(log))
     expect send("ann", cover.chunk(0, "012")) == "refused 5 try_later"
 
     main_host().edit_disk(disk => disk.denied.clear())

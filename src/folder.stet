@@ -61,7 +61,8 @@ pub fn Folder.publish(self, upload: Upload) -> Bool {
 
   claim if succeeds and result { last has_checksum(_, upload.manifest) returned true }
 
-  // It only gives up on a file that it has put together and found to be wrong.
+  // It only gives up on a log that's damaged, or a file that it has put together and found wrong.
+  claim if fails pieces.Damaged(_) { pieces.assemble(upload: upload) failed pieces.Damaged(_) }
   claim if succeeds and not result {
     Folder.assemble(_, upload, _) returned _
       and last has_checksum(_, upload.manifest) returned false

@@ -15,8 +15,12 @@ pub spec fn piece_end(log: [u8], position: Int) -> Int {
   position + 16 + number_at(log, position + 8) - number_at(log, position)
 }
 
+// A piece has from one byte to 1 MiB, of a spread of up to 4 GiB.
 pub spec fn has_piece_at(log: [u8], position: Int) -> Bool {
-  0 <= position and position + 16 < piece_end(log, position) <= log.size
+  0 <= position
+    and position + 16 < piece_end(log, position) <= log.size
+    and piece_end(log, position) <= position + 16 + (1 << 20)
+    and number_at(log, position + 8) <= 4 << 30
 }
 
 // Whether there's nothing but whole pieces from this position on.
@@ -28,6 +32,14 @@ pub spec fn is_whole(log: [u8], position: Int) -> Bool {
   } else {
     position == log.size
   }
+}
+
+// Whether no piece from this position on goes past the end of a spread of this size.
+pub spec fn is_inside(log: [u8], position: Int, size: Int) -> Bool {
+  decreases log.size - position
+
+  not has_piece_at(log, position)
+    or (number_at(log, position + 8) <= size and is_inside(log, piece_end(log, position), size))
 }
 
 pub spec fn are_headers_of(known: [Header], log: [u8]) -> Bool {
@@ -126,6 +138,33 @@ pub proof fn chunk_keeps_log_exact(log: [u8], gaps: Gaps, chunk: Chunk, pieces: 
 
 // And a new upload starts out that way.
 pub proof fn empty_log_is_exact(size: Offset) { claim matches_gaps([], Gaps(size), size) }
+
+// So a log that only the server has written is never taken for a damaged one.
+pub proof fn exact_log_is_inside(log: [u8], gaps: Gaps, size: Offset) {
+  require matches_gaps(log, gaps, size)
+
+  claim is_inside(log, 0, size)
+
+  pieces_are_inside(log, 0, size)
+}
+
+proof fn pieces_are_inside(log: [u8], position: Int, size: Offset) {
+  require every at: Int {
+    every byte: u8 {
+      if has_byte(log, position, at, byte) { at < size }
+    }
+  }
+
+  decreases log.size - position
+
+  claim is_inside(log, position, size)
+
+  if has_piece_at(log, position) {
+    spec end = piece_end(log, position)
+    prove has_byte(log, position, number_at(log, position + 8) - 1, log[end - 1])
+    pieces_are_inside(log, end, size)
+  }
+}
 
 // A header that's remembered stays right as its log grows.
 pub proof fn headers_stay_right(known: [Header], log: [u8], pieces: [u8]) {

@@ -27,11 +27,13 @@ claim before Folder.publish(_, upload) inside uploads.in_turn {
   uploads.is_current(upload, upload.manifest) and every at: Int { not upload.gaps.has(at) }
 }
 
-// Acknowledged bytes are given up for just three reasons: they're gone from the disk, they add up
-// to the wrong file, or the upload has been abandoned.
+// Acknowledged bytes are given up for just four reasons: they're gone from the disk, their log is
+// damaged, they add up to the wrong file, or the upload has been abandoned.
 claim before uploads.forget(upload) inside uploads.in_turn {
   uploads.is_current(upload, upload.manifest)
     and (last Folder.has_lost_bytes(_, upload) returned true
+      or pieces.add_chunk(upload: upload) failed pieces.Damaged(_)
+      or Folder.publish(_, upload) failed pieces.Damaged(_)
       or last Folder.publish(_, upload) returned false
       or last Upload.is_abandoned(upload, _) returned true)
 }

@@ -496,17 +496,42 @@ test "whichever byte of a log is damaged, a wrong file is never saved" {
     edit_log(log => { log[position] ^= 0x80 })
 
     // A piece's first 16 bytes are its range, and the log can't be read past a damaged one.
-    reply = send("ann", cover.chunk(5, "56789"))
-    expect reply == if position < 16 { "refused 5 try_later" } else { "refused 10 bad_checksum" }
+    expect send("ann", cover.chunk(5, "56789"))
+      == if position < 16 { "refused 6 not_announced" } else { "refused 10 bad_checksum" }
     expect read_file(cover_path) is none
-
-    if position < 16 {
-      remove_file(log_path())
-      expect send("ann", cover.ask()) == "refused 6 not_announced"
-    }
 
     expect send("ann", cover.announce()) == "gaps 0..10"
     expect send("ann", cover.chunk(0, "0123456789")) == "saved"
+  })
+}
+
+test "whichever byte of a log of two pieces is flipped, the upload can start again" {
+  (position, bits) = (each(0..37), each(u8(0x01), 0xff))
+  with_server(() => {
+    expect send("ann", cover.announce()) == "gaps 0..10"
+    expect send("ann", cover.chunk(0, "012")) == "stored"
+    expect send("ann", cover.chunk(3, "34")) == "stored"
+    edit_log(log => { log[position] ^= bits })
+
+    is_in_header = position is 0..=15 | 19..=34
+    expect send("ann", cover.chunk(5, "56789"))
+      == if is_in_header { "refused 6 not_announced" } else { "refused 10 bad_checksum" }
+    expect send("ann", cover.announce()) == "gaps 0..10"
+    expect send("ann", cover.chunk(0, "0123456789")) == "saved"
+    expect read_file(cover_path) == "0123456789"
+  })
+}
+
+test "bytes that were never acknowledged don't make up for a piece that runs past the log's end" {
+  with_server(() => {
+    expect send("ann", cover.announce()) == "gaps 0..10"
+    expect send("ann", cover.chunk(0, "01234")) == "stored"
+    edit_log(log => {
+      log[15] = 6
+      log.push('5')
+    })
+
+    expect send("ann", cover.chunk(4, "45")) == "refused 6 not_announced"
   })
 }
 

@@ -9,13 +9,17 @@ import io
 import tasks
 import ./headers { Header }
 import ./layout {
-  are_headers_of, are_pieces_for, contradicts, has_byte, is_whole, matches_gaps, number_at,
+  are_headers_of, are_pieces_for, contradicts, has_byte, has_piece_at, is_inside, is_whole,
+  matches_gaps, number_at,
 }
 import ./refusal { Refusal }
 import ./spread { Chunk, Offset, Range }
 import ./state { Upload }
 
 const header_size = 16
+
+// The log was read, and the part that counts can't be made into whole pieces of its spread.
+pub type Damaged {}
 
 // Adds the bytes that the upload lacks, if the rest agree with those that it holds. Returns the
 // log's new size, once it's on disk.
@@ -46,6 +50,13 @@ pub fn add_chunk(path: Path, upload: Upload, chunk: Chunk, edit known: List<Head
   claim every contents: List<u8> {
     if fails Refusal(_) and is_known_log(path.display(), upload, old known, contents) {
       contradicts(chunk, contents[..upload.log_size], 0)
+    }
+  }
+
+  // A log of whole pieces is only called damaged if one of them is outside the spread.
+  claim every contents: List<u8> {
+    if fails Damaged(_) and is_known_log(path.display(), upload, old known, contents) {
+      not is_inside(contents[..upload.log_size], 0, upload.manifest.size)
     }
   }
 
@@ -146,6 +157,12 @@ fn check_agreement(log: io.File, upload: Upload, chunk: Chunk, edit known: List<
   }
 
   claim every contents: List<u8> {
+    if fails Damaged(_) and is_known_log(log.name, upload, old known, contents) {
+      not is_inside(contents[..upload.log_size], 0, upload.manifest.size)
+    }
+  }
+
+  claim every contents: List<u8> {
     if is_known_log(log.name, upload, old known, contents) {
       are_headers_of(known, contents[..upload.log_size])
     }
@@ -162,10 +179,17 @@ fn check_agreement(log: io.File, upload: Upload, chunk: Chunk, edit known: List<
       }
     }
 
+    invariant every contents: List<u8> {
+      if is_known_log(log.name, upload, old known, contents)
+          and is_inside(contents[..upload.log_size], 0, upload.manifest.size) {
+        is_inside(contents[..upload.log_size], position, upload.manifest.size)
+      }
+    }
+
     piece = if known.get(index) is some(header) and header.position == position {
       header.range
     } else {
-      read_header(log, position)
+      read_header(log, upload, position)
     }
 
     if index == known.size and index < headers.max_headers {
@@ -213,6 +237,13 @@ pub fn assemble(log: io.File, upload: Upload, whole: io.File) {
     start + bytes.size <= upload.manifest.size
   }
 
+  // A log of whole pieces is only called damaged if one of them is outside the spread.
+  claim every contents: List<u8> {
+    if fails Damaged(_) and is_log(log.name, upload, contents) {
+      not is_inside(contents[..upload.log_size], 0, upload.manifest.size)
+    }
+  }
+
   // It writes every byte that the log holds, and no other.
   claim never uses files except [files.read, io.File.write_at_yielding]
   claim before io.File.write_at_yielding(file, _, _) { file.name == whole.name }
@@ -240,14 +271,21 @@ pub fn assemble(log: io.File, upload: Upload, whole: io.File) {
       }
     }
 
-    piece = read_header(log, position)
+    invariant every contents: List<u8> {
+      if is_log(log.name, upload, contents)
+          and is_inside(contents[..upload.log_size], 0, upload.manifest.size) {
+        is_inside(contents[..upload.log_size], position, upload.manifest.size)
+      }
+    }
+
+    piece = read_header(log, upload, position)
     whole.write_at_yielding(piece.start, read_bytes(log, position + header_size, piece.size()))
     position += header_size + piece.size()
   }
 }
 
 // Returns the range of the piece at this position.
-fn read_header(log: io.File, position: Int) -> Range {
+fn read_header(log: io.File, upload: Upload, position: Int) -> Range {
   claim every contents: List<u8> {
     if succeeds and io.holds(log.name, contents) {
       0 <= position <= contents.size - 16
@@ -256,7 +294,22 @@ fn read_header(log: io.File, position: Int) -> Range {
     }
   }
 
-  decode_header(read_bytes(log, position, header_size)) else fail log.error(:changed)
+  // It succeeds on a whole piece that's inside the spread, and calls anything else damage.
+  claim every contents: List<u8> {
+    if io.holds(log.name, contents) and upload.log_size <= contents.size {
+      counted = contents[..upload.log_size]
+      is_piece =
+        has_piece_at(counted, position) and number_at(counted, position + 8) <= upload.manifest.size
+      if succeeds { is_piece } else if fails Damaged(_) { not is_piece }
+    }
+  }
+
+  piece = decode_header(read_bytes(log, position, header_size)) else fail Damaged {}
+  if piece.end > upload.manifest.size or position > upload.log_size - header_size - piece.size() {
+    fail Damaged {}
+  }
+
+  piece
 }
 
 fn decode_header(header: [u8]) -> Range? {
@@ -269,9 +322,8 @@ fn decode_header(header: [u8]) -> Range? {
   if 0 < end - start <= spread.max_chunk_size { Range { start, end } } else { none }
 }
 
-// A log can only end early, or have a bad header, if something else has changed it.
 fn read_bytes(log: io.File, position: Int, size: Int) -> List<u8> {
   // A large log takes seconds, and the other clients mustn't wait for it.
-  if not tasks.yield_now() { fail log.error(:canceled) }
-  log.read_exact(position, size) else fail log.error(:changed)
+  if not tasks.yield_now() { fail io.Error { path: log.name, reason: :canceled } }
+  log.read_exact(position, size) else fail Damaged {}
 }

@@ -134,7 +134,9 @@ fn receive(folder: Folder, chunk: Chunk) -> Reply {
   // The bytes go first. A crash between these two steps leaves them in a gap, to be sent again.
   log_size = headers.with_known(upload.id, known => {
     pieces.add_chunk(folder.log_path(upload), upload, chunk, edit known)
-  })
+  }) catch pieces.Damaged(_) {
+    refuse_damaged(folder, upload)
+  }
 
   record_arrival(chunk, log_size)
   if settle(folder, chunk.manifest) is :saved { :saved } else { :stored }
@@ -183,7 +185,8 @@ fn settle(folder: Folder, manifest: Manifest) -> Progress {
 
   if not upload.gaps.is_empty() { return :under_way(upload) }
 
-  if not folder.publish(upload) {
+  is_in_place = folder.publish(upload) catch pieces.Damaged(_) { refuse_damaged(folder, upload) }
+  if not is_in_place {
     discard(folder, upload, "its checksum is wrong")
     fail Refusal.bad_checksum
   }
@@ -220,6 +223,11 @@ pub fn tidy(folder: Folder, manifest: Manifest) {
       discard(folder, upload, "it was abandoned")
     }
   })
+}
+
+fn refuse_damaged(folder: Folder, upload: Upload) -> never {
+  discard(folder, upload, "its log is damaged")
+  fail Refusal.not_announced
 }
 
 // The row goes first, so that no row is ever left to vouch for bytes that are gone.
