@@ -7,7 +7,7 @@ None.
 1. I'm told exactly what's missing: every byte that the server lacks, and none that it has acknowledged, even after it crashes or loses power. The one exception is an upload that's dropped, which has to be sent again in full. That only happens if every byte arrived and the checksum is wrong, if it was abandoned, or if its log (its file in `DATA/incoming`) was deleted, cut short or found damaged. A disk failure that passes never costs me acknowledged bytes.
 2. A frame that's cut off midway counts for nothing.
 3. My revision never gets bytes that were sent for another, even if we upload the same spread at once.
-4. Sending bytes again does no harm. A range that contradicts what's held is refused whole, and changes nothing.
+4. Sending bytes again does no harm. A range that contradicts what's held is refused whole, and changes nothing. My chunk is compared with the bytes that my upload holds now, whatever came before under that name and number.
 5. A finished file appears only when it's complete and has the checksum that I announced, and it's never replaced.
 6. My upload isn't cleared away while I'm still working on it, and a finished file never is.
 7. Whatever has happened to my upload's log, if the disk works I can get my file saved by announcing it and sending what's missing, with nobody's help.

@@ -6,22 +6,36 @@ import ./spread { Range }
 const max_logs = 1_000
 pub const max_headers = 1 << 20  // That's 24 MiB, and enough for 4 GiB in chunks of 4 KiB.
 
-// The piece at this position in a log has this range of the spread.
-pub data Header { position: Int, range: Range }
+// The piece at this position, in the log of the upload with this id, has this range of the spread.
+pub data Header { upload_id: ProofOnly<Text>, position: Int, range: Range }
 
-pub type Cache { logs: Map<Text, List<Header>> = Map() }
-
-fn Cache.take_out(edit self, id: Str) -> List<Header> { @logs.swap_remove(id) else [] }
-
-// When the cache is full it starts again, which is also how it forgets the uploads that have ended.
-fn Cache.put_back(edit self, id: Str, take known: List<Header>) {
-  if known.is_empty() { return }
-  count = known.size + @logs.map((_, others) => others.size).sum()
-  if @logs.size >= max_logs or count > max_headers { @logs.clear() }
-  @logs[id] = known
+pub spec fn are_from(known: [Header], id: Str) -> Bool {
+  every header in known { header.upload_id == id }
 }
 
-shared port Headers = Cache { take_out, put_back }
+// An upload is only ever lent headers that were read from its own log.
+port Headers {
+  take_out(id: Str) -> List<Header>
+    claim are_from(result, id)
+
+  put_back(id: Str, take known: List<Header>)
+    proved require are_from(known, id)
+}
+
+pub shared type Cache { logs: Map<Text, List<Header>> = Map() }
+  claim every id, known in @logs { are_from(known, id) }
+
+Cache is Headers {
+  fn take_out(edit self, id: Str) -> List<Header> { @logs.swap_remove(id) else [] }
+
+  // When it's full it starts again, which is also how it forgets the uploads that have ended.
+  fn put_back(edit self, id: Str, take known: List<Header>) {
+    if known.is_empty() { return }
+    count = known.size + @logs.map((_, others) => others.size).sum()
+    if @logs.size >= max_logs or count > max_headers { @logs.clear() }
+    @logs[id] = known
+  }
+}
 
 default Headers = Cache {}
 

@@ -1,8 +1,6 @@
 fn remember(id: Str, count: Size) {
-  with_known(id, known => known.grow_by(count, Header {
-    position: 0,
-    range: Range { start: 0, end: 1 },
-  }))
+  header = Header { upload_id: proof_only(id), position: 0, range: Range { start: 0, end: 1 } }
+  with_known(id, known => known.grow_by(count, header))
 }
 
 fn count_known(id: Str) -> Int { with_known(id, known => known.size) }

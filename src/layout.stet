@@ -42,12 +42,14 @@ pub spec fn is_inside(log: [u8], position: Int, size: Int) -> Bool {
     or (number_at(log, position + 8) <= size and is_inside(log, piece_end(log, position), size))
 }
 
+pub spec fn has_header(log: [u8], header: Header) -> Bool {
+  0 <= header.position <= log.size - 16
+    and header.range.start == number_at(log, header.position)
+    and header.range.end == number_at(log, header.position + 8)
+}
+
 pub spec fn are_headers_of(known: [Header], log: [u8]) -> Bool {
-  every header in known {
-    0 <= header.position <= log.size - 16
-      and header.range.start == number_at(log, header.position)
-      and header.range.end == number_at(log, header.position + 8)
-  }
+  every header in known { has_header(log, header) }
 }
 
 // Whether the piece at this position says that the spread has this byte at offset `at`.

@@ -7,10 +7,10 @@
 // Only the first `upload.log_size` bytes of a log count. Any more were never acknowledged.
 import io
 import tasks
-import ./headers { Header }
+import ./headers { are_from, Header }
 import ./layout {
-  are_headers_of, are_pieces_for, contradicts, has_byte, has_piece_at, is_inside, is_whole,
-  matches_gaps, number_at,
+  are_headers_of, are_pieces_for, contradicts, has_byte, has_header, has_piece_at, is_inside,
+  is_whole, matches_gaps, number_at,
 }
 import ./refusal { Refusal }
 import ./spread { Chunk, Offset, Range }
@@ -26,6 +26,10 @@ pub type Damaged {}
 pub fn add_chunk(path: Path, upload: Upload, chunk: Chunk, edit known: List<Header>) -> Size {
   // A chunk only ever goes into the upload of the file that it was sent for.
   proved require chunk.manifest == upload.manifest
+
+  // And it's only compared by headers that were read from that upload's log.
+  proved require are_from(known, upload.id)
+  claim are_from(known, upload.id)
 
   // A chunk that has any byte already held is compared before anything is written.
   claim before io.Appender.add(_, _) {
@@ -133,12 +137,18 @@ spec fn is_log(name: Str, upload: Upload, contents: [u8]) -> Bool {
     and is_whole(contents[..upload.log_size], 0)
 }
 
-// The same, and the headers that are remembered for it are its own.
+// The same, and it still has the headers that earlier requests read from it. This supposes nothing
+// of a header that came from any other log.
 spec fn is_known_log(name: Str, upload: Upload, known: [Header], contents: [u8]) -> Bool {
-  is_log(name, upload, contents) and are_headers_of(known, contents[..upload.log_size])
+  is_log(name, upload, contents) and every header in known {
+    if header.upload_id == upload.id { has_header(contents[..upload.log_size], header) }
+  }
 }
 
 fn check_agreement(log: io.File, upload: Upload, chunk: Chunk, edit known: List<Header>) {
+  proved require are_from(known, upload.id)
+  claim are_from(known, upload.id)
+
   // Nothing that the log holds can make this fail as if the disk had.
   claim if fails io.Error(e) { e.reason is :canceled or io.File.read_exact failed _ }
 
@@ -193,7 +203,7 @@ fn check_agreement(log: io.File, upload: Upload, chunk: Chunk, edit known: List<
     }
 
     if index == known.size and index < headers.max_headers {
-      known.push(Header { position, range: piece })
+      known.push(Header { upload_id: proof_only(upload.id), position, range: piece })
     }
 
     if piece.overlap(chunk.range) is some(part) {
