@@ -1,4 +1,6 @@
 // A client for the scenes. It follows README.md's frame layout, and uses none of the server's code.
+import codec
+import cursor { Cursor }
 import sha256
 import server/scenarios { write_bytes_until }
 
@@ -23,12 +25,25 @@ pub fn Draft.chunk(self, offset: u64, bytes: [u8]) -> List<u8> {
   frame(concat([[0x03], @manifest(), offset.be_bytes(), bytes]))
 }
 
+pub fn list(name: [u8], revision: u32, limit: u16) -> List<u8> {
+  frame(concat([[0x04, u8(name.size)], name, revision.be_bytes(), limit.be_bytes()]))
+}
+
 // Sends bytes on the named connection, which stays open. Returns the reply in words, such as
 // "gaps 0..4 6..9", or "" if no whole reply came.
 pub fn send(connection: Str, bytes: [u8]) -> Text {
+  replies_in(exchange(connection, bytes)).join(", ")
+}
+
+// The same, but returns the reply's body in hex.
+pub fn send_for_hex(connection: Str, bytes: [u8]) -> Text {
+  codec.hex(exchange(connection, bytes)[4..])
+}
+
+fn exchange(connection: Str, bytes: [u8]) -> List<u8> {
   reply =
     write_bytes_until(connection, bytes, 2m, so_far => not replies_in(so_far.bytes()).is_empty())
-  replies_in(reply.bytes()).join(", ")
+  reply.bytes()
 }
 
 pub fn replies_in(bytes: [u8]) -> List<Text> {
@@ -46,9 +61,36 @@ fn describe(body: [u8]) -> Text {
     0x81 => "gaps" + body[1..].chunks(16).map(gap => " {number(gap, 0)}..{number(gap, 8)}").join("")
     0x82 => "stored"
     0x83 => "saved"
+    0x84 => describe_page(body[1..]) catch _ { panic("a page is cut short") }
     0xff => "refused {body[1]} {body[2..].utf8_lossy()}"
     else => panic("unknown reply")
   }
+}
+
+// For example, "a 1 saved 10; a 2 lacks 7/10; next b 1". The last page ends with "end".
+fn describe_page(page: [u8]) -> Text {
+  var input = cursor.new(page), text = ""
+  next = describe_position(edit input)
+  while not input.is_at_end() {
+    position = describe_position(edit input)
+    size = input.be64()
+    match input.u8() {
+      0x00 => text.add("{position} lacks {input.be64()}/{size}; ")
+      0x01 => {
+        _ = input.bytes(32)
+        text.add("{position} saved {size}; ")
+      }
+      else => panic("unknown kind of entry")
+    }
+  }
+
+  text + if page.starts_with([0; 5]) { "end" } else { "next {next}" }
+}
+
+fn describe_position(edit input: Cursor) -> Text {
+  name_size = input.u8()
+  name = input.bytes(name_size).utf8_lossy()
+  "{name} {input.be32()}"
 }
 
 fn number(bytes: [u8], at: Int) -> u64 { bytes.be64(at) else panic("a number is cut short") }

@@ -29,6 +29,8 @@ pub fn Gaps.is_empty(self) -> Bool {
   @ranges.is_empty()
 }
 
+pub fn Gaps.byte_count(self) -> Int { @ranges.sum(gap => gap.size()) }
+
 pub spec fn Gaps.is_split_by(self, range: Range) -> Bool {
   any gap in @ranges { gap.start < range.start and range.end < gap.end }
 }

@@ -1,4 +1,4 @@
-// spreads --listen HOST:PORT [--data DIR]
+// spreads --listen HOST:PORT [--data DIR] [--share]
 //
 // Receives yearbook spreads as byte ranges, in any order. README.md describes the protocol.
 import cli
@@ -83,15 +83,16 @@ claim never uses files except [
 data Options is cli.Cli {
   listen: net.Address,  // where clients connect
   data: cli.File?,      // the folder for uploads and finished spreads (data by default)
+  share: Bool,          // let anyone who can connect list the revisions and fetch the saved ones
 }
 
-fn run_listener(address: net.Address, folder: Folder) {
+fn run_listener(address: net.Address, folder: Folder, is_shared: Bool) {
   has_listened = listener.serve(
     address.host,
     address.port,
     talk.options,
     port => Console.line("listening on {address.line_with_port(port)}"),
-    connection => talk.handle_connection(edit connection, folder),
+    connection => talk.handle_connection(edit connection, folder, is_shared),
     talk.send_goodbye,
     background: () => sweep.run(folder),
   )
@@ -106,6 +107,6 @@ fn main() {
   data: Path = options.data?.path() else "data"
   with saved_state.Store = database.open_in(data) {
     folder = Folder.open(data)
-    database.upkeep().run(() => run_listener(options.listen, folder))
+    database.upkeep().run(() => run_listener(options.listen, folder, options.share))
   }
 }

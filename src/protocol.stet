@@ -1,14 +1,17 @@
 // The layout of frames, which README.md describes. A frame is a length and then a body.
 import cursor { Cursor }
+import ./listing { Entry, Limit, Page, Position }
 import ./refusal { Refusal }
-import ./spread { Chunk, Manifest, Name, Offset, Range }
+import ./spread { Chunk, Manifest, Name, Offset, Range, RevisionKey }
 
 pub const max_body_size = spread.max_chunk_size + 256  // The other fields take at most 254 bytes.
 
-pub type Request = announce(Manifest) | ask(Manifest) | chunk(Chunk)
-pub type Reply = gaps(List<Range>) | stored | saved | refused(Refusal)
+pub type Request = upload(UploadRequest) | read(ReadRequest)
+pub type UploadRequest = announce(Manifest) | ask(Manifest) | chunk(Chunk)
+pub type ReadRequest = list(Position, Limit)
+pub type Reply = gaps(List<Range>) | stored | saved | page(Page) | refused(Refusal)
 
-pub fn Request.manifest(self) -> Manifest {
+pub fn UploadRequest.manifest(self) -> Manifest {
   match self {
     :announce(manifest) | :ask(manifest) => manifest
     :chunk(chunk) => chunk.manifest
@@ -18,10 +21,16 @@ pub fn Request.manifest(self) -> Manifest {
 // A request's body, as README.md lays it out.
 spec fn body_of(request: Request) -> [u8] {
   match request {
-    :announce(manifest) => [0x01] + manifest_bytes(manifest)
-    :ask(manifest) => [0x02] + manifest_bytes(manifest)
-    :chunk(chunk) => [0x03] + chunk_bytes(chunk)
+    :upload(:announce(manifest)) => [0x01] + manifest_bytes(manifest)
+    :upload(:ask(manifest)) => [0x02] + manifest_bytes(manifest)
+    :upload(:chunk(chunk)) => [0x03] + chunk_bytes(chunk)
+    :read(:list(start, limit)) =>
+      [0x04] + position_bytes(start.name, start.revision) + big_endian_bytes(limit, 2)
   }
+}
+
+spec fn position_bytes(name: [u8], revision: u32) -> [u8] {
+  big_endian_bytes(name.size, 1) + name + big_endian_bytes(revision, 4)
 }
 
 spec fn manifest_bytes(manifest: Manifest) -> [u8] {
@@ -50,9 +59,10 @@ fn read_request(edit input: Cursor) -> Request {
   claim if succeeds { old input.rest == body_of(result) + input.rest }
 
   match input.u8() {
-    0x01 => :announce(read_manifest(edit input))
-    0x02 => :ask(read_manifest(edit input))
-    0x03 => :chunk(read_chunk(edit input))
+    0x01 => :upload(:announce(read_manifest(edit input)))
+    0x02 => :upload(:ask(read_manifest(edit input)))
+    0x03 => :upload(:chunk(read_chunk(edit input)))
+    0x04 => :read(read_list(edit input))
     else => fail Refusal.bad_frame
   }
 }
@@ -86,8 +96,35 @@ fn read_chunk(edit input: Cursor) -> Chunk {
   Chunk { manifest, range: Range { start, end: start + bytes.size }, bytes }
 }
 
+fn read_list(edit input: Cursor) -> ReadRequest {
+  name_size = input.u8()
+  name = input.bytes(name_size)
+  revision = input.be32()
+  limit = input.be16()
+  if not input.is_at_end() { fail Refusal.bad_frame }  // This comes before `too_large`.
+  :list(Position { name, revision }, Limit.of(limit) else fail Refusal.too_large)
+}
+
 spec fn gap_bytes(ranges: [Range]) -> [u8] {
   ranges.flat_map(gap => big_endian_bytes(gap.start, 8) + big_endian_bytes(gap.end, 8))
+}
+
+spec fn page_bytes(page: Page) -> [u8] {
+  next = if page.next is some(key) { position_bytes(key.0.bytes, key.1) } else { [0, 0, 0, 0, 0] }
+  next + page.entries.flat_map(entry => entry_bytes(entry))
+}
+
+spec fn entry_bytes(entry: Entry) -> [u8] {
+  match entry {
+    :unfinished(key, size, missing) => position_bytes(key.0.bytes, key.1)
+      + big_endian_bytes(size, 8)
+      + [0x00]
+      + big_endian_bytes(missing, 8)
+    :saved(manifest) => position_bytes(manifest.name.bytes, manifest.revision)
+      + big_endian_bytes(manifest.size, 8)
+      + [0x01]
+      + manifest.checksum
+  }
 }
 
 pub fn Reply.frame(self) -> List<u8> {
@@ -96,6 +133,7 @@ pub fn Reply.frame(self) -> List<u8> {
     :gaps(ranges) => result[4..] == [0x81] + gap_bytes(ranges)
     :stored => result[4..] == [0x82]
     :saved => result[4..] == [0x83]
+    :page(page) => result[4..] == [0x84] + page_bytes(page)
     :refused(reason) => result[4..] == [0xff, reason.code] + reason.name.bytes
   }
 
@@ -112,6 +150,10 @@ pub fn Reply.frame(self) -> List<u8> {
     }
     :stored => body.push(0x82)
     :saved => body.push(0x83)
+    :page(page) => {
+      body.push(0x84)
+      body.extend(encode_page(page))
+    }
     :refused(reason) => {
       body.extend([0xff, reason.code])
       body.extend(reason.name)
@@ -119,4 +161,32 @@ pub fn Reply.frame(self) -> List<u8> {
   }
 
   concat([u32(body.size).be_bytes(), body])
+}
+
+fn encode_page(page: Page) -> List<u8> {
+  claim result == page_bytes(page)
+
+  next: List<u8> = if page.next is some(key) { encode_position(key) } else { [0, 0, 0, 0, 0] }
+  next + page.entries.flat_map(entry => encode_entry(entry))
+}
+
+fn encode_entry(entry: Entry) -> List<u8> {
+  claim result == entry_bytes(entry)
+
+  match entry {
+    :unfinished(key, size, missing) =>
+      concat([encode_position(key), u64(size).be_bytes(), [0x00], u64(missing).be_bytes()])
+    :saved(manifest) => concat([
+      encode_position(manifest.key()),
+      u64(manifest.size).be_bytes(),
+      [0x01],
+      manifest.checksum,
+    ])
+  }
+}
+
+fn encode_position(key: RevisionKey) -> List<u8> {
+  claim result == position_bytes(key.0.bytes, key.1)
+
+  concat([[u8(key.0.size)], key.0, key.1.be_bytes()])
 }

@@ -7,8 +7,8 @@ fn as_draft(manifest: Manifest) -> Draft {
 }
 
 test "any announcement or question is read as it was sent" (manifest: Manifest) {
-  expect parse(as_draft(manifest).announce()[4..]) == :announce(manifest)
-  expect parse(as_draft(manifest).ask()[4..]) == :ask(manifest)
+  expect parse(as_draft(manifest).announce()[4..]) == :upload(:announce(manifest))
+  expect parse(as_draft(manifest).ask()[4..]) == :upload(:ask(manifest))
 }
 
 test "a chunk is read as it was sent, if it's inside its file" (
@@ -19,7 +19,7 @@ test "a chunk is read as it was sent, if it's inside its file" (
   body = copy as_draft(manifest).chunk(u64(start), bytes)[4..]
   if start + bytes.size <= manifest.size {
     range = Range { start, end: start + bytes.size }
-    expect parse(body) == :chunk(Chunk { manifest, range, bytes })
+    expect parse(body) == :upload(:chunk(Chunk { manifest, range, bytes }))
   } else {
     expect parse(body) fails :out_of_range
   }

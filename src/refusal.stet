@@ -10,4 +10,5 @@ pub table Refusal | code: u8 {
   contradiction   | 8
   too_many_gaps   | 9
   bad_checksum    | 10
+  not_shared      | 11
 }

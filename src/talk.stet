@@ -5,8 +5,9 @@ import net
 import tasks
 import server/listener
 import ./folder { Folder }
-import ./protocol { Reply }
+import ./protocol { Reply, Request }
 import ./refusal { Refusal }
+import ./sharing
 import ./uploads
 
 pub const options: listener.Options = listener.Options {
@@ -18,9 +19,9 @@ pub const options: listener.Options = listener.Options {
   memory_per_connection: 4 * protocol.max_body_size,
 }
 
-pub fn handle_connection(edit connection: listener.Connection, folder: Folder) {
+pub fn handle_connection(edit connection: listener.Connection, folder: Folder, is_shared: Bool) {
   // A request is only carried out once all of its frame has arrived.
-  claim before respond(_, body) { last read_frame returned some(whole) and whole == body }
+  claim before respond(_, _, body) { last read_frame returned some(whole) and whole == body }
   claim never uses listener.Connection.read_exact except [read_frame]
 
   // The client is sent the answer to its latest frame.
@@ -34,7 +35,7 @@ pub fn handle_connection(edit connection: listener.Connection, folder: Folder) {
   loop {
     connection.mark_idle()  // A shutdown doesn't wait for a connection that is between requests.
     reply: Reply = if read_frame(edit connection) is some(body) {
-      respond(folder, body)
+      respond(folder, is_shared, body)
     } else {
       :refused(:bad_frame)
     }
@@ -57,11 +58,21 @@ fn read_frame(edit connection: listener.Connection) -> List<u8>? {
   if size <= protocol.max_body_size { connection.read_exact(size) } else { none }
 }
 
-fn respond(folder: Folder, body: [u8]) -> Reply {
-  claim before uploads.run(_, request) { protocol.parse(body) returned request }
-  claim result is :refused(_) or uploads.run returned result
+fn respond(folder: Folder, is_shared: Bool, body: [u8]) -> Reply {
+  claim before uploads.run(_, request) {
+    last protocol.parse(body) returned parsed and parsed == :upload(request)
+  }
 
-  uploads.run(folder, protocol.parse(body)) catch e {
+  claim before sharing.run(request) {
+    last protocol.parse(body) returned parsed and parsed == :read(request)
+  }
+
+  claim result is :refused(_) or uploads.run returned result or sharing.run returned result
+
+  // Without --share, no reply has room for a name, a checksum or a spread's bytes.
+  claim if not is_shared { result is :gaps(_) | :stored | :saved | :refused(_) }
+
+  carry_out(folder, is_shared, protocol.parse(body)) catch e {
     match e {
       Refusal(reason) => :refused(reason)
       error.Error(_) | io.Error(_) => {
@@ -69,6 +80,14 @@ fn respond(folder: Folder, body: [u8]) -> Reply {
         :refused(:try_later)
       }
     }
+  }
+}
+
+fn carry_out(folder: Folder, is_shared: Bool, request: Request) -> Reply {
+  match request {
+    :upload(upload) => uploads.run(folder, upload)
+    :read(reading) if is_shared => sharing.run(reading)
+    :read(_) => fail Refusal.not_shared
   }
 }
 

@@ -6,7 +6,7 @@ import ./folder { Folder }
 import ./gaps { Gaps }
 import ./headers
 import ./pieces
-import ./protocol { Reply, Request }
+import ./protocol { Reply, UploadRequest }
 import ./refusal { Refusal }
 import ./spread { Chunk, Manifest, Range, RevisionKey }
 import ./state { database, Progress, State, Upload }
@@ -35,7 +35,7 @@ spec fn drops_none_but(dropped: RevisionKey?, before: State, after: State) -> Bo
   }
 }
 
-pub fn run(folder: Folder, request: Request) -> Reply {
+pub fn run(folder: Folder, request: UploadRequest) -> Reply {
   // A reply tells the client about its own file, just as that's stored.
   claim if succeeds {
     match result {
@@ -45,7 +45,7 @@ pub fn run(folder: Folder, request: Request) -> Reply {
         and ranges == upload.gaps.ranges
       :stored => request is :chunk(chunk) and record_arrival(chunk, _) returned _
       :saved => is_saved(request.manifest())
-      :refused(_) => false
+      :page(_) | :refused(_) => false
     }
   }
 
@@ -68,7 +68,7 @@ pub fn run(folder: Folder, request: Request) -> Reply {
 
 // This also writes the row afresh. So if an earlier change to it failed but still reached the disk,
 // that one can't come back after a crash and vouch for pieces that were cut off since.
-fn mark_active(request: Request) {
+fn mark_active(request: UploadRequest) {
   // Only an announcement starts an upload, and it always gets a new id.
   claim before State.announce(_, manifest, id) {
     request == :announce(manifest) and saved_state.Tx.new_id returned id
