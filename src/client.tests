@@ -25,6 +25,10 @@ pub fn Draft.chunk(self, offset: u64, bytes: [u8]) -> List<u8> {
   frame(concat([[0x03], @manifest(), offset.be_bytes(), bytes]))
 }
 
+pub fn Draft.fetch(self, offset: u64, size: u32) -> List<u8> {
+  frame(concat([[0x05], @manifest(), offset.be_bytes(), size.be_bytes()]))
+}
+
 pub fn list(name: [u8], revision: u32, limit: u16) -> List<u8> {
   frame(concat([[0x04, u8(name.size)], name, revision.be_bytes(), limit.be_bytes()]))
 }
@@ -62,6 +66,7 @@ fn describe(body: [u8]) -> Text {
     0x82 => "stored"
     0x83 => "saved"
     0x84 => describe_page(body[1..]) catch _ { panic("a page is cut short") }
+    0x85 => "bytes {body[1..].percent_encode()}"
     0xff => "refused {body[1]} {body[2..].utf8_lossy()}"
     else => panic("unknown reply")
   }

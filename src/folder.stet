@@ -4,10 +4,14 @@ import io
 import sha256
 import system
 import tasks
+import server/slots
+import ./checked { Checked }
 import ./pieces
 import ./refusal { Refusal }
-import ./spread { Chunk, Manifest }
+import ./spread { Chunk, Manifest, Range }
 import ./state { Upload }
+
+const max_wait_for_check = 1m
 
 pub type Folder { incoming: Path, spreads: Path }
 
@@ -143,12 +147,24 @@ fn has_checksum(path: Path, manifest: Manifest) -> Bool {
     }
   }
 
-  var input = io.reader(path), hash = sha256.Sha256.new()
+  reads_as(io.open(path), manifest)
+}
+
+// Whether the open file has the manifest's size and checksum.
+fn reads_as(file: io.File, manifest: Manifest) -> Bool {
+  claim never uses files except [files.read]
+  claim every contents: List<u8> {
+    if succeeds and io.holds(file.name, contents) {
+      result == (contents.size == manifest.size and sha256.sha256_of(contents) == manifest.checksum)
+    }
+  }
+
+  var input = file.reader(), hash = sha256.Sha256.new()
   spec var hashed: List<u8> = []
   while input.fill(1) > 0 {
     invariant hash.has_input(hashed) and hashed.size == input.position()
     invariant every contents: List<u8> {
-      if io.holds(path.display(), contents) {
+      if io.holds(file.name, contents) {
         input.position() <= contents.size and hashed == contents[..input.position()]
       }
     }
@@ -158,7 +174,7 @@ fn has_checksum(path: Path, manifest: Manifest) -> Bool {
     input.skip(input.buffered().size)
 
     // A large file takes seconds, and the other clients mustn't wait for it.
-    if not tasks.yield_now() { fail io.error(path, :canceled) }
+    if not tasks.yield_now() { fail file.error(:canceled) }
   }
 
   input.position() == manifest.size and hash.digest() == manifest.checksum
@@ -192,6 +208,62 @@ pub fn Folder.check_against_finished(self, chunk: Chunk) {
   if file.size() != chunk.manifest.size { return }
   held = file.read_exact(chunk.range.start, chunk.bytes.size) else fail io.error(path, :changed)
   if held != chunk.bytes { fail Refusal.contradiction }
+}
+
+// ## Fetching
+
+// Reads part of a finished file, if the whole of it is still what was announced.
+pub fn Folder.read_finished(self, manifest: Manifest, range: Range) -> List<u8> {
+  claim never uses files except [files.read]
+  claim every contents: List<u8> {
+    if succeeds
+        and io.holds(@finished_path(manifest).display(), contents)
+        and range.end <= contents.size {
+      result == contents[range.start..range.end]
+    }
+  }
+
+  // The file has just been found to be right, or looks as it did when it last was.
+  claim every contents: List<u8> {
+    if succeeds and io.holds(@finished_path(manifest).display(), contents) {
+      (contents.size == manifest.size and sha256.sha256_of(contents) == manifest.checksum)
+        or Checked.has(manifest, _) returned true
+    }
+  }
+
+  // It's opened just once, so that the file that's read is the one that was checked.
+  file = io.open(@finished_path(manifest)) catch e {
+    if e.reason is :missing | :not_folder | :not_file { fail Refusal.unavailable }
+    fail e
+  }
+
+  stat = file.stat()
+  if not is_intact(file, stat, manifest) { fail Refusal.unavailable }
+  bytes = file.read_exact(range.start, range.size()) else fail file.error(:changed)
+  if file.stat() != stat { fail file.error(:changed) }
+  bytes
+}
+
+// Only a good file is remembered, since a restore can mend a bad one and keep its size and time.
+fn is_intact(file: io.File, stat: io.Stat, manifest: Manifest) -> Bool {
+  claim before Checked.add(passed, seen) {
+    passed == manifest and seen == stat and last reads_as(_, manifest) returned true
+  }
+
+  if stat.kind is not :file or stat.size != manifest.size { return false }
+
+  // Fetches that come together share one check. No upload ever waits for this slot.
+  slots.run_when_free(
+    "check {manifest.revision} {manifest.name}",
+    () => 1,
+    max_wait_for_check,
+    () => {
+      if Checked.has(manifest, stat) { return true }
+      if not reads_as(file, manifest) { return false }
+      Checked.add(manifest, stat)
+      true
+    },
+  ) else fail Refusal.try_later
 }
 
 // ## Clearing away

@@ -1,6 +1,6 @@
 // These scenes list the revisions of the real main.
 import tasks
-import server/scenarios { read_file, remove_file, start, write_bytes, write_file }
+import server/scenarios { read_file, remove_file, start, write_file }
 import ./client { Draft, draft, frame, list, send, send_for_hex }
 import ./main
 

@@ -8,8 +8,15 @@ pub const max_body_size = spread.max_chunk_size + 256  // The other fields take 
 
 pub type Request = upload(UploadRequest) | read(ReadRequest)
 pub type UploadRequest = announce(Manifest) | ask(Manifest) | chunk(Chunk)
-pub type ReadRequest = list(Position, Limit)
-pub type Reply = gaps(List<Range>) | stored | saved | page(Page) | refused(Refusal)
+pub type ReadRequest = list(Position, Limit) | fetch(Manifest, Range)
+
+pub type Reply =
+  | gaps(List<Range>)
+  | stored
+  | saved
+  | page(Page)
+  | bytes(List<u8>)
+  | refused(Refusal)
 
 pub fn UploadRequest.manifest(self) -> Manifest {
   match self {
@@ -26,6 +33,7 @@ spec fn body_of(request: Request) -> [u8] {
     :upload(:chunk(chunk)) => [0x03] + chunk_bytes(chunk)
     :read(:list(start, limit)) =>
       [0x04] + position_bytes(start.name, start.revision) + big_endian_bytes(limit, 2)
+    :read(:fetch(manifest, range)) => [0x05] + fetch_bytes(manifest, range)
   }
 }
 
@@ -43,6 +51,12 @@ spec fn manifest_bytes(manifest: Manifest) -> [u8] {
 
 spec fn chunk_bytes(chunk: Chunk) -> [u8] {
   manifest_bytes(chunk.manifest) + big_endian_bytes(chunk.range.start, 8) + chunk.bytes
+}
+
+spec fn fetch_bytes(manifest: Manifest, range: Range) -> [u8] {
+  manifest_bytes(manifest)
+    + big_endian_bytes(range.start, 8)
+    + big_endian_bytes(range.end - range.start, 4)
 }
 
 pub fn parse(body: [u8]) -> Request fails Refusal {
@@ -63,6 +77,7 @@ fn read_request(edit input: Cursor) -> Request {
     0x02 => :upload(:ask(read_manifest(edit input)))
     0x03 => :upload(:chunk(read_chunk(edit input)))
     0x04 => :read(read_list(edit input))
+    0x05 => :read(read_fetch(edit input))
     else => fail Refusal.bad_frame
   }
 }
@@ -90,10 +105,7 @@ fn read_chunk(edit input: Cursor) -> Chunk {
   manifest = read_manifest(edit input)
   offset = input.be64()
   bytes = input.bytes(input.remaining())
-  if bytes.size > spread.max_chunk_size { fail Refusal.too_large }
-  start = Offset.of(offset) else fail Refusal.out_of_range
-  if bytes.size > manifest.size - start { fail Refusal.out_of_range }
-  Chunk { manifest, range: Range { start, end: start + bytes.size }, bytes }
+  Chunk { manifest, range: range_in(manifest, offset, bytes.size), bytes }
 }
 
 fn read_list(edit input: Cursor) -> ReadRequest {
@@ -103,6 +115,28 @@ fn read_list(edit input: Cursor) -> ReadRequest {
   limit = input.be16()
   if not input.is_at_end() { fail Refusal.bad_frame }  // This comes before `too_large`.
   :list(Position { name, revision }, Limit.of(limit) else fail Refusal.too_large)
+}
+
+fn read_fetch(edit input: Cursor) -> ReadRequest {
+  claim if succeeds {
+    result is :fetch(wanted, range)
+      and old input.rest == fetch_bytes(wanted, range) + input.rest
+      and range.end <= wanted.size
+  }
+
+  manifest = read_manifest(edit input)
+  offset = input.be64()
+  size = input.be32()
+  if not input.is_at_end() { fail Refusal.bad_frame }  // This comes before the range's faults.
+  :fetch(manifest, range_in(manifest, offset, size))
+}
+
+// The range that a chunk or a fetch is for.
+fn range_in(manifest: Manifest, offset: u64, size: Size) -> Range {
+  if size > spread.max_chunk_size { fail Refusal.too_large }
+  start = Offset.of(offset) else fail Refusal.out_of_range
+  if size > manifest.size - start { fail Refusal.out_of_range }
+  Range { start, end: start + size }
 }
 
 spec fn gap_bytes(ranges: [Range]) -> [u8] {
@@ -134,6 +168,7 @@ pub fn Reply.frame(self) -> List<u8> {
     :stored => result[4..] == [0x82]
     :saved => result[4..] == [0x83]
     :page(page) => result[4..] == [0x84] + page_bytes(page)
+    :bytes(bytes) => result[4..] == [0x85] + bytes
     :refused(reason) => result[4..] == [0xff, reason.code] + reason.name.bytes
   }
 
@@ -153,6 +188,10 @@ pub fn Reply.frame(self) -> List<u8> {
     :page(page) => {
       body.push(0x84)
       body.extend(encode_page(page))
+    }
+    :bytes(bytes) => {
+      body.push(0x85)
+      body.extend(bytes)
     }
     :refused(reason) => {
       body.extend([0xff, reason.code])

@@ -11,4 +11,6 @@ pub table Refusal | code: u8 {
   too_many_gaps   | 9
   bad_checksum    | 10
   not_shared      | 11
+  not_saved       | 12
+  unavailable     | 13
 }

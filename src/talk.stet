@@ -63,7 +63,7 @@ fn respond(folder: Folder, is_shared: Bool, body: [u8]) -> Reply {
     last protocol.parse(body) returned parsed and parsed == :upload(request)
   }
 
-  claim before sharing.run(request) {
+  claim before sharing.run(_, request) {
     last protocol.parse(body) returned parsed and parsed == :read(request)
   }
 
@@ -86,7 +86,7 @@ fn respond(folder: Folder, is_shared: Bool, body: [u8]) -> Reply {
 fn carry_out(folder: Folder, is_shared: Bool, request: Request) -> Reply {
   match request {
     :upload(upload) => uploads.run(folder, upload)
-    :read(reading) if is_shared => sharing.run(reading)
+    :read(reading) if is_shared => sharing.run(folder, reading)
     :read(_) => fail Refusal.not_shared
   }
 }

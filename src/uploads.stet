@@ -45,7 +45,7 @@ pub fn run(folder: Folder, request: UploadRequest) -> Reply {
         and ranges == upload.gaps.ranges
       :stored => request is :chunk(chunk) and record_arrival(chunk, _) returned _
       :saved => is_saved(request.manifest())
-      :page(_) | :refused(_) => false
+      :page(_) | :bytes(_) | :refused(_) => false
     }
   }
 

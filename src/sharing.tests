@@ -1,0 +1,133 @@
+// These scenes fetch from the real main.
+import file_details
+import io
+import system { FileTime }
+import server/scenarios { main_host, remove_file, start, write_file }
+import ./client { Draft, draft, frame, list, send, send_for_hex }
+import ./main
+
+with scenarios
+
+fn with_server(scene: fn()) {
+  scenarios.run(main.main, settings: ["--listen", "127.0.0.1:8090", "--share"], scene)
+}
+
+const digits = "0123456789"
+const first = draft("a", 1, digits)
+const first_path: Path = "data/spreads/a/r1-a"
+
+fn save(own: Draft, contents: Str) {
+  _ = send("ann", own.announce())
+  expect send("ann", own.chunk(0, contents)) == "saved"
+}
+
+// Writes a file as the staff might, and gives it this modification time.
+fn put_file(path: Path, contents: Str, seconds: Int) {
+  write_file(path.display(), contents)
+  time = FileTime.from_seconds(seconds)
+  main_host().run_function(() => file_details.set_times(path, time, time))
+}
+
+test "a revision can be fetched once it's saved, and no sooner" {
+  with_server(() => {
+    expect send("ann", first.announce()) == "gaps 0..10"
+    expect send("ann", first.chunk(2, "234")) == "stored"
+    expect send("ed", first.fetch(2, 3)) == "refused 12 not_saved"
+    expect send("ed", draft("a", 1, "abc").fetch(0, 1)) == "refused 4 revision_taken"
+    expect send("ann", first.chunk(0, digits)) == "saved"
+    expect send_for_hex("ed", first.fetch(2, 3)) == "85323334"
+  })
+}
+
+test "a fetch has to be inside the very file that was saved" {
+  with_server(() => {
+    save(first, digits)
+    expect send("ed", first.fetch(6, 4)) == "bytes 6789"
+    expect send_for_hex("ed", first.fetch(10, 0)) == "85"
+    expect send("ed", first.fetch(6, 5)) == "refused 7 out_of_range"
+    expect send("ed", first.fetch(11, 0)) == "refused 7 out_of_range"
+    expect send("ed", first.fetch(u64.max_value(), 1)) == "refused 7 out_of_range"
+    expect send("ed", first.fetch(0, 1_048_576)) == "refused 7 out_of_range"
+    expect send("ed", first.fetch(0, 1_048_577)) == "refused 3 too_large"
+    expect send("ed", draft("a", 1, "abc").fetch(0, 1)) == "refused 4 revision_taken"
+    expect send("ed", draft("a", 2, digits).fetch(0, 1)) == "refused 6 not_announced"
+
+    save(draft("empty", 1, ""), "")
+    expect send_for_hex("ed", draft("empty", 1, "").fetch(0, 0)) == "85"
+  })
+}
+
+test "nothing is shared without --share, and what was saved then is shared later" {
+  with_server(() => {
+    start(["--listen", "127.0.0.1:8090"])
+    save(first, digits)
+    for request in [list("", 0, 10), first.fetch(0, 10), draft("a", 2, digits).fetch(0, 10)] {
+      expect send("ed", request) == "refused 11 not_shared"
+    }
+
+    expect send("ed", first.ask()) == "saved"
+
+    // A request's own faults come first.
+    expect send("ed", draft("../a", 1, digits).fetch(0, 1)) == "refused 2 bad_name"
+    expect send("ed", first.fetch(0, 1_048_577)) == "refused 3 too_large"
+    expect send("ed", first.fetch(6, 5)) == "refused 7 out_of_range"
+    expect send("ed", frame(first.fetch(0, 1_048_577)[4..] + [0])) == "refused 1 bad_frame"
+
+    start(["--listen", "127.0.0.1:8090", "--share"])
+    expect send("later", list("", 0, 10)) == "a 1 saved 10; end"
+    expect send("later", first.fetch(0, 10)) == "bytes {digits}"
+  })
+}
+
+test "a finished file that's edited or moved is unavailable until it's put back" {
+  with_server(() => {
+    save(first, digits)
+    listed = send_for_hex("ed", list("", 0, 10))
+    expect send("ed", first.fetch(0, 3)) == "bytes 012"
+    put_file(first_path, "012345678X", 2_000_000_000)
+    expect send("ed", first.fetch(0, 3)) == "refused 13 unavailable"
+    expect send("ed", first.fetch(0, 0)) == "refused 13 unavailable"
+
+    remove_file(first_path.display())
+    expect send("ed", first.fetch(0, 3)) == "refused 13 unavailable"
+    expect send_for_hex("ed", list("", 0, 10)) == listed
+
+    // Even the bad file's size and time don't count against it.
+    put_file(first_path, digits, 2_000_000_000)
+    expect send("ed", first.fetch(0, 3)) == "bytes 012"
+  })
+}
+
+type Meddling = shortened | lengthened | backdated | swapped | made_a_folder | folder_made_a_file
+
+test "whatever is in a finished file's place, it isn't fetched" {
+  meddling = each(Meddling.all)
+  with_server(() => {
+    save(first, digits)
+    put_file(first_path, digits, 100)
+    expect send("ed", first.fetch(0, 3)) == "bytes 012"
+    match meddling {
+      :shortened => put_file(first_path, "01234", 100)
+      :lengthened => put_file(first_path, "{digits}X", 100)
+      :backdated => put_file(first_path, "012345678X", 99)
+      :swapped => {
+        // This one has the same size and time, and has passed a check of its own.
+        second = draft("a", 2, "abcdefghij")
+        save(second, "abcdefghij")
+        put_file("data/spreads/a/r2-a", "abcdefghij", 100)
+        expect send("ed", second.fetch(0, 3)) == "bytes abc"
+        main_host().run_function(() => io.rename("data/spreads/a/r2-a", first_path))
+      }
+      :made_a_folder => {
+        remove_file(first_path.display())
+        main_host().run_function(() => io.make_folders(first_path))
+      }
+      :folder_made_a_file => {
+        main_host().run_function(() => io.remove_tree("data/spreads/a"))
+        write_file("data/spreads/a", digits)
+      }
+    }
+
+    expect send("ed", first.fetch(0, 3)) == "refused 13 unavailable"
+  })
+}
