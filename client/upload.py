@@ -9,8 +9,8 @@ import socket
 import struct
 import sys
 
-ANNOUNCE, ASK, CHUNK = b"\x01", b"\x02", b"\x03"
-GAPS, STORED, SAVED, REFUSED = b"\x81", b"\x82", b"\x83", b"\xff"
+ANNOUNCE, ASK, CHUNK, LIST, FETCH = b"\x01", b"\x02", b"\x03", b"\x04", b"\x05"
+GAPS, STORED, SAVED, PAGE, BYTES, REFUSED = b"\x81", b"\x82", b"\x83", b"\x84", b"\x85", b"\xff"
 
 
 class Refused(Exception):
@@ -50,12 +50,14 @@ class Client:
         return data
 
     def request(self, body):
-        """Returns STORED, SAVED, or the gaps as a list of (start, end)."""
+        """Returns STORED, SAVED, the gaps as a list of (start, end), or what follows PAGE or BYTES."""
         self.socket.sendall(frame(body))
         reply = self.read(int.from_bytes(self.read(4), "big"))
         kind, rest = reply[:1], reply[1:]
         if kind == REFUSED:
             raise Refused(rest[1:].decode())
+        if kind in (PAGE, BYTES):
+            return rest
         return list(struct.iter_unpack(">QQ", rest)) if kind == GAPS else kind
 
     def chunk(self, manifest, offset, data):

@@ -3,7 +3,7 @@ import random
 import server/scenarios {
   close, day, kill, move_clock, power_loss, read_file_bytes, start, wait, write_bytes,
 }
-import ./client { Draft, draft, send }
+import ./client { Draft, draft, list, send }
 import ./main
 
 with scenarios
@@ -85,6 +85,26 @@ fn Model.chunk(edit self, target: Target, offset: Int, bytes: [u8]) -> Text {
   "refused 10 bad_checksum"
 }
 
+fn Model.list(self) -> Text {
+  entries = @revisions.keys().sorted().map(revision => {
+    missing = @revisions[revision].bytes.count(byte => byte is none)
+    if missing == 0 {
+      "p {revision} saved {@size}; "
+    } else {
+      "p {revision} lacks {missing}/{@size}; "
+    }
+  })
+
+  entries.join("") + "end"
+}
+
+fn Model.fetch(self, target: Target, from: Int, to: Int) -> Text {
+  held = @revisions.get(target.revision) else return "refused 6 not_announced"
+  if held.owner != target.student { return "refused 4 revision_taken" }
+  if not held.is_complete() { return "refused 12 not_saved" }
+  "bytes {@contents(target.student)[from..to].percent_encode()}"
+}
+
 fn Model.pass_days(edit self, days: Int) {
   for _, edit held in @revisions { held.quiet_days += days }
   @revisions.retain((_, held) => held.is_complete() or held.quiet_days <= 30)
@@ -124,6 +144,15 @@ fn take_step(edit model: Model, connection: Str, step: Step) {
   }
 }
 
+// An editor lists everything, and fetches the end of a file. The number picks which, and how much.
+fn look(model: Model, connection: Str, number: Int) {
+  expect send(connection, list("", 0, 10)) == model.list()
+  target = Target { student: Student.all[number % 2], revision: u32(number / 2 % 2) }
+  from = number % model.size
+  request = model.draft(target).fetch(u64(from), u32(model.size - from))
+  expect send(connection, request) == model.fetch(target, from, model.size)
+}
+
 fn expect_finished_files(model: Model) {
   for revision in u32(0)..2 {
     held = model.revisions.get(revision)
@@ -139,10 +168,14 @@ fn expect_finished_files(model: Model) {
 
 // Takes the steps, and then has each upload's owner send just what's missing.
 fn compare(size: Size, steps: [Step]) {
-  scenarios.run(main.main, settings: ["--listen", "127.0.0.1:8090"], () => {
+  scenarios.run(main.main, settings: ["--listen", "127.0.0.1:8090", "--share"], () => {
     var model = Model { size }
     take_step(edit model, "first", :announce(Target { student: :ann, revision: 0 }))
-    for index, step in steps { take_step(edit model, "step-{index}", step) }
+    for index, step in steps {
+      take_step(edit model, "step-{index}", step)
+      look(model, "step-{index}", index)
+    }
+
     expect_finished_files(model)
 
     for revision in u32(0)..2 {
@@ -155,6 +188,7 @@ fn compare(size: Size, steps: [Step]) {
     }
 
     expect_finished_files(model)
+    for number in 0..4 { look(model, "last", number) }
   })
 }
 

@@ -2,7 +2,10 @@
 import file_details
 import io
 import system { FileTime }
-import server/scenarios { main_host, remove_file, start, write_file }
+import tasks
+import server/scenarios {
+  close, day, hour, main_host, read_file, remove_file, set_disk_fault, start, wait, write_file,
+}
 import ./client { Draft, draft, frame, list, send, send_for_hex }
 import ./main
 
@@ -129,5 +132,95 @@ test "whatever is in a finished file's place, it isn't fetched" {
     }
 
     expect send("ed", first.fetch(0, 3)) == "refused 13 unavailable"
+  })
+}
+
+// ## Reading changes nothing
+
+test "lists and fetches don't keep an upload from being cleared away at its hour" {
+  is_watched = each(true, false)
+  with_server(() => {
+    expect send("ann", first.announce()) == "gaps 0..10"
+    for _ in 0..30 {
+      wait(day, jumps: 30)
+      if not is_watched { continue }
+      expect send("ed", list("", 0, 10)) == "a 1 lacks 10/10; end"
+      expect send("ed", first.fetch(0, 1)) == "refused 12 not_saved"
+      close("ed")
+    }
+
+    wait(30m)
+    expect send("before", list("", 0, 10)) == "a 1 lacks 10/10; end"
+    wait(hour)
+    expect send("after", list("", 0, 10)) == "end"
+    expect send("after", first.fetch(0, 1)) == "refused 6 not_announced"
+  })
+}
+
+test "a fetch doesn't save a complete upload, even one whose file is in place" {
+  with_server(() => {
+    write_file(first_path.display(), "in the way")
+    expect send("ann", first.announce()) == "gaps 0..10"
+    expect send("ann", first.chunk(0, digits)) == "refused 5 try_later"
+    remove_file(first_path.display())
+    expect send("ed", first.fetch(0, 3)) == "refused 12 not_saved"
+    expect read_file(first_path.display()) is none
+
+    write_file(first_path.display(), digits)
+    expect send("ed", first.fetch(0, 3)) == "refused 12 not_saved"
+  })
+}
+
+test "neither request drops an upload whose log is gone" {
+  with_server(() => {
+    expect send("ann", first.announce()) == "gaps 0..10"
+    expect send("ann", first.chunk(0, "012")) == "stored"
+    main_host().run_function(() => io.remove_tree("data/incoming"))
+    for _ in 0..2 {
+      expect send("ed", first.fetch(0, 3)) == "refused 12 not_saved"
+      expect send("ed", list("", 0, 10)) == "a 1 lacks 7/10; end"
+    }
+
+    expect send("ann", first.ask()) == "refused 6 not_announced"
+    expect send("ed", list("", 0, 10)) == "end"
+  })
+}
+
+// ## A disk that's full or failing
+
+test "both requests work on a full disk, even after a restart" {
+  second = draft("a", 2, digits)
+  has_restart = each(false, true)
+  with_server(() => {
+    save(first, digits)
+    expect send("ann", second.announce()) == "gaps 0..10"
+    set_disk_fault(:full)
+    expect send("ann", second.chunk(0, "012")) == "refused 5 try_later"
+    wait(hour * 3, jumps: 12)
+    if has_restart { start([]) }
+
+    expect send("ed", list("", 0, 10)) == "a 1 saved 10; a 2 lacks 10/10; end"
+    expect send("ed", first.fetch(0, 3)) == "bytes 012"
+    expect send("ed", second.fetch(0, 3)) == "refused 12 not_saved"
+    set_disk_fault(:ok)
+  })
+}
+
+const max_disk_calls = 12
+
+test "whichever call to the disk fails, a fetch gets try_later, and the next gets the truth" {
+  calls_before = each(0..=max_disk_calls)
+  (contents, truth) = each((digits, "bytes 012"), ("012345678X", "refused 13 unavailable"))
+  with_server(() => {
+    save(first, digits)
+    put_file(first_path, contents, 100)
+    main_host().edit_disk(disk => { disk.failing_calls = [calls_before] })
+    reply = send("ed", first.fetch(0, 3))
+    has_failed = main_host().edit_disk(disk => replace(edit disk.failing_calls, [])).is_empty()
+    expect reply == if has_failed { "refused 5 try_later" } else { truth }
+    expect send("ed", first.fetch(0, 3)) == truth
+
+    // The last run shows that there are no more calls to try.
+    if calls_before == max_disk_calls { expect not has_failed }
   })
 }

@@ -8,9 +8,9 @@ COMMAND = [os.environ["PROGRAM"], "--listen", f"127.0.0.1:{PORT}", "--data", "da
 
 
 @contextlib.contextmanager
-def server():
+def server(*options):
     """Runs the server, and kills it at the end."""
-    with subprocess.Popen(COMMAND, stdout=subprocess.PIPE) as process:
+    with subprocess.Popen([*COMMAND, *options], stdout=subprocess.PIPE) as process:
         try:
             assert process.stdout.readline().startswith(b"listening on")
             yield process

@@ -1,0 +1,81 @@
+#!/usr/bin/env python3
+"""Fetches from the built server, for what the scenes can't show: their reads take no time."""
+import concurrent.futures
+import os
+import pathlib
+import random
+import struct
+import sys
+import time
+
+sys.dont_write_bytecode = True
+sys.path.append(str(pathlib.Path(__file__).parent.parent / "client"))
+from harness import PORT, finished_path, server
+from upload import *
+
+MIB = 1 << 20
+contents = random.Random(1).randbytes(32 * MIB)
+
+
+def connect():
+    return Client("127.0.0.1", PORT)
+
+
+def save(name):
+    pathlib.Path(name).write_bytes(contents)
+    connect().upload(name, 1)
+    return manifest_of(name, 1)
+
+
+def fetch_body(spread, offset):
+    return FETCH + spread + struct.pack(">QI", offset, MIB)
+
+
+def count_bytes_read(process):
+    return int(pathlib.Path(f"/proc/{process.pid}/io").read_text().split()[1])
+
+
+def checks_a_file_once_for_all_readers(process):
+    spread = save("once")
+    before = count_bytes_read(process)
+    with concurrent.futures.ThreadPoolExecutor(8) as pool:
+        parts = pool.map(lambda index: connect().request(fetch_body(spread, index * MIB)), range(32))
+        assert b"".join(parts) == contents
+    assert count_bytes_read(process) - before < 2 * len(contents) + MIB
+
+
+def never_sends_an_edit_made_during_the_check(process):
+    for index in range(5):
+        spread = save(f"edited-{index}")
+        before = count_bytes_read(process)
+        with concurrent.futures.ThreadPoolExecutor() as pool:
+            with open(finished_path(f"edited-{index}", 1), "r+b") as file:
+                os.utime(file.fileno(), (1, 1))
+                reply = pool.submit(connect().request, fetch_body(spread, 0))
+                while count_bytes_read(process) < before + MIB and not reply.done():
+                    pass  # The check has to get past the byte that's edited.
+                os.pwrite(file.fileno(), bytes([contents[0] ^ 1]), 0)
+            try:
+                assert reply.result() == contents[:MIB]
+            except Refused as reason:
+                assert str(reason) == "try_later"
+
+
+def serves_uploads_while_readers_stall():
+    spread = save("stalled")
+    readers = [connect() for _ in range(20)]
+    for reader in readers:
+        reader.socket.sendall(frame(fetch_body(spread, 0)) * 100)
+    time.sleep(1)  # By now the server can write no more to them.
+
+    start = time.monotonic()
+    assert connect().chunk(spread, 0, contents[:MIB]) == SAVED
+    assert connect().upload("stalled", 2) == len(contents)
+    assert time.monotonic() - start < 30  # They aren't dropped for a minute.
+    assert all(reader.read(5 + MIB)[5:] == contents[:MIB] for reader in readers)
+
+
+with server("--share") as process:
+    checks_a_file_once_for_all_readers(process)
+    never_sends_an_edit_made_during_the_check(process)
+    serves_uploads_while_readers_stall()
