@@ -1,16 +1,19 @@
 #!/usr/bin/env python3
 """upload.py HOST:PORT FILE REVISION
 
-A small client for the protocol in README.md. If it's interrupted, run it again to resume.
+A small client for the protocol in README.md. It carries on by itself if the connection drops. If
+it's stopped, or gives up, run it again to resume.
 """
 import hashlib
 import os
 import socket
 import struct
 import sys
+import time
 
 ANNOUNCE, ASK, CHUNK, LIST, FETCH = b"\x01", b"\x02", b"\x03", b"\x04", b"\x05"
 GAPS, STORED, SAVED, PAGE, BYTES, REFUSED = b"\x81", b"\x82", b"\x83", b"\x84", b"\x85", b"\xff"
+CHUNK_SIZE = 256 << 10
 
 
 class Refused(Exception):
@@ -35,8 +38,11 @@ def frame(body):
 
 
 class Client:
+    """One connection."""
+
     def __init__(self, host, port):
-        self.socket = socket.create_connection((host, port), timeout=600)
+        self.socket = socket.create_connection((host, port), timeout=10)
+        self.socket.settimeout(600)
         self.input = self.socket.makefile("rb")
 
     def close(self):
@@ -51,7 +57,9 @@ class Client:
 
     def request(self, body):
         """Returns STORED, SAVED, the gaps as a list of (start, end), or what follows PAGE or BYTES."""
-        self.socket.sendall(frame(body))
+        unsent = memoryview(frame(body))
+        while unsent:  # With sendall, the timeout would also end a send that's only slow.
+            unsent = unsent[self.socket.send(unsent):]
         reply = self.read(int.from_bytes(self.read(4), "big"))
         kind, rest = reply[:1], reply[1:]
         if kind == REFUSED:
@@ -63,28 +71,84 @@ class Client:
     def chunk(self, manifest, offset, data):
         return self.request(CHUNK + manifest + struct.pack(">Q", offset) + data)
 
-    def upload(self, path, revision, chunk_size=256 << 10):
-        """Sends what the server lacks, and returns how many bytes that was."""
-        spread, sent = manifest_of(path, revision), 0
-        with open(path, "rb") as file:
-            while (gaps := self.request(ANNOUNCE + spread)) != SAVED:
-                for start, end in gaps:
-                    for offset in range(start, end, chunk_size):
-                        size = min(chunk_size, end - offset)
-                        data = os.pread(file.fileno(), size, offset)
-                        if len(data) < size:
-                            raise OSError("the file changed while it was being sent")
-                        self.chunk(spread, offset, data)
-                        sent += size
-        return sent
+
+class Patience:
+    """Pauses between failed tries, and gives up after a minute of them."""
+
+    def __init__(self):
+        self.deadline, self.pause = None, 0.05
+
+    def wait(self, error):
+        if self.deadline is None:
+            self.deadline = time.monotonic() + 60
+            print(f"{error}: trying again", file=sys.stderr)
+        elif time.monotonic() >= self.deadline:
+            raise TimeoutError(f"gave up after a minute of failed tries: {error}")
+        time.sleep(self.pause)
+        self.pause = min(2 * self.pause, 2)
+
+
+class Link:
+    """Connects as often as it takes. Every request is safe to repeat."""
+
+    def __init__(self, address):
+        host, port = address.rsplit(":", 1)
+        self.host, self.port, self.client = host, int(port), None
+
+    def request(self, body, file_size=0):
+        # A link can drop without a word. But the server is silent too, as it saves or checks a file.
+        timeout = 30 + file_size / (7 << 20)
+        patience = Patience()
+        while True:
+            try:
+                self.client = self.client or Client(self.host, self.port)
+                self.client.socket.settimeout(timeout)
+                return self.client.request(body)
+            except (Refused, OSError) as error:
+                if isinstance(error, Refused) and str(error) != "try_later":
+                    raise
+                if self.client:
+                    self.client.close()
+                    self.client = None
+                patience.wait(error)
+
+
+def upload(link, path, revision):
+    """Sends what the server lacks, and returns how many bytes that was."""
+    spread, size, sent = manifest_of(path, revision), os.path.getsize(path), 0
+    drops = 0
+    with open(path, "rb") as file:
+        while True:
+            try:
+                gaps = link.request(ANNOUNCE + spread, size)
+                if gaps == SAVED:
+                    return sent
+                for offset, data in chunks_in(file, gaps):
+                    link.request(CHUNK + spread + struct.pack(">Q", offset) + data, size)
+                    sent += len(data)
+            except Refused as reason:
+                # Only the pauses count toward this minute, as sending it all again can take longer.
+                drops += 1
+                if str(reason) != "not_announced" or drops > 60:
+                    raise
+                time.sleep(1)
+
+
+def chunks_in(file, gaps):
+    for start, end in gaps:
+        for offset in range(start, end, CHUNK_SIZE):
+            size = min(CHUNK_SIZE, end - offset)
+            data = os.pread(file.fileno(), size, offset)
+            if len(data) < size:
+                raise OSError("the file changed while it was being sent")
+            yield offset, data
 
 
 if __name__ == "__main__":
     if len(sys.argv) != 4:
         sys.exit(__doc__)
     address, path, revision = sys.argv[1:]
-    host, port = address.rsplit(":", 1)
     try:
-        print(f"saved, after sending {Client(host, int(port)).upload(path, int(revision))} bytes")
+        print(f"saved, after sending {upload(Link(address), path, int(revision))} bytes")
     except (Refused, OSError) as error:
         sys.exit(f"upload.py: {error}")

@@ -4,7 +4,8 @@ import os
 import subprocess
 
 PORT = int(os.environ["PORT"])
-COMMAND = [os.environ["PROGRAM"], "--listen", f"127.0.0.1:{PORT}", "--data", "data"]
+ADDRESS = f"127.0.0.1:{PORT}"
+COMMAND = [os.environ["PROGRAM"], "--listen", ADDRESS, "--data", "data"]
 
 
 @contextlib.contextmanager

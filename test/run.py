@@ -11,7 +11,7 @@ import sys
 
 sys.dont_write_bytecode = True
 sys.path.append(str(pathlib.Path(__file__).parent.parent / "client"))
-from harness import COMMAND, PORT, finished_path, server
+from harness import ADDRESS, COMMAND, PORT, finished_path, server
 from upload import *
 
 MIB = 1 << 20
@@ -59,7 +59,7 @@ def resumes_after_a_kill():
         assert client.request(ASK + spread) == [(i * MIB, (i + 1) * MIB) for i in range(0, 32, 2)]
         overlap = struct.pack(">Q", MIB // 2) + bytes(MIB)
         assert refusal(client, CHUNK + spread + overlap) == "contradiction"
-        assert client.upload(name, 1) == 16 * MIB
+        assert upload(Link(ADDRESS), name, 1) == 16 * MIB
         assert pathlib.Path(finished_path(name, 1)).read_bytes() == contents
 
 
@@ -104,7 +104,7 @@ def compares_large_overlaps():
             assert client.request(ASK + spread) == gaps_in(is_held)
 
         pathlib.Path("overlaps").write_bytes(contents)
-        assert client.upload("overlaps", 1) == is_held.count(0)
+        assert upload(Link(ADDRESS), "overlaps", 1) == is_held.count(0)
         assert pathlib.Path(finished_path("overlaps", 1)).read_bytes() == contents
 
 

@@ -10,7 +10,7 @@ import time
 
 sys.dont_write_bytecode = True
 sys.path.append(str(pathlib.Path(__file__).parent.parent / "client"))
-from harness import PORT, finished_path, server
+from harness import ADDRESS, PORT, finished_path, server
 from upload import *
 
 MIB = 1 << 20
@@ -23,7 +23,7 @@ def connect():
 
 def save(name):
     pathlib.Path(name).write_bytes(contents)
-    connect().upload(name, 1)
+    upload(Link(ADDRESS), name, 1)
     return manifest_of(name, 1)
 
 
@@ -70,7 +70,7 @@ def serves_uploads_while_readers_stall():
 
     start = time.monotonic()
     assert connect().chunk(spread, 0, contents[:MIB]) == SAVED
-    assert connect().upload("stalled", 2) == len(contents)
+    assert upload(Link(ADDRESS), "stalled", 2) == len(contents)
     assert time.monotonic() - start < 30  # They aren't dropped for a minute.
     assert all(reader.read(5 + MIB)[5:] == contents[:MIB] for reader in readers)
 

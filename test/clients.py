@@ -1,0 +1,109 @@
+#!/usr/bin/env python3
+"""Tries the sample client's commands on the built server, over bad links."""
+import contextlib
+import itertools
+import pathlib
+import random
+import subprocess
+import sys
+import unittest.mock
+
+sys.dont_write_bytecode = True
+CLIENT = pathlib.Path(__file__).parent.parent / "client"
+sys.path.append(str(CLIENT))
+from harness import ADDRESS, finished_path, server
+from relay import relay
+from upload import *
+
+MIB = 1 << 20
+TRY_LATER, NOT_ANNOUNCED = b"\xff\x05try_later", b"\xff\x06not_announced"
+rng = random.Random(1)
+
+
+def command(script, *arguments):
+    return [sys.executable, "-B", CLIENT / script, *map(str, arguments)]
+
+
+def run(*words):
+    return subprocess.run(command(*words), capture_output=True, text=True, timeout=300)
+
+
+def write(path, mebibytes):
+    contents = rng.randbytes(mebibytes * MIB)
+    pathlib.Path(path).write_bytes(contents)
+    return contents
+
+
+def read(path):
+    return pathlib.Path(path).read_bytes()
+
+
+class FakeTime:
+    now = 0
+
+    def monotonic(self):
+        return self.now
+
+    def sleep(self, seconds):
+        self.now += seconds
+
+
+def fake_time():
+    return unittest.mock.patch("upload.time", FakeTime())
+
+
+@contextlib.contextmanager
+def gives_up_after_a_minute(reason):
+    with fake_time() as clock, unittest.TestCase().assertRaisesRegex((Refused, OSError), reason):
+        yield
+    assert 60 <= clock.now <= 62, clock.now
+
+
+def sends_200_mib_over_a_link_that_drops():
+    contents = write("cover.psd", 200)
+    with relay(drop_after=8 * MIB) as address:
+        result = run("upload.py", address, "cover.psd", 1)
+    assert result.stdout == f"saved, after sending {200 * MIB} bytes\n", result
+    assert read(finished_path("cover.psd", 1)) == contents
+
+
+def upload_outlasts_minutes_of_failures_if_it_gets_on():
+    contents, tries = write("patient", 1), itertools.count(1)
+    with fake_time() as clock, relay(lambda _: next(tries) % 30 and TRY_LATER) as address:
+        assert upload(Link(address), "patient", 1) == MIB
+    assert clock.now > 200 and read(finished_path("patient", 1)) == contents
+
+
+def upload_starts_again_once_it_is_dropped():
+    contents, tries = write("dropped", 1), itertools.count()
+
+    def delete_log(_):
+        if next(tries) == 3:
+            [log] = pathlib.Path("data/incoming").iterdir()
+            log.unlink()
+
+    with relay(delete_log) as address:
+        assert upload(Link(address), "dropped", 1) == MIB + 2 * CHUNK_SIZE
+    assert read(finished_path("dropped", 1)) == contents
+
+
+def upload_gives_up_though_announcements_work():
+    write("stuck", 1)
+    for reply in [TRY_LATER, NOT_ANNOUNCED]:
+        with relay(lambda body: body.startswith(CHUNK) and reply) as address:
+            with gives_up_after_a_minute(reply[2:].decode()):
+                upload(Link(address), "stuck", 1)
+
+    # Any other refusal is final.
+    write("stuck", 1)
+    assert run("upload.py", ADDRESS, "stuck", 1).stderr == "upload.py: revision_taken\n"
+
+
+with server("--share"):
+    sends_200_mib_over_a_link_that_drops()
+    upload_outlasts_minutes_of_failures_if_it_gets_on()
+    upload_starts_again_once_it_is_dropped()
+    upload_gives_up_though_announcements_work()
+
+with gives_up_after_a_minute("refused"):
+    upload(Link(ADDRESS), "stuck", 1)
