@@ -1,6 +1,7 @@
 #!/usr/bin/env python3
 """Tries the sample client's commands on the built server, over bad links."""
 import contextlib
+import hashlib
 import itertools
 import pathlib
 import random
@@ -99,11 +100,33 @@ def upload_gives_up_though_announcements_work():
     assert run("upload.py", ADDRESS, "stuck", 1).stderr == "upload.py: revision_taken\n"
 
 
+def lists_over_several_of_the_largest_pages():
+    link, name = Link(ADDRESS), "m" * 200
+    for revision in range(1001):
+        link.request(ANNOUNCE + manifest(name.encode(), revision, 0, hashlib.sha256().digest()))
+    odd = manifest("z\x9b2J".encode(), 7, 5000, bytes(32))
+    link.request(ANNOUNCE + odd)
+    link.request(CHUNK + odd + bytes(8) + b"abc")
+
+    many = [f"{name}  revision {revision}  0 bytes  saved" for revision in range(1001)]
+    assert run("revisions.py", ADDRESS).stdout.splitlines() == [
+        "cover.psd  revision 1  209,715,200 bytes  saved",
+        "dropped  revision 1  1,048,576 bytes  saved",
+        *many,
+        "patient  revision 1  1,048,576 bytes  saved",
+        "stuck  revision 1  1,048,576 bytes  unfinished, 1,048,576 missing",
+        r"z\x9b2J  revision 7  5,000 bytes  unfinished, 4,997 missing",
+    ]
+    assert run("revisions.py", ADDRESS, name).stdout.splitlines() == many
+    assert run("revisions.py", ADDRESS, "cover").stdout == ""
+
+
 with server("--share"):
     sends_200_mib_over_a_link_that_drops()
     upload_outlasts_minutes_of_failures_if_it_gets_on()
     upload_starts_again_once_it_is_dropped()
     upload_gives_up_though_announcements_work()
+    lists_over_several_of_the_largest_pages()
 
 with gives_up_after_a_minute("refused"):
     upload(Link(ADDRESS), "stuck", 1)
