@@ -1,17 +1,21 @@
 #!/usr/bin/env python3
 """Tries the sample client's commands on the built server, over bad links."""
 import contextlib
+import errno
 import hashlib
 import itertools
+import os
 import pathlib
 import random
 import subprocess
 import sys
+import threading
 import unittest.mock
 
 sys.dont_write_bytecode = True
 CLIENT = pathlib.Path(__file__).parent.parent / "client"
 sys.path.append(str(CLIENT))
+from fetch import fetch
 from harness import ADDRESS, finished_path, server
 from relay import relay
 from upload import *
@@ -39,6 +43,33 @@ def read(path):
     return pathlib.Path(path).read_bytes()
 
 
+def got(revision, count):
+    return f"got revision {revision}, after fetching {count} bytes\n"
+
+
+def partial_files():
+    return list(pathlib.Path().glob(".fetch-*"))
+
+
+@contextlib.contextmanager
+def fetch_held_at(offset, *arguments):
+    """Starts a fetch, holds it up when it asks for this offset, and kills it at the end."""
+    has_asked, is_killed = threading.Event(), threading.Event()
+
+    def hold(body):
+        if body.startswith(FETCH) and int.from_bytes(body[-12:-4], "big") == offset:
+            has_asked.set()
+            is_killed.wait()
+
+    with relay(hold) as address, subprocess.Popen(command("fetch.py", address, *arguments)) as process:
+        try:
+            assert has_asked.wait(120)
+            yield
+        finally:
+            process.kill()
+            is_killed.set()
+
+
 class FakeTime:
     now = 0
 
@@ -60,12 +91,14 @@ def gives_up_after_a_minute(reason):
     assert 60 <= clock.now <= 62, clock.now
 
 
-def sends_200_mib_over_a_link_that_drops():
+def sends_and_fetches_200_mib_over_a_link_that_drops():
     contents = write("cover.psd", 200)
     with relay(drop_after=8 * MIB) as address:
         result = run("upload.py", address, "cover.psd", 1)
-    assert result.stdout == f"saved, after sending {200 * MIB} bytes\n", result
-    assert read(finished_path("cover.psd", 1)) == contents
+        assert result.stdout == f"saved, after sending {200 * MIB} bytes\n", result
+        result = run("fetch.py", address, "cover.psd", "back.psd")
+        assert result.stdout == got(1, 200 * MIB), result
+    assert read(finished_path("cover.psd", 1)) == contents == read("back.psd")
 
 
 def upload_outlasts_minutes_of_failures_if_it_gets_on():
@@ -121,12 +154,76 @@ def lists_over_several_of_the_largest_pages():
     assert run("revisions.py", ADDRESS, "cover").stdout == ""
 
 
+def fetch_never_mixes_revisions():
+    contents = write("cover.psd", 200)
+    Link(ADDRESS).request(ANNOUNCE + manifest_of("cover.psd", 2))
+    assert run("fetch.py", ADDRESS, "cover.psd", "new.psd", 2).stderr == "fetch.py: not_saved\n"
+    assert run("fetch.py", ADDRESS, "cover.psd", "new.psd", 0).stderr == "fetch.py: not_announced\n"
+    with fetch_held_at(100 * MIB, "cover.psd", "new.psd"):
+        assert read(*partial_files()) == read("back.psd")[:100 * MIB]
+    assert not os.path.lexists("new.psd")
+
+    upload(Link(ADDRESS), "cover.psd", 2)
+    assert run("fetch.py", ADDRESS, "cover.psd", "new.psd").stdout == got(2, 200 * MIB)
+    result = run("fetch.py", ADDRESS, "cover.psd", "new.psd")
+    assert (result.returncode, result.stderr) == (1, "fetch.py: new.psd already exists\n")
+    assert read("new.psd") == contents and partial_files() == []
+
+
+def fetch_resumes_and_keeps_other_runs_out():
+    first = write("small", 1)
+    upload(Link(ADDRESS), "small", 1)
+    write("small", 1)
+    upload(Link(ADDRESS), "small", 2)
+    with fetch_held_at(CHUNK_SIZE, "small", "resumed", 1):
+        assert "another run" in run("fetch.py", ADDRESS, "small", "resumed", 1).stderr
+
+    requests = []
+    with relay(requests.append) as address:
+        assert run("fetch.py", address, "small", "resumed", 1).stdout == got(1, MIB - CHUNK_SIZE)
+    assert [body[:1] for body in requests] == [LIST, FETCH, FETCH, FETCH]
+    assert read("resumed") == first
+
+
+def fetch_starts_afresh_after_a_mismatch():
+    with fetch_held_at(CHUNK_SIZE, "small", "afresh"):
+        partial_files()[0].write_bytes(b"wrong")
+    result = run("fetch.py", ADDRESS, "small", "afresh")
+    assert result.returncode == 1 and "checksum" in result.stderr and not os.path.lexists("afresh")
+    assert run("fetch.py", ADDRESS, "small", "afresh").stdout == got(2, MIB)
+    assert read("afresh") == read("small")
+
+
+def fetch_keeps_a_file_that_appears_meanwhile():
+    no_links = unittest.mock.patch("os.link", side_effect=OSError(errno.EPERM, "no links"))
+    for index, disk in enumerate([contextlib.nullcontext(), no_links]):
+        path = pathlib.Path(f"taken-{index}")
+        with disk, relay(lambda _: path.touch()) as address:
+            with unittest.TestCase().assertRaises(FileExistsError):
+                fetch(Link(address), b"small", path)
+            assert read(path) == b""
+            path.unlink()
+            assert fetch(Link(ADDRESS), b"small", path) == (2, 0)
+        assert read(path) == read("small") and partial_files() == []
+
+
+def fetch_gives_up_though_lists_work():
+    with relay(lambda body: body.startswith(FETCH) and TRY_LATER) as address:
+        with gives_up_after_a_minute("try_later"):
+            fetch(Link(address), b"small", pathlib.Path("never"))
+
+
 with server("--share"):
-    sends_200_mib_over_a_link_that_drops()
+    sends_and_fetches_200_mib_over_a_link_that_drops()
     upload_outlasts_minutes_of_failures_if_it_gets_on()
     upload_starts_again_once_it_is_dropped()
     upload_gives_up_though_announcements_work()
     lists_over_several_of_the_largest_pages()
+    fetch_never_mixes_revisions()
+    fetch_resumes_and_keeps_other_runs_out()
+    fetch_starts_afresh_after_a_mismatch()
+    fetch_keeps_a_file_that_appears_meanwhile()
+    fetch_gives_up_though_lists_work()
 
 with gives_up_after_a_minute("refused"):
     upload(Link(ADDRESS), "stuck", 1)
