@@ -10,6 +10,7 @@ import server/saved_state
 import ./checked { Checked }
 import ./folder { Folder }
 import ./pieces
+import ./sharing
 import ./state { database, State, Upload }
 import ./sweep
 import ./talk
@@ -51,6 +52,11 @@ claim before uploads.record_arrival(chunk, log_size) inside uploads.in_turn {
 // An upload's log outlasts its row.
 claim before Folder.remove_log(_, upload) inside uploads.in_turn {
   uploads.mark_saved(upload) returned _ or uploads.forget(upload) returned _
+}
+
+// Nothing is listed or fetched unless the server was started with --share.
+claim before sharing.run(_, _) {
+  any cli.read<Options>(_, _, _, _, _) returned options { options.share }
 }
 
 // And there are no ways around those steps.

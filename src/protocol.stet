@@ -154,10 +154,8 @@ spec fn entry_bytes(entry: Entry) -> [u8] {
       + big_endian_bytes(size, 8)
       + [0x00]
       + big_endian_bytes(missing, 8)
-    :saved(manifest) => position_bytes(manifest.name.bytes, manifest.revision)
-      + big_endian_bytes(manifest.size, 8)
-      + [0x01]
-      + manifest.checksum
+    :saved(key, size, checksum) =>
+      position_bytes(key.0.bytes, key.1) + big_endian_bytes(size, 8) + [0x01] + checksum
   }
 }
 
@@ -215,12 +213,8 @@ fn encode_entry(entry: Entry) -> List<u8> {
   match entry {
     :unfinished(key, size, missing) =>
       concat([encode_position(key), u64(size).be_bytes(), [0x00], u64(missing).be_bytes()])
-    :saved(manifest) => concat([
-      encode_position(manifest.key()),
-      u64(manifest.size).be_bytes(),
-      [0x01],
-      manifest.checksum,
-    ])
+    :saved(key, size, checksum) =>
+      concat([encode_position(key), u64(size).be_bytes(), [0x01], checksum])
   }
 }
 
