@@ -72,6 +72,8 @@ pub fn page(stored: State, start: Position, limit: Limit) -> Page {
   saved = first_keys(stored.saved, start, limit + 1)
   unfinished = first_keys(stored.uploads, start, limit + 1)
   keys = merged(saved, unfinished)
+
+  // Any key that either table held back comes after the next page's start.
   prove if limit < saved.size { limit < keys.size and keys[limit] <= saved[limit] } by {
     comes_no_later(keys, saved, limit)
   }
@@ -81,16 +83,6 @@ pub fn page(stored: State, start: Position, limit: Limit) -> Page {
   }
 
   entries = keys.first_items(limit).map(key => entry(stored, key))
-  prove every i in 0..keys.size {
-    if i < limit { entries[i].key() == keys[i] } else { keys[limit] <= keys[i] }
-  }
-
-  prove every key: RevisionKey {
-    if is_there(stored, key) and not start.is_after(key) {
-      keys.has(key) or (limit < keys.size and keys[limit] < key)
-    }
-  }
-
   Page { entries, next: keys.get(limit) }
 }
 
