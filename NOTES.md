@@ -34,3 +34,5 @@
 - A fetch's manifest is judged first, as a chunk's is. After that, a list or a fetch with too few or too many bytes is `bad_frame`, whatever its numbers are.
 - A finished file is read whole at its first fetch after each start, and again if it's replaced or its size or modification time changes. Other fetches of it wait for that, and get `try_later` after a minute. A file with the wrong checksum is read again at each fetch, so it's available as soon as it's mended.
 - A folder in a finished file's place is `unavailable`. A finished file that can't be opened, or that changes during a fetch, gets `try_later`.
+- The sample client's minute starts at a request's first failure, and anew for each request. It takes a silent connection for dropped after 30 seconds, and a second more for each 7 MiB of the file, since the server is silent as it saves or checks one. An upload announces again up to 60 times, with a second's pause before each. Any other refusal ends the run.
+- On a disk without hard links, such as a USB stick, the sample client looks for an existing file just before it renames its own. One that's made in that instant would be replaced.
