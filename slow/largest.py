@@ -12,7 +12,9 @@ import time
 sys.dont_write_bytecode = True
 project = pathlib.Path(__file__).parent.parent
 sys.path += [str(project / "client"), str(project / "test")]
-from harness import PORT, finished_path, server
+from fetch import fetch
+from harness import ADDRESS, PORT, finished_path, server
+from revisions import entries
 from upload import *
 
 MIB = 1 << 20
@@ -29,6 +31,20 @@ def refusal(request):
         return str(reason)
 
 
+def while_serving_another(title, work):
+    """Returns what `work` does, and prints how long another student had to wait meanwhile."""
+    results, waits = [], []
+    worker = threading.Thread(target=lambda: results.append(work()))
+    worker.start()
+    other = connect()
+    while worker.is_alive():
+        start = time.monotonic()
+        assert other.request(ANNOUNCE + manifest(b"small", 1, 1, bytes(32))) == [(0, 1)]
+        waits.append(time.monotonic() - start)
+    print(f"{title} took {sum(waits):.1f} s, and another client waited at most {max(waits):.2f} s")
+    return results[0]
+
+
 def largest_spread():
     filler = random.randbytes(MIB - 8)
     block = lambda index: index.to_bytes(8, "big") + filler
@@ -37,24 +53,22 @@ def largest_spread():
         checksum.update(block(index))
     spread = manifest(b"huge.psb", 1, 4096 * MIB, checksum.digest())
 
-    client = connect()
+    client, started = connect(), time.monotonic()
     client.request(ANNOUNCE + spread)
     last, *others = random.sample(range(4096), 4096)
     for index in others:
         assert client.chunk(spread, index * MIB, block(index)) == STORED
 
-    # Another student is served while the file is put together and checked.
-    replies, waits = [], []
-    saving = threading.Thread(target=lambda: replies.append(client.chunk(spread, last * MIB, block(last))))
-    saving.start()
-    other = connect()
-    while saving.is_alive():
-        start = time.monotonic()
-        assert other.request(ANNOUNCE + manifest(b"small", 1, 1, bytes(32))) == [(0, 1)]
-        waits.append(time.monotonic() - start)
-    print(f"saving took {sum(waits):.1f} s, and another client waited at most {max(waits):.2f} s")
-    assert replies == [SAVED]
+    assert while_serving_another("saving", lambda: client.chunk(spread, last * MIB, block(last))) == SAVED
+    time_to_send = time.monotonic() - started
+    print(f"sending took {time_to_send:.1f} s in all")
     assert manifest_of(finished_path("huge.psb", 1), 1)[-32:] == checksum.digest()
+
+    back, started = pathlib.Path("back.psb"), time.monotonic()
+    while_serving_another("fetching", lambda: fetch(Link(ADDRESS), b"huge.psb", back))
+    assert time.monotonic() - started <= time_to_send
+    assert manifest_of(back, 1)[-32:] == checksum.digest()
+    os.remove(back)
     os.remove(finished_path("huge.psb", 1))
 
 
@@ -64,6 +78,7 @@ def most_gaps():
     for index in range(1, MAX_GAPS):
         assert client.chunk(spread, 2 * index - 1, b"x") == STORED
     assert len(client.request(ASK + spread)) == MAX_GAPS
+    assert next(entries(Link(ADDRESS), b"sieve")).missing == 4096 * MIB - (MAX_GAPS - 1)
     assert refusal(lambda: client.chunk(spread, MIB, b"x")) == "too_many_gaps"
 
     # A chunk that fills gaps is still accepted, however many pieces it's compared with.
@@ -78,10 +93,11 @@ def most_uploads():
         assert announce(revision) == [(0, 1)]
     assert refusal(lambda: announce(10_000)) == "try_later"
     assert announce(0) == [(0, 1)]
+    assert [entry.revision for entry in entries(Link(ADDRESS), b"many")] == list(range(10_000 - 2))
 
 
 MAX_GAPS = 65_536
-with server() as process:
+with server("--share") as process:
     for check in [largest_spread, most_gaps, most_uploads]:
         start = time.monotonic()
         check()
