@@ -1,7 +1,7 @@
 # Notes
 
 ## Open questions
-- **Should a saved revision's checksum be listed while the same file is being uploaded under another name or number?** The two have one checksum, so a stranger who sees the equal sizes can guess it and spoil the upload, which rule 10 is meant to prevent. The ticket's case 2 lists just such revisions, and nothing can be fetched without its checksum, so it's listed.
+- **Should `revision_taken` give the checksum in more cases?** The ticket asks for it without exception, but doesn't lift rule 10. So it's left out for an unfinished upload, which a stranger could spoil with it, and for every file without `--share`. A student then has only the size and the progress to tell whose file it is.
 
 ## Rules that must always hold
 1. I'm told exactly what's missing: every byte that the server lacks, and none that it has acknowledged, even after it crashes or loses power. The one exception is an upload that's dropped, which has to be sent again in full. That only happens if every byte arrived and the checksum is wrong, if it was abandoned, or if its log (its file in `DATA/incoming`) was deleted, cut short or found damaged. A disk failure that passes never costs me acknowledged bytes.
@@ -14,11 +14,15 @@
 8. What I fetch is the revision that I asked for, byte for byte, and never part of an unfinished one.
 9. Paging through the list shows every revision that's there throughout exactly once, whatever is uploaded meanwhile. Listing and fetching change nothing that the server holds: they don't save or drop an upload, or restart its 30 days. A slow reader never holds up an upload.
 10. No reply ever gives away an unfinished upload's checksum. Without `--share`, no reply gives any spread's name, checksum or bytes.
+11. The details in `revision_taken` are all of the one file that had the number when I was refused, and never of mine or of one that had it earlier.
+12. Being told `revision_taken` does nothing to the other file: it isn't saved or dropped, and its 30 days don't restart.
 
 ## Other rules that a user would notice
 - Names are compared byte for byte, so `Cover.pdf` and `cover.pdf` are different spreads. Revision numbers needn't be in order, and a newer revision never cancels an older one.
 - Clients that announce the same file share one upload, and each one's chunks count for both.
 - The first file to be announced under a revision number keeps it. The number stays taken for good once its file is saved. It's free again if its upload is dropped.
+- `revision_taken` describes an unfinished upload as a list does, without looking at its log. So one whose log has been deleted keeps its number and its count of missing bytes until it's dropped.
+- With `--share`, a saved revision's checksum is given even while the same file is being uploaded under another name or number. The owner has agreed to that for the list, and `revision_taken` tells no more than the list does.
 - A chunk for a saved revision is compared with the finished file, and gets `saved` or `contradiction`. The staff may move a finished file away or edit it, and it's then still reported as saved. After an edit that keeps its size, the original bytes can get `contradiction`. If it's gone or has another size, any chunk for it gets `saved`, and nothing is written.
 - If some other file is already at a finished file's path, it's left alone, and announcements, asks and chunks for that revision get `try_later` until it's moved.
 - A complete upload that couldn't be saved is never cleared away as abandoned. The save is tried again at each announcement, ask or chunk for it, at each start, and hourly. It needs room for a second copy of the file while it runs.
