@@ -44,6 +44,9 @@ pub fn send_for_hex(connection: Str, bytes: [u8]) -> Text {
   codec.hex(exchange(connection, bytes)[4..])
 }
 
+// What `send` returns for `revision_taken` with these details.
+pub fn taken(details: Str) -> Text { "refused 4 revision_taken: {details}" }
+
 fn exchange(connection: Str, bytes: [u8]) -> List<u8> {
   reply =
     write_bytes_until(connection, bytes, 2m, so_far => not replies_in(so_far.bytes()).is_empty())

@@ -6,7 +6,7 @@ import server/scenarios {
   count_files_containing, power_loss, read_file, read_file_bytes, remove_file, write_bytes_until,
   write_file, send_sigterm, start, write_bytes,
 }
-import ./client { Draft, draft, frame, replies_in, send }
+import ./client { Draft, draft, frame, replies_in, send, taken }
 import ./spread { Name }
 
 with scenarios
@@ -32,8 +32,9 @@ test "a revision number can't be given to a second file, even after a power fail
     expect send("ann", cover.announce()) == "gaps 0..10"
     power_loss()
     start([])
-    expect send("bo", draft("cover.pdf", 1, "abcdefghij").announce()) == "refused 4 revision_taken"
-    expect send("bo", Draft { ..cover, size: 11 }.announce()) == "refused 4 revision_taken"
+    expect send("bo", draft("cover.pdf", 1, "abcdefghij").announce())
+      == taken("10 missing, 10 bytes")
+    expect send("bo", Draft { ..cover, size: 11 }.announce()) == taken("10 missing, 10 bytes")
     expect send("bo", draft("cover.pdf", 2, "abc").announce()) == "gaps 0..3"
     expect send("bo", draft("index.pdf", 1, "abcd").announce()) == "gaps 0..4"
   })
@@ -45,7 +46,7 @@ test "when two students claim a revision number at once, one of them gets it" {
       tasks.map(["ann", "bob"], who => send(who, draft("cover.pdf", 1, who).announce()))
     })
 
-    expect replies.sorted() == ["gaps 0..3", "refused 4 revision_taken"]
+    expect replies.sorted() == ["gaps 0..3", taken("3 missing, 3 bytes")]
   })
 }
 
@@ -140,8 +141,8 @@ test "a chunk has to be inside the file that was announced" {
     }
 
     rival = draft("cover.pdf", 1, "abcdefghij")
-    expect send("bo", rival.chunk(0, "ab")) == "refused 4 revision_taken"
-    expect send("bo", rival.ask()) == "refused 4 revision_taken"
+    expect send("bo", rival.chunk(0, "ab")) == taken("10 missing, 10 bytes")
+    expect send("bo", rival.ask()) == taken("10 missing, 10 bytes")
     expect send("ann", cover.ask()) == "gaps 0..10"
   })
 }
@@ -161,7 +162,7 @@ test "the file is saved when its last byte arrives, and stays saved" {
     expect send("later", cover.announce()) == "saved"
     expect send("later", cover.chunk(3, "345")) == "saved"
     expect send("later", cover.chunk(3, "3x5")) == "refused 8 contradiction"
-    expect send("bo", draft("cover.pdf", 1, "abc").announce()) == "refused 4 revision_taken"
+    expect send("bo", draft("cover.pdf", 1, "abc").announce()) == taken("saved, 10 bytes")
     expect read_file(cover_path) == "0123456789"
     expect count_files_containing("0123456789") == 1
   })
@@ -259,7 +260,7 @@ test "an upload is cleared away after 30 quiet days, and a finished file never i
 
     // Someone else's claim on the number doesn't keep it alive.
     rival = draft("cover.pdf", 2, "abc")
-    expect send("bo", rival.announce()) == "refused 4 revision_taken"
+    expect send("bo", rival.announce()) == taken("3 missing, 11 bytes")
     wait(hour * 2, jumps: 8)
     expect count_files_containing("left beh") == 0
     expect send("later", second.ask()) == "refused 6 not_announced"
@@ -268,7 +269,7 @@ test "an upload is cleared away after 30 quiet days, and a finished file never i
 
     // A late chunk of the old file can't get into the one that has its number now.
     expect send("later", rival.announce()) == "gaps 0..3"
-    expect send("later", second.chunk(0, "lef")) == "refused 4 revision_taken"
+    expect send("later", second.chunk(0, "lef")) == taken("3 missing, 3 bytes")
     expect send("later", rival.chunk(0, "abc")) == "saved"
   })
 }

@@ -1,9 +1,11 @@
 // Compares the whole server with a plain model of README.md's rules, on random requests.
+import codec
 import random
+import sha256
 import server/scenarios {
   close, day, kill, move_clock, power_loss, read_file_bytes, start, wait, write_bytes,
 }
-import ./client { Draft, draft, list, send }
+import ./client { Draft, draft, list, send, taken }
 import ./main
 
 with scenarios
@@ -50,6 +52,19 @@ fn Model.draft(self, target: Target) -> Draft {
   draft("p", target.revision, @contents(target.student))
 }
 
+fn Model.taken_by(self, held: Held) -> Text {
+  missing = held.bytes.count(byte => byte is none)
+  var details: List<Text> = [
+    if missing == 0 { "saved" } else { "{missing} missing" },
+    "{@size} bytes",
+  ]
+  if missing == 0 {
+    details.push("sha256 {codec.hex(sha256.sha256(@contents(held.owner)))}")
+  }
+
+  taken(details.join(", "))
+}
+
 fn Model.announce(edit self, target: Target) -> Text {
   if not @revisions.has(target.revision) {
     @revisions[target.revision] = Held { owner: target.student, bytes: List.filled(@size, none) }
@@ -59,10 +74,10 @@ fn Model.announce(edit self, target: Target) -> Text {
 }
 
 fn Model.ask(edit self, target: Target) -> Text {
-  edit held = @revisions.get(target.revision) else return "refused 6 not_announced"
-  if held.owner != target.student { return "refused 4 revision_taken" }
+  held = @revisions.get(target.revision) else return "refused 6 not_announced"
+  if held.owner != target.student { return @taken_by(held) }
   if held.is_complete() { return "saved" }
-  held.quiet_days = 0
+  @revisions[target.revision].quiet_days = 0
   "gaps" + held.gaps().map(((from, to)) => " {from}..{to}").join("")
 }
 
@@ -100,7 +115,7 @@ fn Model.list(self) -> Text {
 
 fn Model.fetch(self, target: Target, from: Int, to: Int) -> Text {
   held = @revisions.get(target.revision) else return "refused 6 not_announced"
-  if held.owner != target.student { return "refused 4 revision_taken" }
+  if held.owner != target.student { return @taken_by(held) }
   if not held.is_complete() { return "refused 12 not_saved" }
   "bytes {@contents(target.student)[from..to].percent_encode()}"
 }

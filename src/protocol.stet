@@ -1,7 +1,8 @@
 // The layout of frames, which README.md describes. A frame is a length and then a body.
+import codec
 import cursor { Cursor }
 import ./listing { Entry, Limit, Page, Position }
-import ./refusal { Refusal }
+import ./refusal { Holder, Refusal }
 import ./spread { Chunk, Manifest, Name, Offset, Range, RevisionKey }
 
 pub const max_body_size = spread.max_chunk_size + 256  // The other fields take at most 254 bytes.
@@ -167,6 +168,8 @@ pub fn Reply.frame(self) -> List<u8> {
     :saved => result[4..] == [0x83]
     :page(page) => result[4..] == [0x84] + page_bytes(page)
     :bytes(bytes) => result[4..] == [0x85] + bytes
+    :refused(:revision_taken(holder)) =>
+      result[4..] == [0xff, 4] + "revision_taken: ".bytes + describe(holder).bytes
     :refused(reason) => result[4..] == [0xff, reason.code] + reason.name.bytes
   }
 
@@ -194,10 +197,19 @@ pub fn Reply.frame(self) -> List<u8> {
     :refused(reason) => {
       body.extend([0xff, reason.code])
       body.extend(reason.name)
+      if reason is :revision_taken(holder) { body.extend(": {describe(holder)}") }
     }
   }
 
   concat([u32(body.size).be_bytes(), body])
+}
+
+fn describe(holder: Holder) -> Text {
+  match holder {
+    :unfinished(size, missing) => "{missing} missing, {size} bytes"
+    :saved(size, none) => "saved, {size} bytes"
+    :saved(size, some(checksum)) => "saved, {size} bytes, sha256 {codec.hex(checksum)}"
+  }
 }
 
 fn encode_page(page: Page) -> List<u8> {

@@ -6,7 +6,7 @@ import tasks
 import server/scenarios {
   close, day, hour, main_host, read_file, remove_file, set_disk_fault, start, wait, write_file,
 }
-import ./client { Draft, draft, frame, list, send, send_for_hex }
+import ./client { Draft, draft, frame, list, send, send_for_hex, taken }
 import ./main
 
 with scenarios
@@ -16,6 +16,7 @@ fn with_server(scene: fn()) {
 }
 
 const digits = "0123456789"
+const digits_checksum = "84d89877f0d4041efb6bf91a16f0248f2fd573e6af05c19f96bedb9f882f7882"
 const first = draft("a", 1, digits)
 const first_path: Path = "data/spreads/a/r1-a"
 
@@ -36,7 +37,7 @@ test "a revision can be fetched once it's saved, and no sooner" {
     expect send("ann", first.announce()) == "gaps 0..10"
     expect send("ann", first.chunk(2, "234")) == "stored"
     expect send("ed", first.fetch(2, 3)) == "refused 12 not_saved"
-    expect send("ed", draft("a", 1, "abc").fetch(0, 1)) == "refused 4 revision_taken"
+    expect send("ed", draft("a", 1, "abc").fetch(0, 1)) == taken("7 missing, 10 bytes")
     expect send("ann", first.chunk(0, digits)) == "saved"
     expect send_for_hex("ed", first.fetch(2, 3)) == "85323334"
   })
@@ -52,7 +53,8 @@ test "a fetch has to be inside the very file that was saved" {
     expect send("ed", first.fetch(u64.max_value(), 1)) == "refused 7 out_of_range"
     expect send("ed", first.fetch(0, 1_048_576)) == "refused 7 out_of_range"
     expect send("ed", first.fetch(0, 1_048_577)) == "refused 3 too_large"
-    expect send("ed", draft("a", 1, "abc").fetch(0, 1)) == "refused 4 revision_taken"
+    expect send("ed", draft("a", 1, "abc").fetch(0, 1))
+      == taken("saved, 10 bytes, sha256 {digits_checksum}")
     expect send("ed", draft("a", 2, digits).fetch(0, 1)) == "refused 6 not_announced"
 
     save(draft("empty", 1, ""), "")

@@ -104,7 +104,10 @@ pub fn State.progress(self, manifest: Manifest) -> Progress fails Refusal {
   }
 
   if @saved.get(manifest.key()) is some(saved) {
-    if saved != manifest { fail Refusal.revision_taken }
+    if saved != manifest {
+      fail Refusal.revision_taken(:saved(size: saved.size, checksum: saved.checksum))
+    }
+
     return :saved
   }
 
@@ -113,7 +116,11 @@ pub fn State.progress(self, manifest: Manifest) -> Progress fails Refusal {
 
 fn State.upload(self, manifest: Manifest) -> Upload fails Refusal {
   upload = @uploads.get(manifest.key()) else fail Refusal.not_announced
-  if upload.manifest != manifest { fail Refusal.revision_taken }
+  if upload.manifest != manifest {
+    missing = upload.gaps.byte_count()
+    fail Refusal.revision_taken(:unfinished(size: upload.manifest.size, missing: missing))
+  }
+
   upload
 }
 

@@ -74,7 +74,7 @@ fn respond(folder: Folder, is_shared: Bool, body: [u8]) -> Reply {
 
   carry_out(folder, is_shared, protocol.parse(body)) catch e {
     match e {
-      Refusal(reason) => :refused(reason)
+      Refusal(reason) => :refused(if is_shared { reason } else { reason.without_checksum() })
       error.Error(_) | io.Error(_) => {
         Log.line("can't carry out a request: {e}")
         :refused(:try_later)

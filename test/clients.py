@@ -7,6 +7,7 @@ import itertools
 import os
 import pathlib
 import random
+import shutil
 import subprocess
 import sys
 import threading
@@ -130,7 +131,8 @@ def upload_gives_up_though_announcements_work():
 
     # Any other refusal is final.
     write("stuck", 1)
-    assert run("upload.py", ADDRESS, "stuck", 1).stderr == "upload.py: revision_taken\n"
+    result = run("upload.py", ADDRESS, "stuck", 1)
+    assert result.stderr == "upload.py: revision_taken: 1048576 missing, 1048576 bytes\n"
 
 
 def lists_over_several_of_the_largest_pages():
@@ -213,6 +215,26 @@ def fetch_gives_up_though_lists_work():
             fetch(Link(address), b"small", pathlib.Path("never"))
 
 
+def upload_says_which_file_has_its_number():
+    cover = pathlib.Path("cover.psd")
+    cover.write_bytes(b"0123456789")
+    assert run("upload.py", ADDRESS, cover, 1).stdout == "saved, after sending 10 bytes\n"
+    cover.write_bytes(b"abc")
+    requests = []
+    with relay(requests.append) as address:
+        result = run("upload.py", address, cover, 1)
+    assert (result.returncode, result.stdout, len(requests)) == (1, "", 1)
+    assert result.stderr == (
+        "upload.py: revision_taken: saved, 10 bytes, "
+        "sha256 84d89877f0d4041efb6bf91a16f0248f2fd573e6af05c19f96bedb9f882f7882\n"
+    )
+    assert run("upload.py", ADDRESS, cover, 2).stdout == "saved, after sending 3 bytes\n"
+
+
+with server("--share"):
+    upload_says_which_file_has_its_number()
+
+shutil.rmtree("data")
 with server("--share"):
     sends_and_fetches_200_mib_over_a_link_that_drops()
     upload_outlasts_minutes_of_failures_if_it_gets_on()
