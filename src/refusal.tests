@@ -1,6 +1,9 @@
 // These scenes ask the real main for a revision number that another file has.
 import io
-import server/scenarios { main_host, start, write_file }
+import tasks
+import server/scenarios {
+  close, day, hour, main_host, read_file, remove_file, start, wait, write_file,
+}
 import ./client { Draft, draft, list, send, send_for_hex, taken }
 import ./main
 
@@ -114,5 +117,73 @@ test "without --share, a saved file's checksum is left out too" {
     start(["--listen", "127.0.0.1:8090"])
     for request in rival_uploads { expect send("bo", request) == taken("saved, 10 bytes") }
     expect send("bo", rival.fetch(0, 1)) == "refused 11 not_shared"
+  })
+}
+
+// ## The other file is left alone
+
+test "the refusal doesn't save a complete upload" {
+  with_server(() => {
+    write_file(first_path, "in the way")
+    expect send("ann", first.announce()) == "gaps 0..10"
+    expect send("ann", first.chunk(0, digits)) == "refused 5 try_later"
+    remove_file(first_path)
+    expect_rival_gets(taken("0 missing, 10 bytes"))
+    expect read_file(first_path) is none
+    expect send("ann", first.ask()) == "saved"
+  })
+}
+
+test "the refusal doesn't drop an upload whose log is gone" {
+  with_server(() => {
+    expect send("ann", first.announce()) == "gaps 0..10"
+    expect send("ann", first.chunk(0, "012")) == "stored"
+    main_host().run_function(() => io.remove_tree("data/incoming"))
+    expect_rival_gets(taken("7 missing, 10 bytes"))
+    expect send("ann", first.ask()) == "refused 6 not_announced"
+    expect send("bo", rival.announce()) == "gaps 0..3"
+  })
+}
+
+test "the refusal doesn't restart an upload's 30 days" {
+  with_server(() => {
+    expect send("ann", first.announce()) == "gaps 0..10"
+    wait(day * 30 + 30m, jumps: 800)
+    expect_rival_gets(taken("10 missing, 10 bytes"))
+    close("bo")
+    wait(hour)
+    expect send("bo", rival.announce()) == "gaps 0..3"
+  })
+}
+
+// ## Students who act at once
+
+test "a file that's saved just then is described as it was at one moment" {
+  with_server(() => {
+    expect send("ann", first.announce()) == "gaps 0..10"
+    requests = [first.chunk(0, digits), rival.announce(), rival.fetch(0, 1)]
+    replies = simulate(only: [], () => tasks.map_index(3, i => send("line-{i}", requests[i])))
+
+    // Only a fetch, which doesn't wait its turn, can come between the last byte and the save.
+    (before, between) = (taken("10 missing, 10 bytes"), taken("0 missing, 10 bytes"))
+    expect replies[0] == "saved"
+    expect [before, taken_by_digits].has(replies[1])
+    expect [before, between, taken_by_digits].has(replies[2])
+  })
+}
+
+test "as a number changes hands, the details are all of one file" {
+  third = draft("a", 1, "third")
+  with_server(() => {
+    expect send("ann", first.announce()) == "gaps 0..10"
+    requests = [first.chunk(0, "012345678X"), rival.announce(), third.ask()]
+    replies = simulate(only: [], () => tasks.map_index(3, i => send("line-{i}", requests[i])))
+
+    (earlier, free) = (taken("10 missing, 10 bytes"), "refused 6 not_announced")
+    expect replies[0] == "refused 10 bad_checksum"
+    expect replies[1] == earlier or replies[1] == "gaps 0..3"
+    later: Text = if replies[1] == earlier { free } else { taken("3 missing, 3 bytes") }
+    expect replies[2] == earlier or replies[2] == free or replies[2] == later
+    expect send("cy", third.ask()) == later
   })
 }
