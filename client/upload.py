@@ -13,11 +13,16 @@ import time
 
 ANNOUNCE, ASK, CHUNK, LIST, FETCH = b"\x01", b"\x02", b"\x03", b"\x04", b"\x05"
 GAPS, STORED, SAVED, PAGE, BYTES, REFUSED = b"\x81", b"\x82", b"\x83", b"\x84", b"\x85", b"\xff"
+TRY_LATER_CODE, NOT_ANNOUNCED_CODE = 5, 6
 CHUNK_SIZE = 256 << 10
 
 
 class Refused(Exception):
-    pass
+    """The text is for people, and may have details. Only the server's refusals have a code."""
+
+    def __init__(self, text, code=None):
+        super().__init__(text)
+        self.code = code
 
 
 def manifest(name, revision, size, checksum):
@@ -63,7 +68,7 @@ class Client:
         reply = self.read(int.from_bytes(self.read(4), "big"))
         kind, rest = reply[:1], reply[1:]
         if kind == REFUSED:
-            raise Refused(rest[1:].decode())
+            raise Refused(rest[1:].decode(), code=rest[0])
         if kind in (PAGE, BYTES):
             return rest
         return list(struct.iter_unpack(">QQ", rest)) if kind == GAPS else kind
@@ -105,7 +110,7 @@ class Link:
                 self.client.socket.settimeout(timeout)
                 return self.client.request(body)
             except (Refused, OSError) as error:
-                if isinstance(error, Refused) and str(error) != "try_later":
+                if isinstance(error, Refused) and error.code != TRY_LATER_CODE:
                     raise
                 if self.client:
                     self.client.close()
@@ -129,7 +134,7 @@ def upload(link, path, revision):
             except Refused as reason:
                 # Only the pauses count toward this minute, as sending it all again can take longer.
                 drops += 1
-                if str(reason) != "not_announced" or drops > 60:
+                if reason.code != NOT_ANNOUNCED_CODE or drops > 60:
                     raise
                 time.sleep(1)
 
