@@ -160,6 +160,17 @@ spec fn entry_bytes(entry: Entry) -> [u8] {
   }
 }
 
+spec fn details_bytes(holder: Holder) -> [u8] {
+  match holder {
+    :unfinished(size, missing) =>
+      signed_decimal(missing) + " missing, ".bytes + signed_decimal(size) + " bytes".bytes
+    :saved(size, checksum) => "saved, ".bytes
+      + signed_decimal(size)
+      + " bytes".bytes
+      + if checksum is some(sum) { ", sha256 ".bytes + codec.hex(sum).bytes } else { [] }
+  }
+}
+
 pub fn Reply.frame(self) -> List<u8> {
   claim result.size > 4 and big_endian(result[..4]) == result.size - 4
   claim match self {
@@ -169,7 +180,7 @@ pub fn Reply.frame(self) -> List<u8> {
     :page(page) => result[4..] == [0x84] + page_bytes(page)
     :bytes(bytes) => result[4..] == [0x85] + bytes
     :refused(:revision_taken(holder)) =>
-      result[4..] == [0xff, 4] + "revision_taken: ".bytes + describe(holder).bytes
+      result[4..] == [0xff, 4] + "revision_taken: ".bytes + details_bytes(holder)
     :refused(reason) => result[4..] == [0xff, reason.code] + reason.name.bytes
   }
 
@@ -205,6 +216,8 @@ pub fn Reply.frame(self) -> List<u8> {
 }
 
 fn describe(holder: Holder) -> Text {
+  claim result.bytes == details_bytes(holder)
+
   match holder {
     :unfinished(size, missing) => "{missing} missing, {size} bytes"
     :saved(size, none) => "saved, {size} bytes"

@@ -23,6 +23,12 @@ pub fn run(folder: Folder, request: ReadRequest) -> Reply {
     }
   }
 
+  claim if fails Refusal(:revision_taken(holder)) {
+    request is :fetch(manifest, _)
+      and last saved_state.Database<State>.state returned stored
+      and stored.is_taken_by(manifest, holder)
+  }
+
   match request {
     :list(start, limit) => :page(listing.page(database.state(), start, limit))
     :fetch(manifest, range) => {

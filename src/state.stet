@@ -2,7 +2,7 @@
 import server/saved_state
 import server/store
 import ./gaps { Gaps }
-import ./refusal { Refusal }
+import ./refusal { Holder, Refusal }
 import ./spread { Manifest, Range, RevisionKey }
 
 const max_uploads = 10_000
@@ -87,6 +87,21 @@ spec fn no_upload_goes_back(before: State, after: State) -> Bool {
   }
 }
 
+// Whether some other file has this manifest's revision number, and these are all its details.
+pub spec fn State.is_taken_by(self, manifest: Manifest, holder: Holder) -> Bool {
+  match holder {
+    :saved(size, checksum) => @saved.row(manifest.key()) is some(other)
+      and other != manifest
+      and size == other.size
+      and checksum == other.checksum
+    :unfinished(size, missing) => @saved.row(manifest.key()) is none
+      and @uploads.row(manifest.key()) is some(other)
+      and other.manifest != manifest
+      and size == other.manifest.size
+      and missing == other.gaps.ranges.sum(gap => gap.end - gap.start)
+  }
+}
+
 // How far exactly this file has got.
 pub fn State.progress(self, manifest: Manifest) -> Progress fails Refusal {
   // A request never reaches another file's upload, or is told that another file's save is its own.
@@ -102,6 +117,8 @@ pub fn State.progress(self, manifest: Manifest) -> Progress fails Refusal {
     @saved.get(manifest.key()) != manifest
       and (@saved.has(manifest.key()) or @uploads.get(manifest.key())?.manifest != manifest)
   }
+
+  claim if fails :revision_taken(holder) { @is_taken_by(manifest, holder) }
 
   if @saved.get(manifest.key()) is some(saved) {
     if saved != manifest {
@@ -157,6 +174,7 @@ pub fn State.mark_active(edit self, manifest: Manifest) {
   }
 
   claim succeeds == ((old self).progress(manifest) succeeds)
+  claim if fails :revision_taken(holder) { (old self).is_taken_by(manifest, holder) }
 
   if @progress(manifest) is :under_way(upload) {
     @uploads.put(manifest.key(), Upload { ..upload, active_hour: @hours_run })

@@ -71,6 +71,7 @@ fn respond(folder: Folder, is_shared: Bool, body: [u8]) -> Reply {
 
   // Without --share, no reply has room for a name, a checksum or a spread's bytes.
   claim if not is_shared { result is :gaps(_) | :stored | :saved | :refused(_) }
+  claim if not is_shared { result is not :refused(:revision_taken(:saved(_, some(_)))) }
 
   carry_out(folder, is_shared, protocol.parse(body)) catch e {
     match e {

@@ -82,6 +82,12 @@ fn mark_active(request: UploadRequest) {
     claim drops_none_but(none, old state, state)
     claim state.hours_run == old state.hours_run
 
+    // A request for a number that's taken describes the file that has it, and changes no upload.
+    claim if fails Refusal(:revision_taken(holder)) {
+      (old state).is_taken_by(request.manifest(), holder)
+        and every key: RevisionKey { state.uploads.row(key) == (old state).uploads.row(key) }
+    }
+
     if request is :announce(manifest) { state.announce(manifest, tx.new_id()) }
     state.mark_active(request.manifest())
   })
