@@ -31,6 +31,15 @@ def refusal(request):
         return str(reason)
 
 
+def expect_taken(name, details):
+    client, rival = connect(), manifest(name, 1, 4096 * MIB, b"x" * 32)
+    chunk, wanted = bytes(8 + MIB), struct.pack(">QI", 0, MIB)
+    started = time.monotonic()
+    for body in [ANNOUNCE + rival, ASK + rival, CHUNK + rival + chunk, FETCH + rival + wanted]:
+        assert refusal(lambda: client.request(body)) == f"revision_taken: {details}"
+    print(f"refusing a rival four times took {time.monotonic() - started:.3f} s")
+
+
 def while_serving_another(title, work):
     """Returns what `work` does, and prints how long another student had to wait meanwhile."""
     results, waits = [], []
@@ -63,6 +72,7 @@ def largest_spread():
     time_to_send = time.monotonic() - started
     print(f"sending took {time_to_send:.1f} s in all")
     assert manifest_of(finished_path("huge.psb", 1), 1)[-32:] == checksum.digest()
+    expect_taken(b"huge.psb", f"saved, 4294967296 bytes, sha256 {checksum.hexdigest()}")
 
     back, started = pathlib.Path("back.psb"), time.monotonic()
     while_serving_another("fetching", lambda: fetch(Link(ADDRESS), b"huge.psb", back))
@@ -80,6 +90,7 @@ def most_gaps():
     assert len(client.request(ASK + spread)) == MAX_GAPS
     assert next(entries(Link(ADDRESS), b"sieve")).missing == 4096 * MIB - (MAX_GAPS - 1)
     assert refusal(lambda: client.chunk(spread, MIB, b"x")) == "too_many_gaps"
+    expect_taken(b"sieve", f"{4096 * MIB - (MAX_GAPS - 1)} missing, 4294967296 bytes")
 
     # A chunk that fills gaps is still accepted, however many pieces it's compared with.
     assert client.chunk(spread, 0, b"x" * MIB) == STORED
