@@ -29,3 +29,42 @@ In a scratch copy, I made these three slips together, and all 170 claims were st
 - A list from the very start skips every revision 0. The claims on a page share `Position.is_after` with the code, and its own claim only covers names that a spread could have.
 - A rival's request drops the other upload, if its log is gone, before it looks at whose the number is.
 - The sweep's `Folder.remove_stray` removes a file under `DATA/spreads`.
+
+## 2027-01-07, of a580375
+**Three bugs.** The first lets a stranger stop all new uploads for good. F and G are as above.
+
+### Bugs, worst first
+1. **Some allowed names can never be saved, and their uploads keep their places for ever.**
+   - **Input:** The name N is the eight bytes `f4 8f bb 83 f4 8f ba a9`, or `"\U0010fec3\U0010fea9"` in Python. Announce an empty file as N, at each revision from 0 to 9,999. Then announce F as `cover.pdf` 1. It needs no `--share`.
+   - **Right answer:** Each empty file is `saved`, and `cover.pdf` gets its gaps. N is UTF-8 that README.md allows, and rule 7 says that a file can be saved if the disk works. Even a refusal of N should take no place.
+   - **What it did:** All 10,000 got `try_later`, in 2 s, and were kept as unfinished. `cover.pdf` then got `try_later`, also after a restart. Unlike gap 4 of the last review, this doesn't pass: on a simulated clock, N 1 was still `0 missing, 0 bytes` after 45 days, when an ordinary upload had been cleared away. There's no log for the staff to delete, and no file in the way to move.
+   - **Also:** upload.py, with F in a file named N, sent every byte and gave up on `try_later` after 61 s. A name that has those eight bytes in the middle isn't saved either.
+2. **fetch.py can write into the user's own file.** It takes an interruption at the last instant of a fetch, or a link, so it will be rare.
+   - **Input:** Save F as `a` 1. Run `fetch.py HOST:PORT a out`, with a Ctrl-C just as `out` appears. I timed that with `strace -e inject=link,linkat:signal=INT`. Rename `out` to `mine`, write G over it in place, and run the same fetch again.
+   - **Right answer:** `out` holds F, and `mine` still holds G. README.md says that a fetch can be run again, and never replaces an existing file.
+   - **What it did:** `mine` became `abc3456789`, and there was no `out`. The error said only that the checksum didn't match. Without the edit, the second run succeeded, but `out` and `mine` were one file, so an edit to either changes both.
+   - **Also:** With no interruption, a symbolic link at the `.fetch-…` name, to a file that holds G, got that file changed in the same way. Anyone who can write in the folder can work out that name.
+3. **Some finished files aren't at the path that README.md gives.**
+   - **Input:** Save G as revision 1 of the name `78 f4 8f ba 80`, or `"x\U0010fe80"`.
+   - **Right answer:** The file is `DATA/spreads/NAME/r1-NAME`, with those five bytes as NAME.
+   - **What it did:** It said `saved`, and nothing was there. The file was under the name `78 80`, which isn't UTF-8. It can still be fetched.
+
+Only names with a character from U+10FE80 to U+10FEFF showed 1 or 3, so a student is unlikely to meet either by chance. I couldn't make two names share a path.
+
+### What I tried
+- 23,112 names, which between them have every allowed character. Each was saved, fetched and looked for on disk, and they were counted in the list after a restart.
+- 4,928 first frames whose lengths and bytes could pass for another protocol's, and 4,096 chunks sent before any reply was read.
+- 268 runs of the built server with a system call failing, or a kill at one, at each step of an upload in turn. No acknowledged byte was asked for again, and each file was saved. I also read the order of the syncs for one save.
+- 40 sample clients sending and then fetching 200 MiB each, 60 on a server with 64 MB or with 64 open files, and 16 saves of 768 MiB at once. Every one finished.
+- Memory filled with saved revisions and then a restart, an older state put back over newer files, and a log with a second hard link.
+- On a simulated clock and disk: 45 quiet days, a month on a full disk, and 900 short runs.
+
+I didn't try a real power loss, a real full disk, or a disk that ignores case.
+
+### For the owner to decide
+The last review's eight gaps are still there, as no code has changed. These are new.
+
+1. **Abandoned uploads may never free a full disk.** On a simulated disk that refused every write for 32 days, an abandoned upload kept its bytes. It still had its number two hours after the disk worked again. A real disk may do better, since the store keeps some room in reserve. Should the staff be able to clear uploads by hand?
+2. **A server that never runs for a whole hour never clears anything away.** After 900 simulated runs of 55 minutes, or 34 days in all, an abandoned upload still had its number. NOTES.md does say whole hours. Is it ever run for just one lesson at a time?
+3. **A stranger can fill the memory too,** which README.md doesn't warn of. Saved revisions have no limit, and are never forgotten. With `STET_MEMORY=32M`, about 70,000 empty files took 52 s, and announcements then got `try_later`. One was accepted again after a restart.
+4. **A new connection can wait when a whole class starts at once.** As 40 clients began fetching 200 MiB each, a new connection's announcement waited up to 14 s, and an open one's 0.02 s. It passed by itself, and the sample client allows 30 s.
