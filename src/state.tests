@@ -1,9 +1,10 @@
 // Tests that edit the state directly.
 import bytes
 import io
+import sha256
 import server/rules
-import server/scenarios { run_command, start }
-import ./client { Draft, draft, send }
+import server/scenarios { count_files_containing, main_host, run_command, start, wait }
+import ./client { Draft, draft, list, send }
 import ./main
 
 // ## Rules
@@ -60,18 +61,19 @@ test "only a complete upload of the same file becomes saved" {
 // It takes minutes to reach a limit by requests, as slow/largest.py does. So these scenes start the
 // real server on data that's one short of it.
 
-type Seed = many_uploads | many_gaps
+type Seed = many_uploads | many_gaps | odd_names
 
 fn with_seeded_server(seed: Seed, scene: fn()) {
   scenarios.run(
     main.main,
     autostart: false,
-    settings: ["--listen", "127.0.0.1:8090"],
+    settings: ["--listen", "127.0.0.1:8090", "--share"],
     other_programs: _ => {
       with saved_state.Store = database.open_in("data") {
         match seed {
           :many_uploads => seed_uploads()
           :many_gaps => seed_sieve()
+          :odd_names => seed_odd_names()
         }
 
         database.close()
@@ -149,5 +151,56 @@ test "a chunk that would make the 65,537th gap is refused until another is fille
     expect send("ann", sieve.chunk(160_000, "wrong")) == "refused 9 too_many_gaps"
     expect send("ann", sieve.chunk(0, "x")) == "stored"
     expect send("ann", sieve.chunk(160_000, "right")) == "stored"
+  })
+}
+
+// ## Names that an earlier version accepted
+
+const odd_name = "x\u{10fe80}"
+const odd_path: Path = "data/spreads/x\u{10fe80}/r1-x\u{10fe80}"
+
+// Stores an upload that has the first `count` of its bytes.
+fn seed_upload(name: Str, revision: u32, contents: Str, count: Size) -> Upload {
+  manifest = Manifest { name, revision, size: contents.size, checksum: sha256.sha256(contents) }
+  database.change(rules.no_caller(), (state, tx) => state.announce(manifest, tx.new_id()))
+  upload = database.state().upload(manifest)
+  if count > 0 {
+    log = concat([u64(0).be_bytes(), u64(count).be_bytes(), contents[..count]])
+    io.save("data/incoming/{upload.id}", log)
+    range = Range { start: 0, end: count }
+    database.change(
+      rules.no_caller(),
+      (state, _) => state.record_arrival(manifest, range, log.size),
+    )
+  }
+
+  upload
+}
+
+fn seed_odd_names() {
+  io.make_folders("data/incoming")
+  io.make_folders("data/spreads/{odd_name}")
+  io.save(odd_path, "abc")
+  saved = seed_upload(odd_name, 1, "abc", 3)
+  database.change(rules.no_caller(), (state, _) => state.mark_saved(saved))
+
+  _ = seed_upload(odd_name, 2, "complete", 8)
+  _ = seed_upload("\u{10fec3}\u{10fea9}", 1, "", 0)
+  _ = seed_upload("\u{10fec3}\u{10fea9}", 2, "0123456789", 3)
+  _ = seed_upload("a", 1, "0123456789", 3)
+}
+
+test "a start drops the uploads whose names can't be saved, and keeps the rest" with scenarios {
+  with_seeded_server(:odd_names, () => {
+    wait(1s)
+    expect send("ed", list("", 0, 10)) == "a 1 lacks 7/10; {odd_name} 1 saved 3; end"
+    expect main_host().run_function(() => io.list_names("data/incoming")).size == 1
+    expect count_files_containing("complete") == 0
+
+    saved = draft(odd_name, 1, "abc")
+    expect send("ed", saved.fetch(0, 3)) == "bytes abc"
+    expect send("ann", saved.announce()) == "refused 2 bad_name"
+    expect main_host().run_function(() => io.read_text(odd_path)) == "abc"
+    expect send("ann", draft("a", 1, "0123456789").chunk(3, "3456789")) == "saved"
   })
 }
