@@ -4,7 +4,7 @@
 - **Should `revision_taken` give the checksum in more cases?** The ticket asks for it without exception, but doesn't lift rule 10. So it's left out for an unfinished upload, which a stranger could spoil with it, and for every file without `--share`. A student then has only the size and the progress to tell whose file it is.
 
 ## Rules that must always hold
-1. I'm told exactly what's missing: every byte that the server lacks, and none that it has acknowledged, even after it crashes or loses power. The one exception is an upload that's dropped, which has to be sent again in full. That only happens if every byte arrived and the checksum is wrong, if it was abandoned, or if its log (its file in `DATA/incoming`) was deleted, cut short or found damaged. A disk failure that passes never costs me acknowledged bytes.
+1. I'm told exactly what's missing: every byte that the server lacks, and none that it has acknowledged, even after it crashes or loses power. The one exception is an upload that's dropped, which has to be sent again in full. That only happens if every byte arrived and the checksum is wrong, if it was abandoned, if an earlier version accepted a name that can't be saved, or if its log (its file in `DATA/incoming`) was deleted, cut short or found damaged. A disk failure that passes never costs me acknowledged bytes.
 2. A frame that's cut off midway counts for nothing.
 3. My revision never gets bytes that were sent for another, even if we upload the same spread at once.
 4. Sending bytes again does no harm. A range that contradicts what's held is refused whole, and changes nothing. My chunk is compared with the bytes that my upload holds now, whatever came before under that name and number.
@@ -16,9 +16,11 @@
 10. No reply ever gives away an unfinished upload's checksum. Without `--share`, no reply gives any spread's name, checksum or bytes.
 11. The details in `revision_taken` are all of the one file that had the number when I was refused, and never of mine or of one that had it earlier.
 12. Being told `revision_taken` does nothing to the other file: it isn't saved or dropped, and its 30 days don't restart.
+13. Any name that the server accepts for an upload can be saved, if the disk works.
 
 ## Other rules that a user would notice
 - Names are compared byte for byte, so `Cover.pdf` and `cover.pdf` are different spreads. Revision numbers needn't be in order, and a newer revision never cancels an older one.
+- Data from an earlier version may have names with a character from U+10FE80 to U+10FEFF. Those uploads are dropped by the first sweep after a start, even if they're complete. Those that are saved are listed and can be fetched. Their files stay where they are, with the single byte `80` to `ff` in place of each such character.
 - Clients that announce the same file share one upload, and each one's chunks count for both.
 - The first file to be announced under a revision number keeps it. The number stays taken for good once its file is saved. It's free again if its upload is dropped.
 - `revision_taken` describes an unfinished upload as a list does, without looking at its log. So one whose log has been deleted keeps its number and its count of missing bytes until it's dropped.

@@ -11,6 +11,7 @@ import ./checked { Checked }
 import ./folder { Folder }
 import ./pieces
 import ./sharing
+import ./spread
 import ./state { database, State, Upload }
 import ./sweep
 import ./talk
@@ -29,11 +30,16 @@ claim before Folder.publish(_, upload) inside uploads.in_turn {
   uploads.is_current(upload, upload.manifest) and every at: Int { not upload.gaps.has(at) }
 }
 
-// Acknowledged bytes are given up for just four reasons: they're gone from the disk, their log is
-// damaged, they add up to the wrong file, or the upload has been abandoned.
+// No upload is started, and no file put in place, under a name that a path would change.
+claim before uploads.run(_, request) { spread.can_be_saved(request.manifest().name) }
+claim before Folder.publish(_, upload) { spread.can_be_saved(upload.manifest.name) }
+
+// Acknowledged bytes are given up for just five reasons: their name can't be saved, they're gone
+// from the disk, their log is damaged, they add up to the wrong file, or the upload is abandoned.
 claim before uploads.forget(upload) inside uploads.in_turn {
   uploads.is_current(upload, upload.manifest)
-    and (last Folder.has_lost_bytes(_, upload) returned true
+    and (not spread.can_be_saved(upload.manifest.name)
+      or last Folder.has_lost_bytes(_, upload) returned true
       or pieces.add_chunk(upload: upload) failed pieces.Damaged(_)
       or Folder.publish(_, upload) failed pieces.Damaged(_)
       or last Folder.publish(_, upload) returned false

@@ -63,6 +63,7 @@ spec fn fetch_bytes(manifest: Manifest, range: Range) -> [u8] {
 pub fn parse(body: [u8]) -> Request fails Refusal {
   claim never panics
   claim if succeeds { body == body_of(result) }
+  claim if succeeds and result is :upload(upload) { spread.can_be_saved(upload.manifest().name) }
 
   var input = cursor.new(body)
   request = read_request(edit input) catch cursor.Error(_) { fail Refusal.bad_frame }
@@ -74,8 +75,8 @@ fn read_request(edit input: Cursor) -> Request {
   claim if succeeds { old input.rest == body_of(result) + input.rest }
 
   match input.u8() {
-    0x01 => :upload(:announce(read_manifest(edit input)))
-    0x02 => :upload(:ask(read_manifest(edit input)))
+    0x01 => :upload(:announce(read_manifest(edit input, is_upload: true)))
+    0x02 => :upload(:ask(read_manifest(edit input, is_upload: true)))
     0x03 => :upload(:chunk(read_chunk(edit input)))
     0x04 => :read(read_list(edit input))
     0x05 => :read(read_fetch(edit input))
@@ -83,27 +84,24 @@ fn read_request(edit input: Cursor) -> Request {
   }
 }
 
-fn read_manifest(edit input: Cursor) -> Manifest {
+fn read_manifest(edit input: Cursor, is_upload: Bool) -> Manifest {
   claim if succeeds { old input.rest == manifest_bytes(result) + input.rest }
 
   name_size = input.u8()
-  name = input.bytes(name_size)
+  name_bytes = input.bytes(name_size)
   revision = input.be32()
   size = input.be64()
   var checksum: [u8; 32] = [0; 32]
   checksum.copy_from(input.bytes(32))
-  Manifest {
-    name: Name.of(name.utf8() else fail Refusal.bad_name) else fail Refusal.bad_name,
-    revision,
-    size: Offset.of(size) else fail Refusal.too_large,
-    checksum,
-  }
+  name = Name.of(name_bytes.utf8() else fail Refusal.bad_name) else fail Refusal.bad_name
+  if is_upload and not spread.can_be_saved(name) { fail Refusal.bad_name }
+  Manifest { name, revision, size: Offset.of(size) else fail Refusal.too_large, checksum }
 }
 
 fn read_chunk(edit input: Cursor) -> Chunk {
   claim if succeeds { old input.rest == chunk_bytes(result) + input.rest }
 
-  manifest = read_manifest(edit input)
+  manifest = read_manifest(edit input, is_upload: true)
   offset = input.be64()
   bytes = input.bytes(input.remaining())
   Chunk { manifest, range: range_in(manifest, offset, bytes.size), bytes }
@@ -125,7 +123,7 @@ fn read_fetch(edit input: Cursor) -> ReadRequest {
       and range.end <= wanted.size
   }
 
-  manifest = read_manifest(edit input)
+  manifest = read_manifest(edit input, is_upload: false)
   offset = input.be64()
   size = input.be32()
   if not input.is_at_end() { fail Refusal.bad_frame }  // This comes before the range's faults.

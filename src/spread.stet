@@ -15,6 +15,12 @@ fn is_name(text: Str) -> Bool {
     and text.bytes.all(byte => byte >= ' ' and byte is not '/' | '\\' | 0x7f)
 }
 
+// In a Path, each of these characters stands for one byte and not for itself, so no upload may have
+// one. A Name may, since stored revisions that have them can still be listed and fetched.
+pub fn can_be_saved(name: Name) -> Bool {
+  not name.chars.any(char => char is '\u{10fe80}'..='\u{10feff}')
+}
+
 // Every request carries the whole manifest, so a chunk says which file it belongs to, and not just
 // which revision number. The checksum is the SHA-256 of the whole file.
 pub data Manifest { name: Name, revision: u32, size: Offset, checksum: [u8; 32] }

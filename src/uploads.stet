@@ -184,6 +184,11 @@ fn settle(folder: Folder, manifest: Manifest) -> Progress {
   }
 
   :under_way(upload) = database.state().progress(manifest) else return :saved
+  if not spread.can_be_saved(manifest.name) {
+    discard(folder, upload, "its name can't be saved")  // An earlier version accepted it.
+    fail Refusal.bad_name
+  }
+
   if folder.has_lost_bytes(upload) {
     discard(folder, upload, "its pieces are no longer on disk")
     fail Refusal.not_announced
