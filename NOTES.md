@@ -17,6 +17,7 @@
 11. The details in `revision_taken` are all of the one file that had the number when I was refused, and never of mine or of one that had it earlier.
 12. Being told `revision_taken` does nothing to the other file: it isn't saved or dropped, and its 30 days don't restart.
 13. Any name that the server accepts for an upload can be saved, if the disk works.
+14. A fetch with the sample client never changes a file of mine, however an earlier run was stopped.
 
 ## Other rules that a user would notice
 - Names are compared byte for byte, so `Cover.pdf` and `cover.pdf` are different spreads. Revision numbers needn't be in order, and a newer revision never cancels an older one.
@@ -41,4 +42,5 @@
 - A finished file is read whole at its first fetch after each start, and again if it's replaced or its size or modification time changes. Other fetches of it wait for that, and get `try_later` after a minute. A file with the wrong checksum is read again at each fetch, so it's available as soon as it's mended.
 - A folder in a finished file's place is `unavailable`. A finished file that can't be opened, or that changes during a fetch, gets `try_later`.
 - The sample client's minute starts at a request's first failure, and anew for each request. It takes a silent connection for dropped after 30 seconds, and a second more for each 7 MiB of the file, since the server is silent as it saves or checks one. An upload announces again up to 60 times, with a second's pause before each. Any other refusal ends the run.
+- The sample client only resumes a fetch from a hidden file that's an ordinary one with no other name. If a link or a pipe is there, it removes that name and starts afresh.
 - On a disk without hard links, such as a USB stick, the sample client looks for an existing file just before it renames its own. One that's made in that instant would be replaced.

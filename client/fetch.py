@@ -4,11 +4,13 @@
 Fetches a revision of a spread, or else its highest saved one, to a new file. It carries on by itself
 if the connection drops. If it's stopped, or gives up, run it again to resume. The server needs --share.
 """
+import contextlib
 import errno
 import fcntl
 import hashlib
 import os
 import pathlib
+import stat
 import struct
 import sys
 
@@ -33,11 +35,25 @@ def short_hash(data):
     return hashlib.sha256(data).hexdigest()[:32]
 
 
+def is_separate(status):
+    """Whether it's an ordinary file with no other name. A link may lead to one of the user's."""
+    return stat.S_ISREG(status.st_mode) and status.st_nlink <= 1
+
+
+def open_partial(partial):
+    # A run that's stopped just as its file appears leaves a hard link to that file.
+    with contextlib.suppress(FileNotFoundError):
+        if not is_separate(partial.lstat()):
+            partial.unlink()
+    return open(partial, "a+b", opener=lambda path, flags: os.open(path, flags | os.O_NOFOLLOW, 0o666))
+
+
 def lock(file):
-    """Keeps out other runs, which may also have moved the file since it was opened."""
+    """Keeps out other runs, which may also have moved or linked the file since it was opened."""
     try:
         fcntl.flock(file, fcntl.LOCK_EX | fcntl.LOCK_NB)
-        if os.path.samestat(os.fstat(file.fileno()), os.stat(file.name)):
+        found = os.lstat(file.name)
+        if os.path.samestat(os.fstat(file.fileno()), found) and is_separate(found):
             return
     except (BlockingIOError, FileNotFoundError):
         pass
@@ -79,14 +95,15 @@ def fetch(link, name, path, revision=None):
     # A partial file is named for its whole manifest, so it's never resumed as another revision.
     prefix = f".fetch-{short_hash(os.fsencode(path.name))}-"
     partial = path.with_name(prefix + short_hash(spread))
-    with open(partial, "a+b") as file:
+    with open_partial(partial) as file:
         lock(file)
         held = file.seek(0, os.SEEK_END)
         if fill(link, spread, entry.size, file) != entry.checksum:
             partial.unlink()
             raise OSError("the checksum doesn't match, so the next run will start afresh")
+        lock(file)  # The hidden name has to lead still to the file that was checked.
         put_in_place(partial, path)
-        for leftover in path.parent.glob(prefix + "*"):
+        for leftover in path.parent.glob(prefix + "[0-9a-f]" * 32):
             leftover.unlink(missing_ok=True)
     return entry.revision, entry.size - held
 

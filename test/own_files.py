@@ -13,6 +13,7 @@ sys.dont_write_bytecode = True
 sys.path.append(str(pathlib.Path(__file__).parent.parent / "client"))
 from fetch import fetch
 from harness import ADDRESS, server
+from relay import relay
 from upload import *
 
 F, G = b"0123456789", b"abc"
@@ -126,6 +127,20 @@ def changes_nothing_whatever_is_at_the_hidden_name():
             expect_only_a_new_file(out, mine, backup)
 
 
+def never_hands_over_a_link_that_arrives_meanwhile():
+    with new_folder() as (out, mine):
+        mine.write_bytes(G)
+
+        def swap(_):
+            for hidden in out.parent.glob(".fetch-*"):
+                hidden.unlink()
+                hidden.symlink_to(mine.name)
+
+        with relay(swap) as address, unittest.TestCase().assertRaises(OSError):
+            fetch(Link(address), b"a", out)
+        expect_only_a_new_file(out, mine)
+
+
 signal.signal(signal.SIGINT, signal.default_int_handler)  # A script in the background ignores it.
 with server("--share"):
     pathlib.Path("a").write_bytes(F)
@@ -134,3 +149,4 @@ with server("--share"):
     changes_nothing_whatever_is_at_the_hidden_name()
     leaves_a_file_that_was_renamed()
     follows_no_link_at_the_hidden_name()
+    never_hands_over_a_link_that_arrives_meanwhile()
