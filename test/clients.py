@@ -231,8 +231,25 @@ def upload_says_which_file_has_its_number():
     assert run("upload.py", ADDRESS, cover, 2).stdout == "saved, after sending 3 bytes\n"
 
 
+def upload_says_what_to_do_if_the_saved_file_is_gone():
+    cover = pathlib.Path("cover.psd")
+    cover.write_bytes(b"0123456789")
+    os.remove(finished_path("cover.psd", 1))
+    requests = []
+    with relay(requests.append) as address:
+        result = run("upload.py", address, cover, 1)
+    assert (result.returncode, result.stdout, len(requests)) == (1, "", 1), result
+    assert result.stderr == (
+        "upload.py: unavailable: the server's file of revision 1 is gone, "
+        "so keep your copy and send it under a new number\n"
+    )
+    assert run("revisions.py", ADDRESS).stdout.startswith("cover.psd  revision 1  10 bytes  saved\n")
+    assert run("upload.py", ADDRESS, cover, 3).stdout == "saved, after sending 10 bytes\n"
+
+
 with server("--share"):
     upload_says_which_file_has_its_number()
+    upload_says_what_to_do_if_the_saved_file_is_gone()
 
 shutil.rmtree("data")
 with server("--share"):
