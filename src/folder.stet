@@ -51,6 +51,14 @@ fn Folder.finished_path(self, manifest: Manifest) -> Path {
 
 // ## Finished files
 
+// Whether this call has seen a file at the revision's path, or has put one there.
+pub spec fn Folder.had_file(self, manifest: Manifest) -> Bool {
+  (any io.stat(path) returned found { path == @finished_path(manifest) and found?.kind == :file })
+    or any Folder.publish(folder, upload) returned is_in_place {
+      is_in_place and folder == self and upload.manifest == manifest
+    }
+}
+
 // Puts a complete upload's file in place, or returns false if it has the wrong checksum. It's safe
 // to call again after a crash or a failure.
 pub fn Folder.publish(self, upload: Upload) -> Bool {

@@ -1,9 +1,10 @@
 // Compares the whole server with a plain model of README.md's rules, on random requests.
 import codec
+import io
 import random
 import sha256
 import server/scenarios {
-  close, day, kill, move_clock, power_loss, read_file_bytes, start, wait, write_bytes,
+  close, day, kill, main_host, move_clock, power_loss, read_file_bytes, start, wait, write_bytes,
 }
 import ./client { Draft, draft, list, send, taken }
 import ./main
@@ -21,11 +22,12 @@ type Step =
   | chunk(Target, offset: Int, bytes: List<u8>)
   | cut_off(Target)
   | restart
+  | file_moves(Revision)  // The staff move a finished file away, or put it back.
   | days_pass(Int)
   | clock_moves(days: Int)
 
 // What the server should know of one revision.
-data Held { owner: Student, bytes: List<u8?>, quiet_days: Int = 0 }
+data Held { owner: Student, bytes: List<u8?>, quiet_days: Int = 0, is_moved: Bool = false }
 type Model { size: Size, revisions: Map<u32, Held> = Map() }
 
 fn Held.is_complete(self) -> Bool { not @bytes.has(none) }
@@ -76,6 +78,7 @@ fn Model.announce(edit self, target: Target) -> Text {
 fn Model.ask(edit self, target: Target) -> Text {
   held = @revisions.get(target.revision) else return "refused 6 not_announced"
   if held.owner != target.student { return @taken_by(held) }
+  if held.is_moved { return "refused 13 unavailable" }
   if held.is_complete() { return "saved" }
   @revisions[target.revision].quiet_days = 0
   "gaps" + held.gaps().map(((from, to)) => " {from}..{to}").join("")
@@ -117,6 +120,7 @@ fn Model.fetch(self, target: Target, from: Int, to: Int) -> Text {
   held = @revisions.get(target.revision) else return "refused 6 not_announced"
   if held.owner != target.student { return @taken_by(held) }
   if not held.is_complete() { return "refused 12 not_saved" }
+  if held.is_moved { return "refused 13 unavailable" }
   "bytes {@contents(target.student)[from..to].percent_encode()}"
 }
 
@@ -142,6 +146,14 @@ fn take_step(edit model: Model, connection: Str, step: Step) {
     :restart => {
       power_loss()
       start([])
+    }
+    :file_moves(revision) => {
+      edit held = model.revisions.get(revision) else return
+      if not held.is_complete() { return }
+      places: List<Path> = ["data/spreads/p/r{revision}-p", "data/moved-{revision}"]
+      from = if held.is_moved { 1 } else { 0 }
+      main_host().run_function(() => io.rename(places[from], places[1 - from]))
+      held.is_moved = not held.is_moved
     }
     :days_pass(days) => {
       kill()
@@ -171,7 +183,7 @@ fn look(model: Model, connection: Str, number: Int) {
 fn expect_finished_files(model: Model) {
   for revision in u32(0)..2 {
     held = model.revisions.get(revision)
-    saved: List<u8>? = if held is some(all) and all.is_complete() {
+    saved: List<u8>? = if held is some(all) and all.is_complete() and not all.is_moved {
       model.contents(all.owner)
     } else {
       none
@@ -218,6 +230,7 @@ type SmallStep =
   | chunk(Target, Place, Place, bytes_of: Student)
   | cut_off(Target)
   | restart
+  | file_moves(Revision)
 
 type SmallSteps = List<SmallStep> where it.size <= 12
 
@@ -229,6 +242,7 @@ fn SmallStep.step(self) -> Step {
       :chunk(target, min(a, b), Model { size: 4 }.contents(bytes_of)[min(a, b)..max(a, b)])
     :cut_off(target) => :cut_off(target)
     :restart => :restart
+    :file_moves(revision) => :file_moves(revision)
   }
 }
 
@@ -256,13 +270,14 @@ fn random_step(edit rng: random.Rng, size: Size) -> Step {
     revision: u32(revision),
   }
 
-  match rng.below(40) {
+  match rng.below(43) {
     0 => :restart
     1 => :days_pass([1, 15, 29, 30, 31][rng.below(5)])
     2 => :cut_off(target)
     3..=6 => :announce(target)
     7..=10 => :ask(target)
     11 => :clock_moves(days: rng.below(800) - 400)
+    12..=14 => :file_moves(target.revision)
     else => random_chunk(edit rng, size, target)
   }
 }

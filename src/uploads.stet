@@ -49,6 +49,9 @@ pub fn run(folder: Folder, request: UploadRequest) -> Reply {
     }
   }
 
+  // A client that's told `saved` may delete its own copy, so the record of a save isn't enough.
+  claim if succeeds and result is :saved { folder.had_file(request.manifest()) }
+
   claim before in_turn(locked, _) { locked == request.manifest() }
 
   // No request is carried out until it has restarted its upload's 30 days.
