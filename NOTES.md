@@ -17,7 +17,8 @@
 11. The details in `revision_taken` are all of the one file that had the number when I was refused, and never of mine or of one that had it earlier.
 12. Being told `revision_taken` does nothing to the other file: it isn't saved or dropped, and its 30 days don't restart.
 13. Any name that the server accepts for an upload can be saved, if the disk works.
-14. A fetch with the sample client never changes a file of mine, however an earlier run was stopped.
+14. When my announcement, ask or chunk gets `saved`, a file was at the path that README.md gives during that request.
+15. A fetch with the sample client never changes a file of mine, however an earlier run was stopped.
 
 ## Other rules that a user would notice
 - Names are compared byte for byte, so `Cover.pdf` and `cover.pdf` are different spreads. Revision numbers needn't be in order, and a newer revision never cancels an older one.
@@ -26,7 +27,8 @@
 - The first file to be announced under a revision number keeps it. The number stays taken for good once its file is saved. It's free again if its upload is dropped.
 - `revision_taken` describes an unfinished upload as a list does, without looking at its log. So one whose log has been deleted keeps its number and its count of missing bytes until it's dropped.
 - With `--share`, a saved revision's checksum is given even while the same file is being uploaded under another name or number. The owner has agreed to that for the list, and `revision_taken` tells no more than the list does.
-- A chunk for a saved revision is compared with the finished file, and gets `saved` or `contradiction`. The staff may move a finished file away or edit it, and it's then still reported as saved. After an edit that keeps its size, the original bytes can get `contradiction`. If it's gone or has another size, any chunk for it gets `saved`, and nothing is written.
+- A chunk for a saved revision is compared with the finished file, and gets `saved` or `contradiction`. The staff may edit a finished file, and it's then still reported as saved. After an edit that keeps its size, the original bytes can get `contradiction`. If it has another size, any chunk for it gets `saved`, and nothing is written.
+- While a saved revision has no file at its path, an announcement, ask or chunk for it gets `unavailable`, and nothing is written. The list and `revision_taken` still say that it's saved. If the server can't look there, as when it lacks permission or a link leads outside `DATA`, the answer is `try_later`.
 - If some other file is already at a finished file's path, it's left alone, and announcements, asks and chunks for that revision get `try_later` until it's moved.
 - A complete upload that couldn't be saved is never cleared away as abandoned. The save is tried again at each announcement, ask or chunk for it, at each start, and hourly. It needs room for a second copy of the file while it runs.
 - The 30 days are counted in whole hours that the server has run, and are checked at each start and hourly. Time that it's off doesn't count, and the machine's clock plays no part. Requests for a different file under the same number don't restart them.
@@ -40,7 +42,7 @@
 - A list or a fetch never looks at an upload's log. If that has been deleted, the upload is listed as before, and gets `not_saved`, until another request or the hourly sweep drops it.
 - A fetch's manifest is judged first, as a chunk's is. After that, a list or a fetch with too few or too many bytes is `bad_frame`, whatever its numbers are.
 - A finished file is read whole at its first fetch after each start, and again if it's replaced or its size or modification time changes. Other fetches of it wait for that, and get `try_later` after a minute. A file with the wrong checksum is read again at each fetch, so it's available as soon as it's mended.
-- A folder in a finished file's place is `unavailable`. A finished file that can't be opened, or that changes during a fetch, gets `try_later`.
+- A folder, a pipe or a link to nothing in a finished file's place is `unavailable`. A fetch gets `try_later` if the finished file can't be opened, or changes meanwhile.
 - The sample client's minute starts at a request's first failure, and anew for each request. It takes a silent connection for dropped after 30 seconds, and a second more for each 7 MiB of the file, since the server is silent as it saves or checks one. An upload announces again up to 60 times, with a second's pause before each. Any other refusal ends the run.
 - The sample client only resumes a fetch from a hidden file that's an ordinary one with no other name. If a link or a pipe is there, it removes that name and starts afresh.
 - On a disk without hard links, such as a USB stick, the sample client looks for an existing file just before it renames its own. One that's made in that instant would be replaced.

@@ -13,7 +13,7 @@ import time
 
 ANNOUNCE, ASK, CHUNK, LIST, FETCH = b"\x01", b"\x02", b"\x03", b"\x04", b"\x05"
 GAPS, STORED, SAVED, PAGE, BYTES, REFUSED = b"\x81", b"\x82", b"\x83", b"\x84", b"\x85", b"\xff"
-TRY_LATER_CODE, NOT_ANNOUNCED_CODE = 5, 6
+TRY_LATER_CODE, NOT_ANNOUNCED_CODE, UNAVAILABLE_CODE = 5, 6, 13
 CHUNK_SIZE = 256 << 10
 
 
@@ -132,6 +132,13 @@ def upload(link, path, revision):
                     link.request(CHUNK + spread + struct.pack(">Q", offset) + data, size)
                     sent += len(data)
             except Refused as reason:
+                if reason.code == UNAVAILABLE_CODE:
+                    raise Refused(
+                        f"{reason}: the server's file of revision {revision} is gone, "
+                        "so keep your copy and send it under a new number",
+                        reason.code,
+                    ) from None
+
                 # Only the pauses count toward this minute, as sending it all again can take longer.
                 drops += 1
                 if reason.code != NOT_ANNOUNCED_CODE or drops > 60:

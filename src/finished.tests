@@ -1,6 +1,7 @@
 // These scenes send the real main a revision that was saved earlier, whose file may have gone.
+import file_details
 import io
-import server/scenarios { main_host, read_file, start, write_file }
+import server/scenarios { main_host, read_file, remove_file, start, write_file }
 import ./client { draft, send, send_for_hex, taken }
 import ./main
 
@@ -37,5 +38,49 @@ test "a saved revision is unavailable while its file is away, and keeps its numb
     for request in requests { expect send("later", request) == "saved" }
     write_file(first_path.display(), "abc")
     expect send("later", first.announce()) == "saved"
+  })
+}
+
+type Meddling = deleted | made_a_folder | made_a_dead_link | folder_deleted | folder_made_a_file
+
+test "whatever is left in a finished file's place, it's unavailable, and nothing is written" {
+  meddling = each(Meddling.all)
+  is_shared = each(false, true)
+  with_saved_file(() => {
+    if is_shared { start(["--listen", "127.0.0.1:8090", "--share"]) }
+    remove_file(first_path.display())
+    main_host().run_function(() => match meddling {
+      :deleted => {}
+      :made_a_folder => io.make_folders(first_path)
+      :made_a_dead_link => file_details.make_symlink("gone", first_path)
+      :folder_deleted => io.remove_tree("data/spreads")
+      :folder_made_a_file => {
+        io.remove_tree("data/spreads/a")
+        io.save("data/spreads/a", digits)
+      }
+    })
+
+    changes = main_host().edit_disk(disk => disk.changes_tried)
+    for request in requests { expect send("later", request) == "refused 13 unavailable" }
+    expect main_host().edit_disk(disk => disk.changes_tried) == changes
+  })
+}
+
+test "if the server can't tell whether the file is there, it says try_later" {
+  is_there = each(true, false)
+  request = requests[each(0..3)]
+  with_saved_file(() => {
+    if not is_there { remove_file(first_path.display()) }
+    main_host().edit_disk(disk => { disk.failing_calls = [0] })
+    expect send("ann", request) == "refused 5 try_later"
+    expect send("ann", request) == if is_there { "saved" } else { "refused 13 unavailable" }
+  })
+}
+
+test "a folder isn't taken for an empty spread's file" {
+  empty = draft("a", 2, "")
+  with_saved_file(() => {
+    main_host().run_function(() => io.make_folders("data/spreads/a/r2-a"))
+    expect send("ann", empty.announce()) == "refused 5 try_later"
   })
 }

@@ -188,18 +188,22 @@ fn reads_as(file: io.File, manifest: Manifest) -> Bool {
   input.position() == manifest.size and hash.digest() == manifest.checksum
 }
 
-// Compares a late chunk with the finished file, unless the staff have moved or resized that.
+// Refuses a saved revision that has no file at its path. One that the staff have edited will do.
+pub fn Folder.check_in_place(self, manifest: Manifest) {
+  claim never uses files except [files.read]
+  claim if succeeds { @had_file(manifest) }
+
+  if io.stat(@finished_path(manifest))?.kind != :file { fail Refusal.unavailable }
+}
+
+// Compares a late chunk with the finished file, unless the staff have resized that.
 pub fn Folder.check_against_finished(self, chunk: Chunk) {
   claim never uses files except [files.read]
   claim every contents: List<u8> {
     path = @finished_path(chunk.manifest)
     if io.holds(path.display(), contents) and contents.size == chunk.manifest.size {
       agrees = contents[chunk.range.start..chunk.range.end] == chunk.bytes
-      if succeeds {
-        agrees or io.exists(path) returned false
-      } else if fails Refusal(_) {
-        not agrees
-      }
+      if succeeds { agrees } else if fails Refusal(_) { not agrees }
     }
   }
 
@@ -211,7 +215,6 @@ pub fn Folder.check_against_finished(self, chunk: Chunk) {
   }
 
   path = @finished_path(chunk.manifest)
-  if not io.exists(path) { return }
   file = io.open(path)
   if file.size() != chunk.manifest.size { return }
   held = file.read_exact(chunk.range.start, chunk.bytes.size) else fail io.error(path, :changed)

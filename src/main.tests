@@ -229,7 +229,7 @@ test "a file that's in the way is never replaced, and a finished one may be take
     expect read_file(cover_path) == "0123456789"
 
     remove_file(cover_path)
-    expect send("ann", cover.chunk(0, "0123456789")) == "saved"
+    expect send("ann", cover.chunk(0, "0123456789")) == "refused 13 unavailable"
     expect read_file(cover_path) is none
   })
 }

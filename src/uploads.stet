@@ -91,7 +91,11 @@ fn mark_active(request: UploadRequest) {
         and every key: RevisionKey { state.uploads.row(key) == (old state).uploads.row(key) }
     }
 
-    if request is :announce(manifest) { state.announce(manifest, tx.new_id()) }
+    // Drawing an id is a write, and nothing is written for a revision that's saved.
+    if request is :announce(manifest) and not state.saved.has(manifest.key()) {
+      state.announce(manifest, tx.new_id())
+    }
+
     state.mark_active(request.manifest())
   })
 }
@@ -182,11 +186,15 @@ fn settle(folder: Folder, manifest: Manifest) -> Progress {
   claim if succeeds {
     match result {
       :under_way(found) => is_current(found, manifest) and not found.gaps.is_empty()
-      :saved => is_saved(manifest)
+      :saved => is_saved(manifest) and folder.had_file(manifest)
     }
   }
 
-  :under_way(upload) = database.state().progress(manifest) else return :saved
+  :under_way(upload) = database.state().progress(manifest) else {
+    folder.check_in_place(manifest)
+    return :saved
+  }
+
   if not spread.can_be_saved(manifest.name) {
     discard(folder, upload, "its name can't be saved")  // An earlier version accepted it.
     fail Refusal.bad_name
