@@ -14,24 +14,15 @@ import threading
 import unittest.mock
 
 sys.dont_write_bytecode = True
-CLIENT = pathlib.Path(__file__).parent.parent / "client"
-sys.path.append(str(CLIENT))
+sys.path.append(str(pathlib.Path(__file__).parent.parent / "client"))
 from fetch import fetch
-from harness import ADDRESS, finished_path, server
+from harness import ADDRESS, command, finished_path, run, server
 from relay import relay
 from upload import *
 
 MIB = 1 << 20
 TRY_LATER, NOT_ANNOUNCED = b"\xff\x05try_later", b"\xff\x06not_announced"
 rng = random.Random(1)
-
-
-def command(script, *arguments):
-    return [sys.executable, "-B", CLIENT / script, *map(str, arguments)]
-
-
-def run(*words):
-    return subprocess.run(command(*words), capture_output=True, text=True, timeout=300)
 
 
 def write(path, mebibytes):

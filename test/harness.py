@@ -1,11 +1,14 @@
-"""Starts the built server for the scripts in test/ and slow/, which are given PROGRAM and PORT."""
+"""Runs the built server and the sample client for the scripts in test/ and slow/, which are given PROGRAM and PORT."""
 import contextlib
 import os
+import pathlib
 import subprocess
+import sys
 
 PORT = int(os.environ["PORT"])
 ADDRESS = f"127.0.0.1:{PORT}"
 COMMAND = [os.environ["PROGRAM"], "--listen", ADDRESS, "--data", "data"]
+CLIENT = pathlib.Path(__file__).parent.parent / "client"
 
 
 @contextlib.contextmanager
@@ -21,3 +24,11 @@ def server(*options):
 
 def finished_path(name, revision):
     return f"data/spreads/{name}/r{revision}-{name}"
+
+
+def command(script, *arguments):
+    return [sys.executable, "-B", CLIENT / script, *map(str, arguments)]
+
+
+def run(*words):
+    return subprocess.run(command(*words), capture_output=True, text=True, timeout=300)

@@ -1,4 +1,4 @@
-"""A bad link to the server, for test/clients.py."""
+"""A bad link to the server, for the tests of the sample client."""
 import contextlib
 import socket
 import socketserver
@@ -10,6 +10,17 @@ from harness import PORT
 def read_frame(stream):
     header = stream.read(4)
     return header + stream.read(int.from_bytes(header, "big"))
+
+
+@contextlib.contextmanager
+def listening(handler):
+    with socketserver.ThreadingTCPServer(("127.0.0.1", 0), handler) as listener:
+        listener.daemon_threads = True
+        threading.Thread(target=listener.serve_forever, args=[0.01]).start()
+        try:
+            yield f"127.0.0.1:{listener.server_address[1]}"
+        finally:
+            listener.shutdown()
 
 
 @contextlib.contextmanager
@@ -38,10 +49,5 @@ def relay(meddle=lambda body: None, drop_after=1 << 62):
                             self.pass_on(request, server)
                             self.pass_on(read_frame(replies), self.request)
 
-    with socketserver.ThreadingTCPServer(("127.0.0.1", 0), Handler) as listener:
-        listener.daemon_threads = True
-        threading.Thread(target=listener.serve_forever, args=[0.01]).start()
-        try:
-            yield f"127.0.0.1:{listener.server_address[1]}"
-        finally:
-            listener.shutdown()
+    with listening(Handler) as address:
+        yield address

@@ -1,0 +1,80 @@
+#!/usr/bin/env python3
+"""Tries the sample client in real time, over a link that carries 4,000 bytes a second, and over one
+that carries nothing. Start it in an empty folder, with the program's path in PROGRAM and a free port
+in PORT. It takes about six minutes."""
+import contextlib
+import hashlib
+import pathlib
+import queue
+import random
+import socket
+import socketserver
+import sys
+import threading
+import time
+
+sys.dont_write_bytecode = True
+project = pathlib.Path(__file__).parent.parent
+sys.path += [str(project / "client"), str(project / "test")]
+from harness import ADDRESS, PORT, finished_path, run, server
+from relay import listening, relay
+from upload import *
+
+
+@contextlib.contextmanager
+def slow_relay(rate):
+    """All bytes wait in one line, even those of a connection that the client has given up on."""
+    line = queue.SimpleQueue()
+
+    def carry():
+        while True:
+            data, to = line.get()
+            time.sleep(len(data) / rate)
+            with contextlib.suppress(OSError):
+                to.sendall(data) if data else to.close()
+
+    def take_in(source, to):
+        with contextlib.suppress(OSError):
+            while data := source.recv(1000):
+                line.put((data, to))
+        line.put((b"", to))
+
+    class Handler(socketserver.BaseRequestHandler):
+        def handle(self):
+            far = socket.create_connection(("127.0.0.1", PORT))
+            threading.Thread(target=take_in, args=[far, self.request], daemon=True).start()
+            take_in(self.request, far)
+
+    threading.Thread(target=carry, daemon=True).start()
+    with listening(Handler) as address:
+        yield address
+
+
+def timed(*words):
+    start = time.monotonic()
+    result = run(*words)
+    seconds = time.monotonic() - start
+    print(f"{words[0]} took {seconds:.0f} s", flush=True)
+    return result, seconds
+
+
+contents = random.randbytes(300_000)
+pathlib.Path("cover.psd").write_bytes(contents)
+with server("--share"):
+    link, name = Link(ADDRESS), "m" * 200
+    for revision in range(1000):
+        link.request(ANNOUNCE + manifest(name.encode(), revision, 0, hashlib.sha256().digest()))
+
+    with slow_relay(4000) as address:
+        result, _ = timed("upload.py", address, "cover.psd", 1)
+        assert result.returncode == 0, result
+        result, _ = timed("fetch.py", address, "cover.psd", "back.psd")
+        assert result.returncode == 0, result
+        result, _ = timed("revisions.py", address, name)
+        assert len(result.stdout.splitlines()) == 1000, result
+    for path in [finished_path("cover.psd", 1), "back.psd"]:
+        assert pathlib.Path(path).read_bytes() == contents
+
+    with relay(drop_after=0) as address:
+        result, seconds = timed("upload.py", address, "cover.psd", 2)
+    assert "gave up" in result.stderr and 60 <= seconds <= 70, result
