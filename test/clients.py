@@ -16,7 +16,7 @@ import unittest.mock
 sys.dont_write_bytecode = True
 sys.path.append(str(pathlib.Path(__file__).parent.parent / "client"))
 from fetch import fetch
-from harness import ADDRESS, command, finished_path, run, server
+from harness import ADDRESS, command, fake_time, finished_path, run, server
 from relay import relay
 from upload import *
 
@@ -60,20 +60,6 @@ def fetch_held_at(offset, *arguments):
         finally:
             process.kill()
             is_killed.set()
-
-
-class FakeTime:
-    now = 0
-
-    def monotonic(self):
-        return self.now
-
-    def sleep(self, seconds):
-        self.now += seconds
-
-
-def fake_time():
-    return unittest.mock.patch("upload.time", FakeTime())
 
 
 @contextlib.contextmanager

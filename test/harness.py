@@ -4,6 +4,7 @@ import os
 import pathlib
 import subprocess
 import sys
+import unittest.mock
 
 PORT = int(os.environ["PORT"])
 ADDRESS = f"127.0.0.1:{PORT}"
@@ -32,3 +33,17 @@ def command(script, *arguments):
 
 def run(*words):
     return subprocess.run(command(*words), capture_output=True, text=True, timeout=300)
+
+
+class FakeTime:
+    now = 0
+
+    def monotonic(self):
+        return self.now
+
+    def sleep(self, seconds):
+        self.now += seconds
+
+
+def fake_time():
+    return unittest.mock.patch("upload.time", FakeTime())

@@ -1,14 +1,21 @@
 #!/usr/bin/env python3
 """Tries the sample client's commands on the built server, over very poor links."""
+import contextlib
 import hashlib
+import io
+import math
 import pathlib
 import random
+import socket
 import sys
+import unittest.mock
 
 sys.dont_write_bytecode = True
 sys.path.append(str(pathlib.Path(__file__).parent.parent / "client"))
-from harness import ADDRESS, finished_path, run, server
+from fetch import fetch
+from harness import ADDRESS, fake_time, finished_path, run, server
 from relay import relay
+from revisions import entries
 from upload import *
 
 MIB = 1 << 20
@@ -49,6 +56,103 @@ def lists_though_cut_every_20_000_bytes():
     assert read("out") == b"0123456789"
 
 
+@contextlib.contextmanager
+def simulated_link(rate=math.inf, cut_after=math.inf, is_silent=False, poor_requests=range(1 << 62)):
+    """Runs the client on a simulated clock, and yields that and the requests that it tries.
+
+    It's the worst link of its kind. All bytes wait in one line, even those of a connection that the
+    client has given up on, and none of a reply is seen until all of it has come.
+    """
+    requests, free_at = [], 0
+
+    class PoorClient(Client):
+        left = cut_after
+
+        def carry(self, size, deadline):
+            nonlocal free_at
+            free_at = max(free_at, clock.now) + min(size, self.left) / rate
+            self.left -= size
+            if free_at > deadline or (self.left < 0 and is_silent):
+                clock.now = deadline
+                raise socket.timeout("timed out")
+            clock.now = free_at
+            if self.left < 0:
+                raise ConnectionError("the connection was closed")
+
+        def request(self, body):
+            requests.append(body)
+            if len(requests) - 1 not in poor_requests:
+                return super().request(body)
+            deadline = clock.now + self.socket.gettimeout()
+            self.carry(4 + len(body), deadline)
+            reply = super().request(body)
+            self.carry(5 + len(reply), deadline)
+            return reply
+
+    with fake_time() as clock, unittest.mock.patch("upload.Client", PoorClient):
+        with contextlib.redirect_stderr(io.StringIO()):
+            yield clock, requests
+
+
+def drawn_links():
+    """Yields a file's size and a link: the worst that README.md allows, and then others."""
+    yield MIB, {"rate": 4000}
+    yield MIB, {"rate": 4000, "cut_after": 2000}
+    yield MIB, {"rate": 4000, "cut_after": 20_000, "is_silent": True}
+    for _ in range(40):
+        cut_after = rng.choice([math.inf, round(2000 * 500 ** rng.random())])
+        yield rng.randrange(rng.choice([30_000, 700_000])), {
+            "rate": rng.choice([math.inf, round(4000 * 10 ** rng.random())]),
+            "cut_after": cut_after,
+            "is_silent": cut_after >= 20_000 and rng.random() < 0.5,
+            "poor_requests": range(rng.randrange(3), 1 << 62),
+        }
+
+
+def every_command_finishes_on_any_poor_link():
+    many = b"m" * 200
+    save_empty_files(many, range(1100))
+    for revision, (size, link) in enumerate(drawn_links()):
+        name, back = "n" * rng.choice([1, 200]), pathlib.Path(f"back-{revision}")
+        contents = rng.randbytes(size)
+        pathlib.Path(name).write_bytes(contents)
+        print(f"{size} bytes over {link}")
+        with simulated_link(**link):
+            assert upload(Link(ADDRESS), name, revision) == size
+        with simulated_link(**link):
+            assert fetch(Link(ADDRESS), name.encode(), back) == (revision, size)
+        with simulated_link(**link):
+            assert [entry.revision for entry in entries(Link(ADDRESS), many)] == list(range(1100))
+        assert read(finished_path(name, revision)) == contents == back.read_bytes()
+
+
+def a_good_link_takes_few_requests():
+    pathlib.Path("large").write_bytes(rng.randbytes(8 * MIB))
+    with simulated_link() as (_, requests):
+        upload(Link(ADDRESS), "large", 1)
+        fetch(Link(ADDRESS), b"large", pathlib.Path("large-back"))
+        assert len(list(entries(Link(ADDRESS), b"a"))) == 1000
+    kinds = [ANNOUNCE, *[CHUNK] * 32, ANNOUNCE, LIST, *[FETCH] * 32, LIST]
+    assert [body[:1] for body in requests] == kinds
+
+    # And so does one that has got better.
+    with simulated_link(cut_after=2000, poor_requests=range(10)) as (_, requests):
+        upload(Link(ADDRESS), "large", 2)
+    assert len(requests) <= 10 + 34 + 10, len(requests)
+
+
+def gives_up_if_nothing_gets_through():
+    pathlib.Path("stuck").write_bytes(rng.randbytes(MIB))
+    for cut_after in [0, 500]:  # The second lets an announcement through, but no chunk.
+        with simulated_link(cut_after=cut_after) as (clock, _):
+            with unittest.TestCase().assertRaisesRegex(TimeoutError, "gave up"):
+                upload(Link(ADDRESS), "stuck", 1)
+        assert 60 <= clock.now <= 62, clock.now
+
+
 with server("--share"):
+    every_command_finishes_on_any_poor_link()
     sends_and_fetches_though_cut_every_20_000_bytes()
     lists_though_cut_every_20_000_bytes()
+    a_good_link_takes_few_requests()
+    gives_up_if_nothing_gets_through()
