@@ -43,6 +43,6 @@
 - A fetch's manifest is judged first, as a chunk's is. After that, a list or a fetch with too few or too many bytes is `bad_frame`, whatever its numbers are.
 - A finished file is read whole at its first fetch after each start, and again if it's replaced or its size or modification time changes. Other fetches of it wait for that, and get `try_later` after a minute. A file with the wrong checksum is read again at each fetch, so it's available as soon as it's mended.
 - A folder, a pipe or a link to nothing in a finished file's place is `unavailable`. A fetch gets `try_later` if the finished file can't be opened, or changes meanwhile.
-- The sample client's minute starts at a request's first failure, and anew for each request. It takes a silent connection for dropped after 30 seconds, and a second more for each 7 MiB of the file, since the server is silent as it saves or checks one. An upload announces again up to 60 times, with a second's pause before each. Any other refusal ends the run.
+- The sample client's minute starts at a request's first failure, and anew for each request. Making a request smaller doesn't restart it. It takes a silent connection for dropped after 30 seconds, and a second more for each 7 MiB of the file, since the server is silent as it saves or checks one. An upload announces again up to 60 times, with a second's pause before each. Any other refusal ends the run.
 - The sample client only resumes a fetch from a hidden file that's an ordinary one with no other name. If a link or a pipe is there, it removes that name and starts afresh.
 - On a disk without hard links, such as a USB stick, the sample client looks for an existing file just before it renames its own. One that's made in that instant would be replaced.

@@ -15,7 +15,7 @@ import struct
 import sys
 
 from revisions import entries
-from upload import CHUNK_SIZE, FETCH, Link, Refused, manifest
+from upload import FETCH, Link, Refused, manifest
 
 
 def find_saved(link, name, revision):
@@ -66,11 +66,13 @@ def fill(link, spread, size, file):
     file.seek(0)
     while block := file.read(1 << 20):
         checksum.update(block)
-    for offset in range(file.tell(), size, CHUNK_SIZE):
-        wanted = struct.pack(">QI", offset, min(CHUNK_SIZE, size - offset))
-        block = link.request(FETCH + spread + wanted, size)
+    offset = file.tell()
+    while offset < size:
+        body_for = lambda count: FETCH + spread + struct.pack(">QI", offset, count)
+        count, block = link.request_part(size - offset, body_for, size)
         file.write(block)
         checksum.update(block)
+        offset += count
     file.flush()
     os.fsync(file.fileno())
     return checksum.digest()

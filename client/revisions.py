@@ -11,6 +11,8 @@ import sys
 
 from upload import LIST, Link, Refused
 
+MAX_ENTRY_SIZE = 246  # that of a saved revision with the longest name
+
 # Only a saved revision has a checksum.
 Entry = collections.namedtuple("Entry", "name revision size missing checksum")
 
@@ -33,7 +35,9 @@ def entries(link, only_name=None):
     if len(name) > 255:
         raise Refused("bad_name")
     while True:
-        reply = link.request(LIST + bytes([len(name)]) + name + struct.pack(">IH", revision, 1000))
+        head = LIST + bytes([len(name)]) + name + struct.pack(">I", revision)
+        body_for = lambda room: head + struct.pack(">H", room // MAX_ENTRY_SIZE)
+        _, reply = link.request_part(1000 * MAX_ENTRY_SIZE, body_for)
         page = io.BytesIO(reply)
         name, revision = read_position(page)
         while page.tell() < len(reply):

@@ -49,6 +49,7 @@ class Client:
         self.socket = socket.create_connection((host, port), timeout=10)
         self.socket.settimeout(600)
         self.input = self.socket.makefile("rb")
+        self.carried = 0  # the bytes of the requests that have been answered, and of their replies
 
     def close(self):
         self.input.close()
@@ -66,6 +67,7 @@ class Client:
         while unsent:  # With sendall, the timeout would also end a send that's only slow.
             unsent = unsent[self.socket.send(unsent):]
         reply = self.read(int.from_bytes(self.read(4), "big"))
+        self.carried += len(body) + len(reply)
         kind, rest = reply[:1], reply[1:]
         if kind == REFUSED:
             raise Refused(rest[1:].decode(), code=rest[0])
@@ -93,26 +95,56 @@ class Patience:
         self.pause = min(2 * self.pause, 2)
 
 
+class Pace:
+    """Judges how many bytes one request should carry. On a good link that's always CHUNK_SIZE."""
+
+    SMALL, SMALLEST = 16 << 10, 1 << 10
+    SLOW_SECONDS = 10  # Anything quicker can be doubled, and still be well within its timeout.
+
+    def __init__(self):
+        self.size = CHUNK_SIZE
+
+    def after_success(self, client, seconds):
+        if seconds < self.SLOW_SECONDS and client.carried >= 2 * self.size:
+            self.size = min(2 * self.size, CHUNK_SIZE)
+
+    def after_drop(self, client, seconds):
+        # A minute has room for only two more timeouts, so the first step down is a long one.
+        if seconds >= self.SLOW_SECONDS or client.carried < self.size:
+            self.size = max(min(self.size // 2, self.SMALL), self.SMALLEST)
+
+
 class Link:
     """Connects as often as it takes. Every request is safe to repeat."""
 
     def __init__(self, address):
         host, port = address.rsplit(":", 1)
         self.host, self.port, self.client = host, int(port), None
+        self.pace = Pace()
 
     def request(self, body, file_size=0):
+        return self.request_part(0, lambda _: body, file_size)[1]
+
+    def request_part(self, wanted, body_for, file_size=0):
+        """Requests as many of `wanted` bytes as suit the link, and returns that count and the reply."""
         # A link can drop without a word. But the server is silent too, as it saves or checks a file.
         timeout = 30 + file_size / (7 << 20)
         patience = Patience()
         while True:
+            count = min(wanted, self.pace.size)
+            body, start = body_for(count), time.monotonic()
             try:
                 self.client = self.client or Client(self.host, self.port)
                 self.client.socket.settimeout(timeout)
-                return self.client.request(body)
+                reply = self.client.request(body)
+                self.pace.after_success(self.client, time.monotonic() - start)
+                return count, reply
             except (Refused, OSError) as error:
                 if isinstance(error, Refused) and error.code != TRY_LATER_CODE:
                     raise
                 if self.client:
+                    if isinstance(error, OSError):
+                        self.pace.after_drop(self.client, time.monotonic() - start)
                     self.client.close()
                     self.client = None
                 patience.wait(error)
@@ -128,9 +160,13 @@ def upload(link, path, revision):
                 gaps = link.request(ANNOUNCE + spread, size)
                 if gaps == SAVED:
                     return sent
-                for offset, data in chunks_in(file, gaps):
-                    link.request(CHUNK + spread + struct.pack(">Q", offset) + data, size)
-                    sent += len(data)
+                for offset, end in gaps:
+                    while offset < end:
+                        head = CHUNK + spread + struct.pack(">Q", offset)
+                        body_for = lambda count: head + read_exactly(file, offset, count)
+                        count, _ = link.request_part(end - offset, body_for, size)
+                        offset += count
+                        sent += count
             except Refused as reason:
                 if reason.code == UNAVAILABLE_CODE:
                     raise Refused(
@@ -146,14 +182,11 @@ def upload(link, path, revision):
                 time.sleep(1)
 
 
-def chunks_in(file, gaps):
-    for start, end in gaps:
-        for offset in range(start, end, CHUNK_SIZE):
-            size = min(CHUNK_SIZE, end - offset)
-            data = os.pread(file.fileno(), size, offset)
-            if len(data) < size:
-                raise OSError("the file changed while it was being sent")
-            yield offset, data
+def read_exactly(file, offset, size):
+    data = os.pread(file.fileno(), size, offset)
+    if len(data) < size:
+        raise OSError("the file changed while it was being sent")
+    return data
 
 
 if __name__ == "__main__":

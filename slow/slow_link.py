@@ -1,7 +1,7 @@
 #!/usr/bin/env python3
 """Tries the sample client in real time, over a link that carries 4,000 bytes a second, and over one
 that carries nothing. Start it in an empty folder, with the program's path in PROGRAM and a free port
-in PORT. It takes about six minutes."""
+in PORT. It takes about seven minutes."""
 import contextlib
 import hashlib
 import pathlib

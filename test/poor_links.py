@@ -68,12 +68,14 @@ def simulated_link(rate=math.inf, cut_after=math.inf, is_silent=False, poor_requ
     class PoorClient(Client):
         left = cut_after
 
-        def carry(self, size, deadline):
+        def carry(self, size):
             nonlocal free_at
+            if len(requests) - 1 not in poor_requests:
+                return
             free_at = max(free_at, clock.now) + min(size, self.left) / rate
             self.left -= size
-            if free_at > deadline or (self.left < 0 and is_silent):
-                clock.now = deadline
+            if free_at > self.deadline or (self.left < 0 and is_silent):
+                clock.now = self.deadline
                 raise socket.timeout("timed out")
             clock.now = free_at
             if self.left < 0:
@@ -81,13 +83,13 @@ def simulated_link(rate=math.inf, cut_after=math.inf, is_silent=False, poor_requ
 
         def request(self, body):
             requests.append(body)
-            if len(requests) - 1 not in poor_requests:
-                return super().request(body)
-            deadline = clock.now + self.socket.gettimeout()
-            self.carry(4 + len(body), deadline)
-            reply = super().request(body)
-            self.carry(5 + len(reply), deadline)
-            return reply
+            self.deadline = clock.now + self.socket.gettimeout()
+            self.carry(4 + len(body))
+            return super().request(body)
+
+        def read(self, size):
+            self.carry(size)
+            return super().read(size)
 
     with fake_time() as clock, unittest.mock.patch("upload.Client", PoorClient):
         with contextlib.redirect_stderr(io.StringIO()):
