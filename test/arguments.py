@@ -1,13 +1,20 @@
 #!/usr/bin/env python3
 """Gives the sample client's commands wrong revisions and addresses."""
+import contextlib
 import os
 import pathlib
+import random
+import runpy
 import socket
 import subprocess
 import sys
+import unittest.mock
 
 sys.dont_write_bytecode = True
-from harness import ADDRESS, command, finished_path, run, server
+from harness import ADDRESS, CLIENT, command, finished_path, run, server
+
+sys.path.append(str(CLIENT))
+rng = random.Random(1)
 
 
 def commands(address, revision):
@@ -41,6 +48,62 @@ def refuses_typos():
             expect_complaint(words, "port")
 
 
+class Connected(Exception):
+    pass
+
+
+def outcome(script, *arguments):
+    """Runs a command until it connects. Returns the port, or else the one line of its complaint."""
+
+    def connect(address, timeout):
+        with contextlib.suppress(OSError):  # Python itself may refuse the host, before any lookup.
+            socket.getaddrinfo(*address, flags=socket.AI_NUMERICHOST)
+        raise Connected(address[1])
+
+    with unittest.mock.patch("socket.create_connection", connect):
+        with unittest.mock.patch("sys.argv", [script, *arguments]):
+            try:
+                runpy.run_path(str(CLIENT / script), run_name="__main__")
+            except Connected as connected:
+                return connected.args[0]
+            except SystemExit as stop:
+                [line] = stop.code.splitlines()
+                return line
+
+
+def drawn_text():
+    numbers = ["0", "1", "7", "65535", "65536", "4294967295", "4294967296", "0" * 5000, "9" * 5000]
+    others = [*"+-_.,ex \t\n", "0x", "\u0663", "\uff13", "\u00b2", "\udcff"]
+    return "".join(rng.choice(rng.choice([numbers, numbers, others])) for _ in range(rng.randrange(4)))
+
+
+def value_of(text):
+    value = 0
+    for char in text:
+        if char not in "0123456789":
+            return -1
+        value = min(10 * value + "0123456789".index(char), 1 << 64)
+    return value if text else -1
+
+
+def any_text_is_read_right_or_refused():
+    for _ in range(300):
+        text = drawn_text()
+        for words in commands("127.0.0.1:9", text)[:2]:
+            if 0 <= value_of(text) <= 4_294_967_295:
+                assert outcome(*words) == 9, words
+            else:
+                assert str(outcome(*words)).startswith(f"{words[0]}: the revision "), words
+        for words in commands(f"127.0.0.1:{text}", "1"):
+            if 1 <= value_of(text) <= 65_535:
+                assert outcome(*words) == value_of(text), words
+            else:
+                assert str(outcome(*words)).startswith(f"{words[0]}: the port "), words
+        for words in commands(f"127.0.{text}.1:9", "1"):
+            result = outcome(*words)
+            assert result == 9 or result.startswith(f"{words[0]}: the host "), words
+
+
 def takes_any_revision_in_range():
     for text, number in [("0", 0), ("007", 7), ("4294967295", 4_294_967_295)]:
         assert run("upload.py", ADDRESS, "a", text).stdout == "saved, after sending 10 bytes\n"
@@ -50,6 +113,7 @@ def takes_any_revision_in_range():
 
 
 pathlib.Path("a").write_bytes(b"0123456789")
+any_text_is_read_right_or_refused()
 with socket.create_server(("127.0.0.1", 0)) as listener:
     listener.setblocking(False)
     port = listener.getsockname()[1]
