@@ -15,7 +15,7 @@ import struct
 import sys
 
 from revisions import entries
-from upload import FETCH, Link, Refused, manifest
+from upload import FETCH, BadArgument, Link, Refused, manifest, parse_revision
 
 
 def find_saved(link, name, revision):
@@ -111,11 +111,12 @@ def fetch(link, name, path, revision=None):
 
 
 if __name__ == "__main__":
-    if len(sys.argv) not in (4, 5) or not all(map(str.isdecimal, sys.argv[4:])):
+    if len(sys.argv) not in (4, 5):
         sys.exit(__doc__)
     address, name, path, *number = sys.argv[1:]
     try:
-        revision, count = fetch(Link(address), os.fsencode(name), pathlib.Path(path), *map(int, number))
-    except (Refused, OSError) as error:
+        wanted = parse_revision(*number) if number else None
+        revision, count = fetch(Link(address), os.fsencode(name), pathlib.Path(path), wanted)
+    except (BadArgument, Refused, OSError) as error:
         sys.exit(f"fetch.py: {error}")
     print(f"got revision {revision}, after fetching {count} bytes")

@@ -9,7 +9,7 @@ import os
 import struct
 import sys
 
-from upload import LIST, Link, Refused
+from upload import LIST, BadArgument, Link, Refused
 
 MAX_ENTRY_SIZE = 246  # that of a saved revision with the longest name
 
@@ -61,5 +61,5 @@ if __name__ == "__main__":
     try:
         for entry in entries(Link(sys.argv[1]), *map(os.fsencode, sys.argv[2:])):
             print(describe(entry))
-    except (Refused, OSError) as error:
+    except (BadArgument, Refused, OSError) as error:
         sys.exit(f"revisions.py: {error}")

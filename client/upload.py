@@ -6,6 +6,7 @@ it's stopped, or gives up, run it again to resume.
 """
 import hashlib
 import os
+import re
 import socket
 import struct
 import sys
@@ -23,6 +24,33 @@ class Refused(Exception):
     def __init__(self, text, code=None):
         super().__init__(text)
         self.code = code
+
+
+class BadArgument(Exception):
+    pass
+
+
+def parse_number(argument, text, low, high):
+    # By itself, int would also take a sign, spaces, underscores and other scripts' digits.
+    digits = re.fullmatch("0*([0-9]{1,10})", text)
+    if not digits or not low <= int(digits[1]) <= high:
+        raise BadArgument(f"the {argument} has to be a number from {low} to {high}, not {text!a}")
+    return int(digits[1])
+
+
+def parse_revision(text):
+    return parse_number("revision", text, 0, 0xFFFF_FFFF)
+
+
+def parse_address(address):
+    if ":" not in address:
+        raise BadArgument(f"the port is missing from {address!a}, which has to be HOST:PORT")
+    host, port = address.rsplit(":", 1)
+    try:
+        host.encode("idna")  # as a socket will
+    except UnicodeError:
+        raise BadArgument(f"the host {host!a} isn't a name or an address") from None
+    return host, parse_number("port", port, 1, 65_535)
 
 
 def manifest(name, revision, size, checksum):
@@ -118,9 +146,8 @@ class Link:
     """Connects as often as it takes. Every request is safe to repeat."""
 
     def __init__(self, address):
-        host, port = address.rsplit(":", 1)
-        self.host, self.port, self.client = host, int(port), None
-        self.pace = Pace()
+        self.host, self.port = parse_address(address)
+        self.client, self.pace = None, Pace()
 
     def request(self, body, file_size=0):
         return self.request_part(0, lambda _: body, file_size)[1]
@@ -194,6 +221,6 @@ if __name__ == "__main__":
         sys.exit(__doc__)
     address, path, revision = sys.argv[1:]
     try:
-        print(f"saved, after sending {upload(Link(address), path, int(revision))} bytes")
-    except (Refused, OSError) as error:
+        print(f"saved, after sending {upload(Link(address), path, parse_revision(revision))} bytes")
+    except (BadArgument, Refused, OSError) as error:
         sys.exit(f"upload.py: {error}")
