@@ -1,7 +1,7 @@
 # Notes
 
 ## Open questions
-- **Should `revision_taken` give the checksum in more cases?** The ticket asks for it without exception, but doesn't lift rule 10. So it's left out for an unfinished upload, which a stranger could spoil with it, and for every file without `--share`. A student then has only the size and the progress to tell whose file it is.
+None.
 
 ## Rules that must always hold
 1. I'm told exactly what's missing: every byte that the server lacks, and none that it has acknowledged, even after it crashes or loses power. The one exception is an upload that's dropped, which has to be sent again in full. That only happens if every byte arrived and the checksum is wrong, if it was abandoned, if an earlier version accepted a name that can't be saved, or if its log (its file in `DATA/incoming`) was deleted, cut short or found damaged. A disk failure that passes never costs me acknowledged bytes.
@@ -26,6 +26,7 @@
 - Clients that announce the same file share one upload, and each one's chunks count for both.
 - The first file to be announced under a revision number keeps it. The number stays taken for good once its file is saved. It's free again if its upload is dropped.
 - `revision_taken` describes an unfinished upload as a list does, without looking at its log. So one whose log has been deleted keeps its number and its count of missing bytes until it's dropped.
+- The owner has agreed that `revision_taken` gives the checksum only for a saved file with `--share`, and gives the size and progress even without it.
 - With `--share`, a saved revision's checksum is given even while the same file is being uploaded under another name or number. The owner has agreed to that for the list, and `revision_taken` tells no more than the list does.
 - A chunk for a saved revision is compared with the finished file, and gets `saved` or `contradiction`. The staff may edit a finished file, and it's then still reported as saved. After an edit that keeps its size, the original bytes can get `contradiction`. If it has another size, any chunk for it gets `saved`, and nothing is written.
 - While a saved revision has no file at its path, an announcement, ask or chunk for it gets `unavailable`, and nothing is written. The list and `revision_taken` still say that it's saved. If the server can't look there, as when it lacks permission or a link leads outside `DATA`, the answer is `try_later`.

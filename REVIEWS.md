@@ -1,4 +1,5 @@
 # Reviews
+Each is of the code as it was then. The second review's three bugs have since been fixed, and so have the first one's gaps 1 and 2 and its traceback. The other gaps remain.
 
 ## 2027-01-06, of 5228b98
 **No bug found.** Below, F is `0123456789` and G is `abc`.
