@@ -29,7 +29,7 @@ None.
 - The owner has agreed that `revision_taken` gives the checksum only for a saved file with `--share`, and gives the size and progress even without it.
 - With `--share`, a saved revision's checksum is given even while the same file is being uploaded under another name or number. The owner has agreed to that for the list, and `revision_taken` tells no more than the list does.
 - A chunk for a saved revision is compared with the finished file, and gets `saved` or `contradiction`. The staff may edit a finished file, and it's then still reported as saved. After an edit that keeps its size, the original bytes can get `contradiction`. If it has another size, any chunk for it gets `saved`, and nothing is written.
-- While a saved revision has no file at its path, an announcement, ask or chunk for it gets `unavailable`, and nothing is written. The list and `revision_taken` still say that it's saved. If the server can't look there, as when it lacks permission or a link leads outside `DATA`, the answer is `try_later`.
+- While a saved revision has no file at its path, an announcement, ask or chunk for it gets `unavailable`, and nothing is written. The list and `revision_taken` still say that it's saved. If the server can't look there, as when it lacks permission or a link leads out of `DATA/spreads/NAME`, the answer is `try_later`.
 - If some other file is already at a finished file's path, it's left alone, and announcements, asks and chunks for that revision get `try_later` until it's moved.
 - A complete upload that couldn't be saved is never cleared away as abandoned. The save is tried again at each announcement, ask or chunk for it, at each start, and hourly. It needs room for a second copy of the file while it runs.
 - The 30 days are counted in whole hours that the server has run, and are checked at each start and hourly. Time that it's off doesn't count, and the machine's clock plays no part. Requests for a different file under the same number don't restart them.
