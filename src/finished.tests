@@ -41,6 +41,19 @@ test "a saved revision is unavailable while its file is away, and keeps its numb
   })
 }
 
+test "after an edit that keeps its size, a chunk is compared with the file as it is now" {
+  with_saved_file(() => {
+    start(["--listen", "127.0.0.1:8090", "--share"])
+    write_file(first_path.display(), "012345678X")
+    expect send("later", first.announce()) == "saved"
+    expect send("later", first.chunk(0, "012")) == "saved"
+    expect send("later", first.chunk(8, "8X")) == "saved"
+    expect send("later", first.chunk(8, "89")) == "refused 8 contradiction"
+    expect send("later", first.fetch(0, 3)) == "refused 13 unavailable"
+    expect read_file(first_path.display()) == "012345678X"
+  })
+}
+
 type Meddling = deleted | made_a_folder | made_a_dead_link | folder_deleted | folder_made_a_file
 
 test "whatever is left in a finished file's place, it's unavailable, and nothing is written" {

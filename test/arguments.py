@@ -1,5 +1,5 @@
 #!/usr/bin/env python3
-"""Gives the sample client's commands wrong revisions and addresses."""
+"""Gives the sample client's commands wrong arguments, or none."""
 import contextlib
 import os
 import pathlib
@@ -11,7 +11,7 @@ import sys
 import unittest.mock
 
 sys.dont_write_bytecode = True
-from harness import ADDRESS, CLIENT, command, finished_path, run, server
+from harness import ADDRESS, CLIENT, command, error_of, finished_path, run, server
 
 sys.path.append(str(CLIENT))
 rng = random.Random(1)
@@ -112,7 +112,29 @@ def takes_any_revision_in_range():
         assert result.stdout == f"got revision {number}, after fetching 10 bytes\n"
 
 
+def gives_its_usage_if_it_has_no_arguments():
+    assert error_of("upload.py").startswith("upload.py HOST:PORT FILE REVISION\n")
+    assert error_of("fetch.py").startswith("fetch.py HOST:PORT NAME PATH [REVISION]\n")
+    assert error_of("revisions.py").startswith("revisions.py HOST:PORT [NAME]\n")
+
+
+def upload_refuses_a_hidden_or_missing_file():
+    pathlib.Path(".a").write_bytes(b"0123456789")
+    assert error_of("upload.py", ADDRESS, ".a", 1) == "upload.py: bad_name\n"
+    [line] = error_of("upload.py", ADDRESS, "nowhere.psd", 1).splitlines()
+    assert "nowhere.psd" in line
+
+
+def looks_for_a_name_of_up_to_255_bytes():
+    result = run("revisions.py", ADDRESS, "x" * 255)
+    assert (result.returncode, result.stdout, result.stderr) == (0, "", ""), result
+    assert error_of("fetch.py", ADDRESS, "x" * 255, "out") == "fetch.py: not_announced\n"
+    assert error_of("revisions.py", ADDRESS, "x" * 256) == "revisions.py: bad_name\n"
+    assert error_of("fetch.py", ADDRESS, "x" * 256, "out") == "fetch.py: bad_name\n"
+
+
 pathlib.Path("a").write_bytes(b"0123456789")
+gives_its_usage_if_it_has_no_arguments()
 any_text_is_read_right_or_refused()
 with socket.create_server(("127.0.0.1", 0)) as listener:
     listener.setblocking(False)
@@ -120,4 +142,6 @@ with socket.create_server(("127.0.0.1", 0)) as listener:
     refuses_typos()
 
 with server("--share"):
+    upload_refuses_a_hidden_or_missing_file()
+    looks_for_a_name_of_up_to_255_bytes()
     takes_any_revision_in_range()

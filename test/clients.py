@@ -16,7 +16,7 @@ import unittest.mock
 sys.dont_write_bytecode = True
 sys.path.append(str(pathlib.Path(__file__).parent.parent / "client"))
 from fetch import fetch
-from harness import ADDRESS, command, fake_time, finished_path, run, server
+from harness import ADDRESS, command, error_of, fake_time, finished_path, run, server
 from relay import relay
 from upload import *
 
@@ -224,6 +224,40 @@ def upload_says_what_to_do_if_the_saved_file_is_gone():
     assert run("upload.py", ADDRESS, cover, 3).stdout == "saved, after sending 10 bytes\n"
 
 
+def sends_lists_and_fetches_an_empty_file():
+    pathlib.Path("e").write_bytes(b"")
+    assert run("upload.py", ADDRESS, "e", 1).stdout == "saved, after sending 0 bytes\n"
+    assert run("fetch.py", ADDRESS, "e", "out").stdout == got(1, 0)
+    assert read("out") == b"" and partial_files() == []
+    assert run("revisions.py", ADDRESS).stdout == "e  revision 1  0 bytes  saved\n"
+
+
+def fetch_takes_the_highest_revision_and_not_the_newest():
+    for revision, contents in [(1, b"0123456789"), (4_294_967_295, b""), (2, b"abc")]:
+        pathlib.Path("b").write_bytes(contents)
+        upload(Link(ADDRESS), "b", revision)
+    assert run("fetch.py", ADDRESS, "b", "highest").stdout == got(4_294_967_295, 0)
+    assert read("highest") == b""
+
+
+def nothing_is_listed_or_fetched_without_share():
+    pathlib.Path("a").write_bytes(b"0123456789")
+    upload(Link(ADDRESS), "a", 1)
+    before = sorted(os.listdir())
+    assert error_of("revisions.py", ADDRESS) == "revisions.py: not_shared\n"
+    assert error_of("fetch.py", ADDRESS, "a", "out") == "fetch.py: not_shared\n"
+    assert sorted(os.listdir()) == before
+
+
+with server():
+    nothing_is_listed_or_fetched_without_share()
+
+shutil.rmtree("data")
+with server("--share"):
+    sends_lists_and_fetches_an_empty_file()
+    fetch_takes_the_highest_revision_and_not_the_newest()
+
+shutil.rmtree("data")
 with server("--share"):
     upload_says_which_file_has_its_number()
     upload_says_what_to_do_if_the_saved_file_is_gone()

@@ -35,6 +35,13 @@ def run(*words):
     return subprocess.run(command(*words), capture_output=True, text=True, timeout=300)
 
 
+def error_of(*words):
+    """Runs a command that has to fail, and returns its error."""
+    result = run(*words)
+    assert (result.returncode, result.stdout) == (1, ""), result
+    return result.stderr
+
+
 class FakeTime:
     now = 0
 

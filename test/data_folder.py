@@ -1,0 +1,76 @@
+#!/usr/bin/env python3
+"""Changes the built server's folder as the staff might: with links, or by losing its state."""
+import os
+import pathlib
+import shutil
+import struct
+import subprocess
+import sys
+
+sys.dont_write_bytecode = True
+sys.path.append(str(pathlib.Path(__file__).parent.parent / "client"))
+from harness import ADDRESS, COMMAND, PORT, finished_path, server
+from revisions import entries
+from upload import ANNOUNCE, ASK, CHUNK, FETCH, SAVED, Client, Link, Refused, manifest_of, upload
+
+DIGITS = b"0123456789"
+
+
+def answer(body):
+    try:
+        return Client("127.0.0.1", PORT).request(body)
+    except Refused as reason:
+        return str(reason)
+
+
+def save_digits():
+    pathlib.Path("a").write_bytes(DIGITS)
+    upload(Link(ADDRESS), "a", 1)
+    return manifest_of("a", 1)
+
+
+def follows_a_link_to_a_finished_file_only_inside_its_folder():
+    with server("--share"):
+        spread, finished = save_digits(), pathlib.Path(finished_path("a", 1))
+        fetch = FETCH + spread + struct.pack(">QI", 0, 3)
+        requests = [ANNOUNCE + spread, ASK + spread, CHUNK + spread + bytes(8) + b"01", fetch]
+        as_saved = [SAVED, SAVED, SAVED, b"012"]
+
+        kept = finished.rename(finished.with_name("kept"))
+        finished.symlink_to("kept")
+        assert [answer(body) for body in requests] == as_saved
+
+        kept = kept.rename("kept")
+        finished.unlink()
+        finished.symlink_to(kept.absolute())
+        assert [answer(body) for body in requests] == ["try_later"] * 4
+        assert kept.read_bytes() == DIGITS
+
+        kept.replace(finished)
+        assert [answer(body) for body in requests] == as_saved
+
+
+def lost_state_forgets_a_saved_revision_until_it_is_sent_again():
+    with server("--share") as process:
+        spread = save_digits()
+        process.terminate()
+        assert process.wait(30) == 0
+    for path in pathlib.Path("data").glob("state.*"):
+        path.unlink()
+
+    expecting_data = {**os.environ, "DATA_THERE": "1"}
+    result = subprocess.run([*COMMAND, "--share"], env=expecting_data, capture_output=True, timeout=60)
+    assert result.returncode == 2, result
+
+    with server("--share"):
+        fetch = FETCH + spread + struct.pack(">QI", 0, 3)
+        assert list(entries(Link(ADDRESS))) == []
+        assert answer(fetch) == "not_announced"
+        assert answer(ANNOUNCE + spread) == [(0, 10)]
+        assert answer(CHUNK + spread + bytes(8) + DIGITS) == SAVED
+        assert answer(fetch) == b"012"
+
+
+follows_a_link_to_a_finished_file_only_inside_its_folder()
+shutil.rmtree("data")
+lost_state_forgets_a_saved_revision_until_it_is_sent_again()
