@@ -14,8 +14,10 @@ import stat
 import struct
 import sys
 
-from revisions import entries
-from upload import FETCH, BadArgument, Link, Refused, manifest, parse_revision
+from command_line import BadArgument, parse_revision
+from listing import entries
+from protocol import FETCH, Refused, manifest
+from retries import Link
 
 
 def find_saved(link, name, revision):

@@ -3,49 +3,13 @@
 
 Lists every revision, or one spread's. The server needs --share.
 """
-import collections
-import io
 import os
-import struct
 import sys
 
-from upload import LIST, BadArgument, Link, Refused
-
-MAX_ENTRY_SIZE = 246  # that of a saved revision with the longest name
-
-# Only a saved revision has a checksum.
-Entry = collections.namedtuple("Entry", "name revision size missing checksum")
-
-
-def read_position(page):
-    name = page.read(page.read(1)[0])
-    return name, int.from_bytes(page.read(4), "big")
-
-
-def read_entry(page):
-    name, revision = read_position(page)
-    size, is_saved = struct.unpack(">Q?", page.read(9))
-    if is_saved:
-        return Entry(name, revision, size, 0, page.read(32))
-    return Entry(name, revision, size, int.from_bytes(page.read(8), "big"), None)
-
-
-def entries(link, only_name=None):
-    name, revision = only_name or b"", 0
-    if len(name) > 255:
-        raise Refused("bad_name")
-    while True:
-        head = LIST + bytes([len(name)]) + name + struct.pack(">I", revision)
-        body_for = lambda room: head + struct.pack(">H", room // MAX_ENTRY_SIZE)
-        _, reply = link.request_part(1000 * MAX_ENTRY_SIZE, body_for)
-        page = io.BytesIO(reply)
-        name, revision = read_position(page)
-        while page.tell() < len(reply):
-            entry = read_entry(page)
-            if only_name in (None, entry.name):
-                yield entry
-        if not name or only_name not in (None, name):
-            return
+from command_line import BadArgument
+from listing import entries
+from protocol import Refused
+from retries import Link
 
 
 def describe(entry):

@@ -5,6 +5,7 @@ import hashlib
 import os
 import pathlib
 import random
+import struct
 import sys
 import threading
 import time
@@ -14,8 +15,10 @@ project = pathlib.Path(__file__).parent.parent
 sys.path += [str(project / "client"), str(project / "test")]
 from fetch import fetch
 from harness import ADDRESS, PORT, finished_path, server
-from revisions import entries
-from upload import *
+from listing import entries
+from protocol import ANNOUNCE, ASK, CHUNK, FETCH, SAVED, STORED, Client, Refused, manifest
+from retries import Link
+from upload import manifest_of
 
 MIB = 1 << 20
 

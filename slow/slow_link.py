@@ -17,8 +17,9 @@ sys.dont_write_bytecode = True
 project = pathlib.Path(__file__).parent.parent
 sys.path += [str(project / "client"), str(project / "test")]
 from harness import ADDRESS, PORT, finished_path, run, server
+from protocol import ANNOUNCE, manifest
 from relay import listening, relay
-from upload import *
+from retries import Link
 
 
 @contextlib.contextmanager

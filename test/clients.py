@@ -17,8 +17,10 @@ sys.dont_write_bytecode = True
 sys.path.append(str(pathlib.Path(__file__).parent.parent / "client"))
 from fetch import fetch
 from harness import ADDRESS, command, error_of, fake_time, finished_path, run, server
+from protocol import ANNOUNCE, CHUNK, FETCH, LIST, Refused, manifest
 from relay import relay
-from upload import *
+from retries import CHUNK_SIZE, Link
+from upload import manifest_of, upload
 
 MIB = 1 << 20
 TRY_LATER, NOT_ANNOUNCED = b"\xff\x05try_later", b"\xff\x06not_announced"

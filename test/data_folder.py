@@ -10,8 +10,10 @@ import sys
 sys.dont_write_bytecode = True
 sys.path.append(str(pathlib.Path(__file__).parent.parent / "client"))
 from harness import ADDRESS, COMMAND, PORT, finished_path, server
-from revisions import entries
-from upload import ANNOUNCE, ASK, CHUNK, FETCH, SAVED, Client, Link, Refused, manifest_of, upload
+from listing import entries
+from protocol import ANNOUNCE, ASK, CHUNK, FETCH, SAVED, Client, Refused
+from retries import Link
+from upload import manifest_of, upload
 
 DIGITS = b"0123456789"
 

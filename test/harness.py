@@ -52,5 +52,9 @@ class FakeTime:
         self.now += seconds
 
 
+@contextlib.contextmanager
 def fake_time():
-    return unittest.mock.patch("upload.time", FakeTime())
+    """Puts the sample client on a simulated clock, and yields that."""
+    clock = FakeTime()
+    with unittest.mock.patch("retries.time", clock), unittest.mock.patch("upload.time", clock):
+        yield clock

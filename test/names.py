@@ -9,8 +9,9 @@ import sys
 sys.dont_write_bytecode = True
 sys.path.append(str(pathlib.Path(__file__).parent.parent / "client"))
 from harness import ADDRESS, PORT, finished_path, server
-from revisions import entries
-from upload import *
+from listing import entries
+from protocol import ANNOUNCE, SAVED, Client, Refused, manifest
+from retries import Link
 
 
 def connect():

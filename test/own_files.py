@@ -14,7 +14,8 @@ sys.path.append(str(pathlib.Path(__file__).parent.parent / "client"))
 from fetch import fetch
 from harness import ADDRESS, server
 from relay import relay
-from upload import *
+from retries import Link
+from upload import upload
 
 F, G = b"0123456789", b"abc"
 

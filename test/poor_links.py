@@ -14,9 +14,11 @@ sys.dont_write_bytecode = True
 sys.path.append(str(pathlib.Path(__file__).parent.parent / "client"))
 from fetch import fetch
 from harness import ADDRESS, fake_time, finished_path, run, server
+from listing import entries
+from protocol import ANNOUNCE, CHUNK, FETCH, LIST, Client, manifest
 from relay import relay
-from revisions import entries
-from upload import *
+from retries import Link
+from upload import upload
 
 MIB = 1 << 20
 rng = random.Random(1)
@@ -91,7 +93,7 @@ def simulated_link(rate=math.inf, cut_after=math.inf, is_silent=False, poor_requ
             self.carry(size)
             return super().read(size)
 
-    with fake_time() as clock, unittest.mock.patch("upload.Client", PoorClient):
+    with fake_time() as clock, unittest.mock.patch("retries.Client", PoorClient):
         with contextlib.redirect_stderr(io.StringIO()):
             yield clock, requests
 

@@ -12,7 +12,9 @@ import sys
 sys.dont_write_bytecode = True
 sys.path.append(str(pathlib.Path(__file__).parent.parent / "client"))
 from harness import ADDRESS, COMMAND, PORT, finished_path, server
-from upload import *
+from protocol import ANNOUNCE, ASK, CHUNK, SAVED, STORED, Client, Refused, frame, manifest
+from retries import Link
+from upload import manifest_of, upload
 
 MIB = 1 << 20
 rng = random.Random(1)

@@ -11,7 +11,9 @@ import time
 sys.dont_write_bytecode = True
 sys.path.append(str(pathlib.Path(__file__).parent.parent / "client"))
 from harness import ADDRESS, PORT, finished_path, server
-from upload import *
+from protocol import FETCH, SAVED, Client, Refused, frame
+from retries import Link
+from upload import manifest_of, upload
 
 MIB = 1 << 20
 contents = random.Random(1).randbytes(32 * MIB)

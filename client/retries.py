@@ -1,0 +1,78 @@
+"""Gets requests through a poor link, by connecting again, pausing, and asking for less at a time."""
+import sys
+import time
+
+from command_line import parse_address
+from protocol import TRY_LATER_CODE, Client, Refused
+
+CHUNK_SIZE = 256 << 10
+
+
+class Patience:
+    """Pauses between failed tries, and gives up after a minute of them."""
+
+    def __init__(self):
+        self.deadline, self.pause = None, 0.05
+
+    def wait(self, error):
+        if self.deadline is None:
+            self.deadline = time.monotonic() + 60
+            print(f"{error}: trying again", file=sys.stderr)
+        elif time.monotonic() >= self.deadline:
+            raise TimeoutError(f"gave up after a minute of failed tries: {error}")
+        time.sleep(self.pause)
+        self.pause = min(2 * self.pause, 2)
+
+
+class Pace:
+    """Judges how many bytes one request should carry. On a good link that's always CHUNK_SIZE."""
+
+    SMALL, SMALLEST = 16 << 10, 1 << 10
+    SLOW_SECONDS = 10  # Anything quicker can be doubled, and still be well within its timeout.
+
+    def __init__(self):
+        self.size = CHUNK_SIZE
+
+    def after_success(self, client, seconds):
+        if seconds < self.SLOW_SECONDS and client.carried >= 2 * self.size:
+            self.size = min(2 * self.size, CHUNK_SIZE)
+
+    def after_drop(self, client, seconds):
+        # A minute has room for only two more timeouts, so the first step down is a long one.
+        if seconds >= self.SLOW_SECONDS or client.carried < self.size:
+            self.size = max(min(self.size // 2, self.SMALL), self.SMALLEST)
+
+
+class Link:
+    """Connects as often as it takes. Every request is safe to repeat."""
+
+    def __init__(self, address):
+        self.host, self.port = parse_address(address)
+        self.client, self.pace = None, Pace()
+
+    def request(self, body, file_size=0):
+        return self.request_part(0, lambda _: body, file_size)[1]
+
+    def request_part(self, wanted, body_for, file_size=0):
+        """Requests as many of `wanted` bytes as suit the link, and returns that count and the reply."""
+        # A link can drop without a word. But the server is silent too, as it saves or checks a file.
+        timeout = 30 + file_size / (7 << 20)
+        patience = Patience()
+        while True:
+            count = min(wanted, self.pace.size)
+            body, start = body_for(count), time.monotonic()
+            try:
+                self.client = self.client or Client(self.host, self.port)
+                self.client.socket.settimeout(timeout)
+                reply = self.client.request(body)
+                self.pace.after_success(self.client, time.monotonic() - start)
+                return count, reply
+            except (Refused, OSError) as error:
+                if isinstance(error, Refused) and error.code != TRY_LATER_CODE:
+                    raise
+                if self.client:
+                    if isinstance(error, OSError):
+                        self.pace.after_drop(self.client, time.monotonic() - start)
+                    self.client.close()
+                    self.client = None
+                patience.wait(error)
