@@ -1,4 +1,4 @@
-#!/usr/bin/env python3
+#!/usr/bin/env -S python3 -B
 """Runs the built server at its limits. Start it in an empty folder that has 9 GiB free, with the
 program's path in PROGRAM and a free port in PORT."""
 import hashlib
@@ -10,28 +10,17 @@ import sys
 import threading
 import time
 
-sys.dont_write_bytecode = True
-project = pathlib.Path(__file__).parent.parent
-sys.path += [str(project / "client"), str(project / "test")]
+sys.path.append(str(pathlib.Path(__file__).parent.parent / "test"))
+from harness import ADDRESS, MIB, connect, finished_path, refusal, server
+
+# The harness has put client/ on the path.
 from fetch import fetch
-from harness import ADDRESS, PORT, finished_path, server
 from listing import entries
-from protocol import ANNOUNCE, ASK, CHUNK, FETCH, SAVED, STORED, Client, Refused, manifest
+from protocol import ANNOUNCE, ASK, CHUNK, FETCH, SAVED, STORED, manifest
 from retries import Link
 from upload import manifest_of
 
-MIB = 1 << 20
-
-
-def connect():
-    return Client("127.0.0.1", PORT)
-
-
-def refusal(request):
-    try:
-        request()
-    except Refused as reason:
-        return str(reason)
+MAX_GAPS = 65_536
 
 
 def expect_taken(name, details):
@@ -39,7 +28,7 @@ def expect_taken(name, details):
     chunk, wanted = bytes(8 + MIB), struct.pack(">QI", 0, MIB)
     started = time.monotonic()
     for body in [ANNOUNCE + rival, ASK + rival, CHUNK + rival + chunk, FETCH + rival + wanted]:
-        assert refusal(lambda: client.request(body)) == f"revision_taken: {details}"
+        assert refusal(client, body) == f"revision_taken: {details}"
     print(f"refusing a rival four times took {time.monotonic() - started:.3f} s")
 
 
@@ -92,7 +81,7 @@ def most_gaps():
         assert client.chunk(spread, 2 * index - 1, b"x") == STORED
     assert len(client.request(ASK + spread)) == MAX_GAPS
     assert next(entries(Link(ADDRESS), b"sieve")).missing == 4096 * MIB - (MAX_GAPS - 1)
-    assert refusal(lambda: client.chunk(spread, MIB, b"x")) == "too_many_gaps"
+    assert refusal(client, CHUNK + spread + struct.pack(">Q", MIB) + b"x") == "too_many_gaps"
     expect_taken(b"sieve", f"{4096 * MIB - (MAX_GAPS - 1)} missing, 4294967296 bytes")
 
     # A chunk that fills gaps is still accepted, however many pieces it's compared with.
@@ -102,15 +91,14 @@ def most_gaps():
 
 def most_uploads():
     client = connect()
-    announce = lambda revision: client.request(ANNOUNCE + manifest(b"many", revision, 1, bytes(32)))
+    announcement = lambda revision: ANNOUNCE + manifest(b"many", revision, 1, bytes(32))
     for revision in range(10_000 - 2):  # "small" and "sieve" are still under way.
-        assert announce(revision) == [(0, 1)]
-    assert refusal(lambda: announce(10_000)) == "try_later"
-    assert announce(0) == [(0, 1)]
+        assert client.request(announcement(revision)) == [(0, 1)]
+    assert refusal(client, announcement(10_000)) == "try_later"
+    assert client.request(announcement(0)) == [(0, 1)]
     assert [entry.revision for entry in entries(Link(ADDRESS), b"many")] == list(range(10_000 - 2))
 
 
-MAX_GAPS = 65_536
 with server("--share") as process:
     for check in [largest_spread, most_gaps, most_uploads]:
         start = time.monotonic()

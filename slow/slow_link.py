@@ -1,9 +1,8 @@
-#!/usr/bin/env python3
+#!/usr/bin/env -S python3 -B
 """Tries the sample client in real time, over a link that carries 4,000 bytes a second, and over one
 that carries nothing. Start it in an empty folder, with the program's path in PROGRAM and a free port
 in PORT. It takes about seven minutes."""
 import contextlib
-import hashlib
 import pathlib
 import queue
 import random
@@ -13,13 +12,9 @@ import sys
 import threading
 import time
 
-sys.dont_write_bytecode = True
-project = pathlib.Path(__file__).parent.parent
-sys.path += [str(project / "client"), str(project / "test")]
-from harness import ADDRESS, PORT, finished_path, run, server
-from protocol import ANNOUNCE, manifest
+sys.path.append(str(pathlib.Path(__file__).parent.parent / "test"))
+from harness import PORT, finished_path, read, run, save_empty_files, server
 from relay import listening, relay
-from retries import Link
 
 
 @contextlib.contextmanager
@@ -62,9 +57,8 @@ def timed(*words):
 contents = random.randbytes(300_000)
 pathlib.Path("cover.psd").write_bytes(contents)
 with server("--share"):
-    link, name = Link(ADDRESS), "m" * 200
-    for revision in range(1000):
-        link.request(ANNOUNCE + manifest(name.encode(), revision, 0, hashlib.sha256().digest()))
+    name = "m" * 200
+    save_empty_files(name.encode(), range(1000))
 
     with slow_relay(4000) as address:
         result, _ = timed("upload.py", address, "cover.psd", 1)
@@ -74,7 +68,7 @@ with server("--share"):
         result, _ = timed("revisions.py", address, name)
         assert len(result.stdout.splitlines()) == 1000, result
     for path in [finished_path("cover.psd", 1), "back.psd"]:
-        assert pathlib.Path(path).read_bytes() == contents
+        assert read(path) == contents
 
     with relay(drop_after=0) as address:
         result, seconds = timed("upload.py", address, "cover.psd", 2)

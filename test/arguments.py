@@ -1,4 +1,4 @@
-#!/usr/bin/env python3
+#!/usr/bin/env -S python3 -B
 """Gives the sample client's commands wrong arguments, or none."""
 import contextlib
 import os
@@ -7,13 +7,10 @@ import random
 import runpy
 import socket
 import subprocess
-import sys
 import unittest.mock
 
-sys.dont_write_bytecode = True
-from harness import ADDRESS, CLIENT, command, error_of, finished_path, run, server
+from harness import ADDRESS, CLIENT, command, error_of, finished_path, read, run, server
 
-sys.path.append(str(CLIENT))
 rng = random.Random(1)
 
 
@@ -107,7 +104,7 @@ def any_text_is_read_right_or_refused():
 def takes_any_revision_in_range():
     for text, number in [("0", 0), ("007", 7), ("4294967295", 4_294_967_295)]:
         assert run("upload.py", ADDRESS, "a", text).stdout == "saved, after sending 10 bytes\n"
-        assert pathlib.Path(finished_path("a", number)).read_bytes() == b"0123456789"
+        assert read(finished_path("a", number)) == b"0123456789"
         result = run("fetch.py", ADDRESS, "a", f"out-{number}", text)
         assert result.stdout == f"got revision {number}, after fetching 10 bytes\n"
 

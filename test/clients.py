@@ -1,28 +1,27 @@
-#!/usr/bin/env python3
+#!/usr/bin/env -S python3 -B
 """Tries the sample client's commands on the built server, over bad links."""
 import contextlib
 import errno
-import hashlib
 import itertools
 import os
 import pathlib
 import random
 import shutil
 import subprocess
-import sys
 import threading
 import unittest.mock
 
-sys.dont_write_bytecode = True
-sys.path.append(str(pathlib.Path(__file__).parent.parent / "client"))
-from fetch import fetch
-from harness import ADDRESS, command, error_of, fake_time, finished_path, run, server
-from protocol import ANNOUNCE, CHUNK, FETCH, LIST, Refused, manifest
+from harness import (
+    ADDRESS, MIB, command, error_of, fake_time, finished_path, read, run, save_empty_files, server,
+)
 from relay import relay
+
+# The harness has put client/ on the path.
+from fetch import fetch
+from protocol import ANNOUNCE, CHUNK, FETCH, LIST, Refused, manifest
 from retries import CHUNK_SIZE, Link
 from upload import manifest_of, upload
 
-MIB = 1 << 20
 TRY_LATER, NOT_ANNOUNCED = b"\xff\x05try_later", b"\xff\x06not_announced"
 rng = random.Random(1)
 
@@ -31,10 +30,6 @@ def write(path, mebibytes):
     contents = rng.randbytes(mebibytes * MIB)
     pathlib.Path(path).write_bytes(contents)
     return contents
-
-
-def read(path):
-    return pathlib.Path(path).read_bytes()
 
 
 def got(revision, count):
@@ -116,8 +111,7 @@ def upload_gives_up_though_announcements_work():
 
 def lists_over_several_of_the_largest_pages():
     link, name = Link(ADDRESS), "m" * 200
-    for revision in range(1001):
-        link.request(ANNOUNCE + manifest(name.encode(), revision, 0, hashlib.sha256().digest()))
+    save_empty_files(name.encode(), range(1001))
     odd = manifest("z\x9b2J".encode(), 7, 5000, bytes(32))
     link.request(ANNOUNCE + odd)
     link.request(CHUNK + odd + bytes(8) + b"abc")

@@ -1,17 +1,16 @@
-#!/usr/bin/env python3
+#!/usr/bin/env -S python3 -B
 """Changes the built server's folder as the staff might: with links, or by losing its state."""
 import os
 import pathlib
 import shutil
 import struct
 import subprocess
-import sys
 
-sys.dont_write_bytecode = True
-sys.path.append(str(pathlib.Path(__file__).parent.parent / "client"))
-from harness import ADDRESS, COMMAND, PORT, finished_path, server
+from harness import ADDRESS, COMMAND, connect, finished_path, server
+
+# The harness has put client/ on the path.
 from listing import entries
-from protocol import ANNOUNCE, ASK, CHUNK, FETCH, SAVED, Client, Refused
+from protocol import ANNOUNCE, ASK, CHUNK, FETCH, SAVED, Refused
 from retries import Link
 from upload import manifest_of, upload
 
@@ -20,7 +19,7 @@ DIGITS = b"0123456789"
 
 def answer(body):
     try:
-        return Client("127.0.0.1", PORT).request(body)
+        return connect().request(body)
     except Refused as reason:
         return str(reason)
 

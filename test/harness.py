@@ -1,15 +1,22 @@
-"""Runs the built server and the sample client for the scripts in test/ and slow/, which are given PROGRAM and PORT."""
+"""Runs the built server and the sample client for the scripts in test/ and slow/, which are given
+PROGRAM and PORT. It puts client/ on the path, so a script imports it before the client's modules."""
 import contextlib
+import hashlib
 import os
 import pathlib
 import subprocess
 import sys
 import unittest.mock
 
+CLIENT = pathlib.Path(__file__).resolve().parent.parent / "client"
+sys.path.append(str(CLIENT))
+from protocol import ANNOUNCE, Client, Refused, manifest
+from retries import Link
+
+MIB = 1 << 20
 PORT = int(os.environ["PORT"])
 ADDRESS = f"127.0.0.1:{PORT}"
 COMMAND = [os.environ["PROGRAM"], "--listen", ADDRESS, "--data", "data"]
-CLIENT = pathlib.Path(__file__).parent.parent / "client"
 
 
 @contextlib.contextmanager
@@ -25,6 +32,28 @@ def server(*options):
 
 def finished_path(name, revision):
     return f"data/spreads/{name}/r{revision}-{name}"
+
+
+def read(path):
+    return pathlib.Path(path).read_bytes()
+
+
+def connect():
+    return Client("127.0.0.1", PORT)
+
+
+def refusal(client, body):
+    """Returns the text of the request's refusal, or None if it's accepted."""
+    try:
+        client.request(body)
+    except Refused as reason:
+        return str(reason)
+
+
+def save_empty_files(name, revisions):
+    link = Link(ADDRESS)
+    for revision in revisions:
+        link.request(ANNOUNCE + manifest(name, revision, 0, hashlib.sha256().digest()))
 
 
 def command(script, *arguments):

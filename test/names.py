@@ -1,21 +1,15 @@
-#!/usr/bin/env python3
+#!/usr/bin/env -S python3 -B
 """Has the built server save names that have every character between them, and looks on the disk."""
 import concurrent.futures
 import hashlib
 import os
-import pathlib
-import sys
 
-sys.dont_write_bytecode = True
-sys.path.append(str(pathlib.Path(__file__).parent.parent / "client"))
-from harness import ADDRESS, PORT, finished_path, server
+from harness import ADDRESS, connect, finished_path, server
+
+# The harness has put client/ on the path.
 from listing import entries
-from protocol import ANNOUNCE, SAVED, Client, Refused, manifest
+from protocol import ANNOUNCE, SAVED, Refused, manifest
 from retries import Link
-
-
-def connect():
-    return Client("127.0.0.1", PORT)
 
 
 def is_accepted(client, name, revision=1):

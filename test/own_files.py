@@ -1,4 +1,4 @@
-#!/usr/bin/env python3
+#!/usr/bin/env -S python3 -B
 """Shows that the sample client's fetch never changes a file of the user's."""
 import contextlib
 import itertools
@@ -9,11 +9,11 @@ import sys
 import tempfile
 import unittest.mock
 
-sys.dont_write_bytecode = True
-sys.path.append(str(pathlib.Path(__file__).parent.parent / "client"))
-from fetch import fetch
 from harness import ADDRESS, server
 from relay import relay
+
+# The harness has put client/ on the path.
+from fetch import fetch
 from retries import Link
 from upload import upload
 

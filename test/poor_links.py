@@ -1,37 +1,24 @@
-#!/usr/bin/env python3
+#!/usr/bin/env -S python3 -B
 """Tries the sample client's commands on the built server, over very poor links."""
 import contextlib
-import hashlib
 import io
 import math
 import pathlib
 import random
 import socket
-import sys
 import unittest.mock
 
-sys.dont_write_bytecode = True
-sys.path.append(str(pathlib.Path(__file__).parent.parent / "client"))
-from fetch import fetch
-from harness import ADDRESS, fake_time, finished_path, run, server
-from listing import entries
-from protocol import ANNOUNCE, CHUNK, FETCH, LIST, Client, manifest
+from harness import ADDRESS, MIB, fake_time, finished_path, read, run, save_empty_files, server
 from relay import relay
+
+# The harness has put client/ on the path.
+from fetch import fetch
+from listing import entries
+from protocol import ANNOUNCE, CHUNK, FETCH, LIST, Client
 from retries import Link
 from upload import upload
 
-MIB = 1 << 20
 rng = random.Random(1)
-
-
-def read(path):
-    return pathlib.Path(path).read_bytes()
-
-
-def save_empty_files(name, revisions):
-    link = Link(ADDRESS)
-    for revision in revisions:
-        link.request(ANNOUNCE + manifest(name, revision, 0, hashlib.sha256().digest()))
 
 
 def sends_and_fetches_though_cut_every_20_000_bytes():

@@ -1,4 +1,4 @@
-#!/usr/bin/env python3
+#!/usr/bin/env -S python3 -B
 """Tries the built server with real sockets, a real kill, the largest frames and many clients."""
 import concurrent.futures
 import hashlib
@@ -7,28 +7,15 @@ import pathlib
 import random
 import struct
 import subprocess
-import sys
 
-sys.dont_write_bytecode = True
-sys.path.append(str(pathlib.Path(__file__).parent.parent / "client"))
-from harness import ADDRESS, COMMAND, PORT, finished_path, server
-from protocol import ANNOUNCE, ASK, CHUNK, SAVED, STORED, Client, Refused, frame, manifest
+from harness import ADDRESS, COMMAND, MIB, connect, finished_path, read, refusal, server
+
+# The harness has put client/ on the path.
+from protocol import ANNOUNCE, ASK, CHUNK, SAVED, STORED, frame, manifest
 from retries import Link
 from upload import manifest_of, upload
 
-MIB = 1 << 20
 rng = random.Random(1)
-
-
-def connect():
-    return Client("127.0.0.1", PORT)
-
-
-def refusal(client, body):
-    try:
-        client.request(body)
-    except Refused as reason:
-        return str(reason)
 
 
 def gaps_in(is_held):
@@ -62,7 +49,7 @@ def resumes_after_a_kill():
         overlap = struct.pack(">Q", MIB // 2) + bytes(MIB)
         assert refusal(client, CHUNK + spread + overlap) == "contradiction"
         assert upload(Link(ADDRESS), name, 1) == 16 * MIB
-        assert pathlib.Path(finished_path(name, 1)).read_bytes() == contents
+        assert read(finished_path(name, 1)) == contents
 
 
 def keeps_many_revisions_apart():
@@ -78,7 +65,7 @@ def keeps_many_revisions_apart():
     with server() as process, concurrent.futures.ThreadPoolExecutor(len(files)) as pool:
         for revision, replies in enumerate(pool.map(send, range(len(files)))):
             assert replies == [STORED, STORED, SAVED]
-            assert pathlib.Path(finished_path("team.pdf", revision)).read_bytes() == files[revision]
+            assert read(finished_path("team.pdf", revision)) == files[revision]
         process.terminate()
         assert process.wait(30) == 0
     assert os.listdir("data/incoming") == []
@@ -107,7 +94,7 @@ def compares_large_overlaps():
 
         pathlib.Path("overlaps").write_bytes(contents)
         assert upload(Link(ADDRESS), "overlaps", 1) == is_held.count(0)
-        assert pathlib.Path(finished_path("overlaps", 1)).read_bytes() == contents
+        assert read(finished_path("overlaps", 1)) == contents
 
 
 def count_reads(process):

@@ -1,26 +1,20 @@
-#!/usr/bin/env python3
+#!/usr/bin/env -S python3 -B
 """Fetches from the built server, for what the scenes can't show: their reads take no time."""
 import concurrent.futures
 import os
 import pathlib
 import random
 import struct
-import sys
 import time
 
-sys.dont_write_bytecode = True
-sys.path.append(str(pathlib.Path(__file__).parent.parent / "client"))
-from harness import ADDRESS, PORT, finished_path, server
-from protocol import FETCH, SAVED, Client, Refused, frame
+from harness import ADDRESS, MIB, connect, finished_path, server
+
+# The harness has put client/ on the path.
+from protocol import FETCH, SAVED, Refused, frame
 from retries import Link
 from upload import manifest_of, upload
 
-MIB = 1 << 20
 contents = random.Random(1).randbytes(32 * MIB)
-
-
-def connect():
-    return Client("127.0.0.1", PORT)
 
 
 def save(name):
