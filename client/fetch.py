@@ -11,12 +11,11 @@ import hashlib
 import os
 import pathlib
 import stat
-import struct
 import sys
 
 from command_line import BadArgument, parse_revision
 from listing import entries
-from protocol import FETCH, Refused, manifest
+from protocol import Refused, fetch_body, manifest
 from retries import Link
 
 
@@ -70,10 +69,10 @@ def fill(link, spread, size, file):
         checksum.update(block)
     offset = file.tell()
     while offset < size:
-        body_for = lambda count: FETCH + spread + struct.pack(">QI", offset, count)
-        count, block = link.request_part(size - offset, body_for, size)
-        file.write(block)
-        checksum.update(block)
+        body_for = lambda count: fetch_body(spread, offset, count)
+        count, reply = link.request_part(size - offset, body_for, size)
+        file.write(reply.payload)
+        checksum.update(reply.payload)
         offset += count
     file.flush()
     os.fsync(file.fileno())

@@ -3,7 +3,7 @@ import collections
 import io
 import struct
 
-from protocol import LIST, Refused
+from protocol import Refused, list_body
 
 MAX_ENTRY_SIZE = 246  # that of a saved revision with the longest name
 
@@ -25,16 +25,16 @@ def read_entry(page):
 
 
 def entries(link, only_name=None):
+    """Yields every revision's Entry in order, or only those of one spread."""
     name, revision = only_name or b"", 0
-    if len(name) > 255:
+    if len(name) > 255:  # Its length has to fit in a byte.
         raise Refused("bad_name")
     while True:
-        head = LIST + bytes([len(name)]) + name + struct.pack(">I", revision)
-        body_for = lambda room: head + struct.pack(">H", room // MAX_ENTRY_SIZE)
+        body_for = lambda room: list_body(name, revision, room // MAX_ENTRY_SIZE)
         _, reply = link.request_part(1000 * MAX_ENTRY_SIZE, body_for)
-        page = io.BytesIO(reply)
+        page = io.BytesIO(reply.payload)
         name, revision = read_position(page)
-        while page.tell() < len(reply):
+        while page.tell() < len(reply.payload):
             entry = read_entry(page)
             if only_name in (None, entry.name):
                 yield entry

@@ -3,7 +3,7 @@ import sys
 import time
 
 from command_line import parse_address
-from protocol import TRY_LATER_CODE, Client, Refused
+from protocol import TRY_LATER_CODE, Connection, Refused
 
 CHUNK_SIZE = 256 << 10
 
@@ -33,13 +33,13 @@ class Pace:
     def __init__(self):
         self.size = CHUNK_SIZE
 
-    def after_success(self, client, seconds):
-        if seconds < self.SLOW_SECONDS and client.carried >= 2 * self.size:
+    def after_success(self, connection, seconds):
+        if seconds < self.SLOW_SECONDS and connection.carried >= 2 * self.size:
             self.size = min(2 * self.size, CHUNK_SIZE)
 
-    def after_drop(self, client, seconds):
+    def after_drop(self, connection, seconds):
         # A minute has room for only two more timeouts, so the first step down is a long one.
-        if seconds >= self.SLOW_SECONDS or client.carried < self.size:
+        if seconds >= self.SLOW_SECONDS or connection.carried < self.size:
             self.size = max(min(self.size // 2, self.SMALL), self.SMALLEST)
 
 
@@ -48,7 +48,7 @@ class Link:
 
     def __init__(self, address):
         self.host, self.port = parse_address(address)
-        self.client, self.pace = None, Pace()
+        self.connection, self.pace = None, Pace()
 
     def request(self, body, file_size=0):
         return self.request_part(0, lambda _: body, file_size)[1]
@@ -62,17 +62,17 @@ class Link:
             count = min(wanted, self.pace.size)
             body, start = body_for(count), time.monotonic()
             try:
-                self.client = self.client or Client(self.host, self.port)
-                self.client.socket.settimeout(timeout)
-                reply = self.client.request(body)
-                self.pace.after_success(self.client, time.monotonic() - start)
+                self.connection = self.connection or Connection(self.host, self.port)
+                self.connection.socket.settimeout(timeout)
+                reply = self.connection.request(body)
+                self.pace.after_success(self.connection, time.monotonic() - start)
                 return count, reply
             except (Refused, OSError) as error:
                 if isinstance(error, Refused) and error.code != TRY_LATER_CODE:
                     raise
-                if self.client:
+                if self.connection:
                     if isinstance(error, OSError):
-                        self.pace.after_drop(self.client, time.monotonic() - start)
-                    self.client.close()
-                    self.client = None
+                        self.pace.after_drop(self.connection, time.monotonic() - start)
+                    self.connection.close()
+                    self.connection = None
                 patience.wait(error)

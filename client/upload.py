@@ -6,12 +6,13 @@ it's stopped, or gives up, run it again to resume.
 """
 import hashlib
 import os
-import struct
 import sys
 import time
 
 from command_line import BadArgument, parse_revision
-from protocol import ANNOUNCE, CHUNK, NOT_ANNOUNCED_CODE, SAVED, UNAVAILABLE_CODE, Refused, manifest
+from protocol import (
+    ANNOUNCE, NOT_ANNOUNCED_CODE, SAVED, UNAVAILABLE_CODE, Refused, chunk_body, manifest, read_gaps,
+)
 from retries import Link
 
 
@@ -31,13 +32,12 @@ def upload(link, path, revision):
     with open(path, "rb") as file:
         while True:
             try:
-                gaps = link.request(ANNOUNCE + spread, size)
-                if gaps == SAVED:
+                reply = link.request(ANNOUNCE + spread, size)
+                if reply.kind == SAVED:
                     return sent
-                for offset, end in gaps:
+                for offset, end in read_gaps(reply.payload):
                     while offset < end:
-                        head = CHUNK + spread + struct.pack(">Q", offset)
-                        body_for = lambda count: head + read_exactly(file, offset, count)
+                        body_for = lambda count: chunk_body(spread, offset, read_exactly(file, offset, count))
                         count, _ = link.request_part(end - offset, body_for, size)
                         offset += count
                         sent += count

@@ -5,18 +5,17 @@ import hashlib
 import os
 import pathlib
 import random
-import struct
 import sys
 import threading
 import time
 
 sys.path.append(str(pathlib.Path(__file__).parent.parent / "test"))
-from harness import ADDRESS, MIB, connect, finished_path, refusal, server
+from harness import ADDRESS, MIB, connect, finished_path, gaps, refusal, send_chunk, server
 
 # The harness has put client/ on the path.
 from fetch import fetch
 from listing import entries
-from protocol import ANNOUNCE, ASK, CHUNK, FETCH, SAVED, STORED, manifest
+from protocol import ANNOUNCE, ASK, SAVED, STORED, chunk_body, fetch_body, manifest
 from retries import Link
 from upload import manifest_of
 
@@ -24,11 +23,11 @@ MAX_GAPS = 65_536
 
 
 def expect_taken(name, details):
-    client, rival = connect(), manifest(name, 1, 4096 * MIB, b"x" * 32)
-    chunk, wanted = bytes(8 + MIB), struct.pack(">QI", 0, MIB)
+    connection, rival = connect(), manifest(name, 1, 4096 * MIB, b"x" * 32)
+    bodies = [ANNOUNCE + rival, ASK + rival, chunk_body(rival, 0, bytes(MIB)), fetch_body(rival, 0, MIB)]
     started = time.monotonic()
-    for body in [ANNOUNCE + rival, ASK + rival, CHUNK + rival + chunk, FETCH + rival + wanted]:
-        assert refusal(client, body) == f"revision_taken: {details}"
+    for body in bodies:
+        assert refusal(connection, body) == f"revision_taken: {details}"
     print(f"refusing a rival four times took {time.monotonic() - started:.3f} s")
 
 
@@ -40,7 +39,7 @@ def while_serving_another(title, work):
     other = connect()
     while worker.is_alive():
         start = time.monotonic()
-        assert other.request(ANNOUNCE + manifest(b"small", 1, 1, bytes(32))) == [(0, 1)]
+        assert gaps(other, ANNOUNCE + manifest(b"small", 1, 1, bytes(32))) == [(0, 1)]
         waits.append(time.monotonic() - start)
     print(f"{title} took {sum(waits):.1f} s, and another client waited at most {max(waits):.2f} s")
     return results[0]
@@ -54,13 +53,14 @@ def largest_spread():
         checksum.update(block(index))
     spread = manifest(b"huge.psb", 1, 4096 * MIB, checksum.digest())
 
-    client, started = connect(), time.monotonic()
-    client.request(ANNOUNCE + spread)
+    connection, started = connect(), time.monotonic()
+    connection.request(ANNOUNCE + spread)
     last, *others = random.sample(range(4096), 4096)
     for index in others:
-        assert client.chunk(spread, index * MIB, block(index)) == STORED
+        assert send_chunk(connection, spread, index * MIB, block(index)) == STORED
 
-    assert while_serving_another("saving", lambda: client.chunk(spread, last * MIB, block(last))) == SAVED
+    send_last = lambda: send_chunk(connection, spread, last * MIB, block(last))
+    assert while_serving_another("saving", send_last) == SAVED
     time_to_send = time.monotonic() - started
     print(f"sending took {time_to_send:.1f} s in all")
     assert manifest_of(finished_path("huge.psb", 1), 1)[-32:] == checksum.digest()
@@ -75,27 +75,27 @@ def largest_spread():
 
 
 def most_gaps():
-    client, spread = connect(), manifest(b"sieve", 1, 4096 * MIB, bytes(32))
-    client.request(ANNOUNCE + spread)
+    connection, spread = connect(), manifest(b"sieve", 1, 4096 * MIB, bytes(32))
+    connection.request(ANNOUNCE + spread)
     for index in range(1, MAX_GAPS):
-        assert client.chunk(spread, 2 * index - 1, b"x") == STORED
-    assert len(client.request(ASK + spread)) == MAX_GAPS
+        assert send_chunk(connection, spread, 2 * index - 1, b"x") == STORED
+    assert len(gaps(connection, ASK + spread)) == MAX_GAPS
     assert next(entries(Link(ADDRESS), b"sieve")).missing == 4096 * MIB - (MAX_GAPS - 1)
-    assert refusal(client, CHUNK + spread + struct.pack(">Q", MIB) + b"x") == "too_many_gaps"
+    assert refusal(connection, chunk_body(spread, MIB, b"x")) == "too_many_gaps"
     expect_taken(b"sieve", f"{4096 * MIB - (MAX_GAPS - 1)} missing, 4294967296 bytes")
 
     # A chunk that fills gaps is still accepted, however many pieces it's compared with.
-    assert client.chunk(spread, 0, b"x" * MIB) == STORED
-    assert client.request(ASK + spread) == [(MIB, 4096 * MIB)]
+    assert send_chunk(connection, spread, 0, b"x" * MIB) == STORED
+    assert gaps(connection, ASK + spread) == [(MIB, 4096 * MIB)]
 
 
 def most_uploads():
-    client = connect()
+    connection = connect()
     announcement = lambda revision: ANNOUNCE + manifest(b"many", revision, 1, bytes(32))
     for revision in range(10_000 - 2):  # "small" and "sieve" are still under way.
-        assert client.request(announcement(revision)) == [(0, 1)]
-    assert refusal(client, announcement(10_000)) == "try_later"
-    assert client.request(announcement(0)) == [(0, 1)]
+        assert gaps(connection, announcement(revision)) == [(0, 1)]
+    assert refusal(connection, announcement(10_000)) == "try_later"
+    assert gaps(connection, announcement(0)) == [(0, 1)]
     assert [entry.revision for entry in entries(Link(ADDRESS), b"many")] == list(range(10_000 - 2))
 
 

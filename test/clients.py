@@ -18,7 +18,7 @@ from relay import relay
 
 # The harness has put client/ on the path.
 from fetch import fetch
-from protocol import ANNOUNCE, CHUNK, FETCH, LIST, Refused, manifest
+from protocol import ANNOUNCE, CHUNK, FETCH, LIST, Refused, chunk_body, manifest
 from retries import CHUNK_SIZE, Link
 from upload import manifest_of, upload
 
@@ -114,7 +114,7 @@ def lists_over_several_of_the_largest_pages():
     save_empty_files(name.encode(), range(1001))
     odd = manifest("z\x9b2J".encode(), 7, 5000, bytes(32))
     link.request(ANNOUNCE + odd)
-    link.request(CHUNK + odd + bytes(8) + b"abc")
+    link.request(chunk_body(odd, 0, b"abc"))
 
     many = [f"{name}  revision {revision}  0 bytes  saved" for revision in range(1001)]
     assert run("revisions.py", ADDRESS).stdout.splitlines() == [

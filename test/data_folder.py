@@ -3,25 +3,17 @@
 import os
 import pathlib
 import shutil
-import struct
 import subprocess
 
-from harness import ADDRESS, COMMAND, connect, finished_path, server
+from harness import ADDRESS, COMMAND, connect, finished_path, gaps, refusal, send_chunk, server
 
 # The harness has put client/ on the path.
 from listing import entries
-from protocol import ANNOUNCE, ASK, CHUNK, FETCH, SAVED, Refused
+from protocol import ANNOUNCE, ASK, BYTES, SAVED, Reply, chunk_body, fetch_body
 from retries import Link
 from upload import manifest_of, upload
 
 DIGITS = b"0123456789"
-
-
-def answer(body):
-    try:
-        return connect().request(body)
-    except Refused as reason:
-        return str(reason)
 
 
 def save_digits():
@@ -33,22 +25,22 @@ def save_digits():
 def follows_a_link_to_a_finished_file_only_inside_its_folder():
     with server("--share"):
         spread, finished = save_digits(), pathlib.Path(finished_path("a", 1))
-        fetch = FETCH + spread + struct.pack(">QI", 0, 3)
-        requests = [ANNOUNCE + spread, ASK + spread, CHUNK + spread + bytes(8) + b"01", fetch]
-        as_saved = [SAVED, SAVED, SAVED, b"012"]
+        connection = connect()
+        requests = [ANNOUNCE + spread, ASK + spread, chunk_body(spread, 0, b"01"), fetch_body(spread, 0, 3)]
+        as_saved = [Reply(SAVED, b"")] * 3 + [Reply(BYTES, b"012")]
 
         kept = finished.rename(finished.with_name("kept"))
         finished.symlink_to("kept")
-        assert [answer(body) for body in requests] == as_saved
+        assert [connection.request(body) for body in requests] == as_saved
 
         kept = kept.rename("kept")
         finished.unlink()
         finished.symlink_to(kept.absolute())
-        assert [answer(body) for body in requests] == ["try_later"] * 4
+        assert [refusal(connection, body) for body in requests] == ["try_later"] * 4
         assert kept.read_bytes() == DIGITS
 
         kept.replace(finished)
-        assert [answer(body) for body in requests] == as_saved
+        assert [connection.request(body) for body in requests] == as_saved
 
 
 def lost_state_forgets_a_saved_revision_until_it_is_sent_again():
@@ -64,12 +56,12 @@ def lost_state_forgets_a_saved_revision_until_it_is_sent_again():
     assert result.returncode == 2, result
 
     with server("--share"):
-        fetch = FETCH + spread + struct.pack(">QI", 0, 3)
+        connection, fetch = connect(), fetch_body(spread, 0, 3)
         assert list(entries(Link(ADDRESS))) == []
-        assert answer(fetch) == "not_announced"
-        assert answer(ANNOUNCE + spread) == [(0, 10)]
-        assert answer(CHUNK + spread + bytes(8) + DIGITS) == SAVED
-        assert answer(fetch) == b"012"
+        assert refusal(connection, fetch) == "not_announced"
+        assert gaps(connection, ANNOUNCE + spread) == [(0, 10)]
+        assert send_chunk(connection, spread, 0, DIGITS) == SAVED
+        assert connection.request(fetch) == Reply(BYTES, b"012")
 
 
 follows_a_link_to_a_finished_file_only_inside_its_folder()

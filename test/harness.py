@@ -10,7 +10,7 @@ import unittest.mock
 
 CLIENT = pathlib.Path(__file__).resolve().parent.parent / "client"
 sys.path.append(str(CLIENT))
-from protocol import ANNOUNCE, Client, Refused, manifest
+from protocol import ANNOUNCE, GAPS, Connection, Refused, chunk_body, manifest, read_gaps
 from retries import Link
 
 MIB = 1 << 20
@@ -39,13 +39,25 @@ def read(path):
 
 
 def connect():
-    return Client("127.0.0.1", PORT)
+    return Connection("127.0.0.1", PORT)
 
 
-def refusal(client, body):
+def send_chunk(connection, spread, offset, data):
+    """Returns the kind of the reply."""
+    return connection.request(chunk_body(spread, offset, data)).kind
+
+
+def gaps(connection, body):
+    """Makes a request whose reply has to be the gaps, and returns those."""
+    reply = connection.request(body)
+    assert reply.kind == GAPS, reply
+    return read_gaps(reply.payload)
+
+
+def refusal(connection, body):
     """Returns the text of the request's refusal, or None if it's accepted."""
     try:
-        client.request(body)
+        connection.request(body)
     except Refused as reason:
         return str(reason)
 

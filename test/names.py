@@ -4,7 +4,7 @@ import concurrent.futures
 import hashlib
 import os
 
-from harness import ADDRESS, connect, finished_path, server
+from harness import ADDRESS, connect, finished_path, gaps, server
 
 # The harness has put client/ on the path.
 from listing import entries
@@ -12,24 +12,25 @@ from protocol import ANNOUNCE, SAVED, Refused, manifest
 from retries import Link
 
 
-def is_accepted(client, name, revision=1):
+def is_accepted(connection, name, revision=1):
     """An empty file is either saved at the path that README.md gives, or refused for its name."""
+    spread = manifest(name.encode(), revision, 0, hashlib.sha256().digest())
     try:
-        reply = client.request(ANNOUNCE + manifest(name.encode(), revision, 0, hashlib.sha256().digest()))
+        reply = connection.request(ANNOUNCE + spread)
     except Refused as reason:
         assert str(reason) == "bad_name", f"{name!a} got {reason}"
         return False
-    assert reply == SAVED
+    assert reply.kind == SAVED
     assert os.path.isfile(finished_path(name, revision).encode()), f"{name!a} isn't at its path"
     return True
 
 
 def refused_among(characters):
-    client, refused = connect(), []
+    connection, refused = connect(), []
     for start in range(0, len(characters), 49):  # That many fit in a name.
         run = characters[start:start + 49]
-        if not is_accepted(client, "x" + run):
-            refused += [char for char in run if not is_accepted(client, "x" + char)]
+        if not is_accepted(connection, "x" + run):
+            refused += [char for char in run if not is_accepted(connection, "x" + char)]
     return refused
 
 
@@ -43,10 +44,10 @@ def saves_every_name_that_it_accepts():
 
 
 def refused_names_take_no_place():
-    client, name = connect(), "\U0010fec3\U0010fea9"
-    assert not any(is_accepted(client, name, revision) for revision in range(10_000))
+    connection, name = connect(), "\U0010fec3\U0010fea9"
+    assert not any(is_accepted(connection, name, revision) for revision in range(10_000))
     assert list(entries(Link(ADDRESS), name.encode())) == []
-    assert client.request(ANNOUNCE + manifest(b"cover.pdf", 1, 10, bytes(32))) == [(0, 10)]
+    assert gaps(connection, ANNOUNCE + manifest(b"cover.pdf", 1, 10, bytes(32))) == [(0, 10)]
 
 
 with server("--share"):

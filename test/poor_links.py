@@ -14,7 +14,7 @@ from relay import relay
 # The harness has put client/ on the path.
 from fetch import fetch
 from listing import entries
-from protocol import ANNOUNCE, CHUNK, FETCH, LIST, Client
+from protocol import ANNOUNCE, CHUNK, FETCH, LIST, Connection
 from retries import Link
 from upload import upload
 
@@ -54,7 +54,7 @@ def simulated_link(rate=math.inf, cut_after=math.inf, is_silent=False, poor_requ
     """
     requests, free_at = [], 0
 
-    class PoorClient(Client):
+    class PoorConnection(Connection):
         left = cut_after
 
         def carry(self, size):
@@ -80,7 +80,7 @@ def simulated_link(rate=math.inf, cut_after=math.inf, is_silent=False, poor_requ
             self.carry(size)
             return super().read(size)
 
-    with fake_time() as clock, unittest.mock.patch("retries.Client", PoorClient):
+    with fake_time() as clock, unittest.mock.patch("retries.Connection", PoorConnection):
         with contextlib.redirect_stderr(io.StringIO()):
             yield clock, requests
 

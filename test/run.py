@@ -5,13 +5,14 @@ import hashlib
 import os
 import pathlib
 import random
-import struct
 import subprocess
 
-from harness import ADDRESS, COMMAND, MIB, connect, finished_path, read, refusal, server
+from harness import (
+    ADDRESS, COMMAND, MIB, connect, finished_path, gaps, read, refusal, send_chunk, server,
+)
 
 # The harness has put client/ on the path.
-from protocol import ANNOUNCE, ASK, CHUNK, SAVED, STORED, frame, manifest
+from protocol import ANNOUNCE, ASK, CHUNK, SAVED, STORED, chunk_body, frame, manifest
 from retries import Link
 from upload import manifest_of, upload
 
@@ -19,13 +20,13 @@ rng = random.Random(1)
 
 
 def gaps_in(is_held):
-    gaps, end = [], 0
+    found, end = [], 0
     while (start := is_held.find(0, end)) >= 0:
         end = is_held.find(1, start)
         if end < 0:
             end = len(is_held)
-        gaps.append((start, end))
-    return gaps
+        found.append((start, end))
+    return found
 
 
 def resumes_after_a_kill():
@@ -35,19 +36,18 @@ def resumes_after_a_kill():
     spread = manifest_of(name, 1)
     odd_offsets = rng.sample(range(MIB, 32 * MIB, 2 * MIB), 16)
     with server():
-        client = connect()
-        assert client.request(ANNOUNCE + spread) == [(0, 32 * MIB)]
+        connection = connect()
+        assert gaps(connection, ANNOUNCE + spread) == [(0, 32 * MIB)]
         for offset in odd_offsets:
-            assert client.chunk(spread, offset, contents[offset:offset + MIB]) == STORED
-        client.socket.sendall(frame(CHUNK + spread + bytes(8) + bytes(MIB))[:-1])
-        client.close()
+            assert send_chunk(connection, spread, offset, contents[offset:offset + MIB]) == STORED
+        connection.socket.sendall(frame(chunk_body(spread, 0, bytes(MIB)))[:-1])
+        connection.close()
         assert subprocess.run(COMMAND, capture_output=True, timeout=60).returncode == 3
 
     with server():
-        client = connect()
-        assert client.request(ASK + spread) == [(i * MIB, (i + 1) * MIB) for i in range(0, 32, 2)]
-        overlap = struct.pack(">Q", MIB // 2) + bytes(MIB)
-        assert refusal(client, CHUNK + spread + overlap) == "contradiction"
+        connection = connect()
+        assert gaps(connection, ASK + spread) == [(i * MIB, (i + 1) * MIB) for i in range(0, 32, 2)]
+        assert refusal(connection, chunk_body(spread, MIB // 2, bytes(MIB))) == "contradiction"
         assert upload(Link(ADDRESS), name, 1) == 16 * MIB
         assert read(finished_path(name, 1)) == contents
 
@@ -56,11 +56,11 @@ def keeps_many_revisions_apart():
     files = [rng.randbytes(2 * MIB + 7) for _ in range(40)]
 
     def send(revision):
-        contents, client = files[revision], connect()
+        contents, connection = files[revision], connect()
         spread = manifest(b"team.pdf", revision, len(contents), hashlib.sha256(contents).digest())
-        client.request(ANNOUNCE + spread)
+        connection.request(ANNOUNCE + spread)
         offsets = random.Random(revision).sample(range(0, len(contents), MIB), 3)
-        return [client.chunk(spread, at, contents[at:at + MIB]) for at in offsets]
+        return [send_chunk(connection, spread, at, contents[at:at + MIB]) for at in offsets]
 
     with server() as process, concurrent.futures.ThreadPoolExecutor(len(files)) as pool:
         for revision, replies in enumerate(pool.map(send, range(len(files)))):
@@ -76,8 +76,8 @@ def compares_large_overlaps():
     contents, is_held = rng.randbytes(24 * MIB), bytearray(24 * MIB)
     spread = manifest(b"overlaps", 1, len(contents), hashlib.sha256(contents).digest())
     with server():
-        client = connect()
-        client.request(ANNOUNCE + spread)
+        connection = connect()
+        connection.request(ANNOUNCE + spread)
         for _ in range(150):
             start = rng.randrange(1, len(contents))  # Byte 0 is left for last.
             data = contents[start:start + rng.choice([rng.randrange(5000), rng.randrange(MIB), MIB])]
@@ -85,12 +85,11 @@ def compares_large_overlaps():
             if 1 in is_held[start:end]:
                 wrong = bytearray(data)
                 wrong[rng.choice([is_held.find, is_held.rfind])(1, start, end) - start] ^= 1
-                body = CHUNK + spread + struct.pack(">Q", start) + wrong
-                assert refusal(client, body) == "contradiction"
-                assert client.request(ASK + spread) == gaps_in(is_held)
-            assert client.chunk(spread, start, data) == STORED
+                assert refusal(connection, chunk_body(spread, start, wrong)) == "contradiction"
+                assert gaps(connection, ASK + spread) == gaps_in(is_held)
+            assert send_chunk(connection, spread, start, data) == STORED
             is_held[start:end] = b"\x01" * len(data)
-            assert client.request(ASK + spread) == gaps_in(is_held)
+            assert gaps(connection, ASK + spread) == gaps_in(is_held)
 
         pathlib.Path("overlaps").write_bytes(contents)
         assert upload(Link(ADDRESS), "overlaps", 1) == is_held.count(0)
@@ -118,17 +117,17 @@ def compares_repeats_in_few_reads():
         for name, ranges in orders.items():
             # Two revisions take turns, and the connection keeps dropping.
             spreads = [manifest(name.encode(), revision, len(contents), checksum) for revision in (1, 2)]
-            client, before = connect(), count_reads(process)
+            connection, before = connect(), count_reads(process)
             for spread in spreads:
-                client.request(ANNOUNCE + spread)
+                connection.request(ANNOUNCE + spread)
             for start, end in ranges:
                 if rng.randrange(4) == 0:
-                    client.close()
-                    client = connect()
+                    connection.close()
+                    connection = connect()
                 for spread in spreads:
-                    assert client.chunk(spread, start, contents[start:end]) == STORED
-                    wrong = struct.pack(">QB", start, contents[start] ^ 1)
-                    assert refusal(client, CHUNK + spread + wrong) == "contradiction"
+                    assert send_chunk(connection, spread, start, contents[start:end]) == STORED
+                    wrong = bytes([contents[start] ^ 1])
+                    assert refusal(connection, chunk_body(spread, start, wrong)) == "contradiction"
             reads = (count_reads(process) - before) // (4 * len(ranges))
             assert reads <= 10, f"{name}: {reads} reads for each chunk"
 
@@ -138,10 +137,10 @@ def refuses_oversized_frames_and_chunks():
         assert refusal(connect(), CHUNK + bytes(MIB + 256)) == "bad_frame"
 
         # With a short name, a chunk that's over its limit still fits in a frame.
-        client, spread = connect(), manifest(b"a", 1, 2 * MIB, bytes(32))
-        client.request(ANNOUNCE + spread)
-        assert refusal(client, CHUNK + spread + bytes(8) + bytes(MIB + 1)) == "too_large"
-        assert client.request(ASK + spread) == [(0, 2 * MIB)]
+        connection, spread = connect(), manifest(b"a", 1, 2 * MIB, bytes(32))
+        connection.request(ANNOUNCE + spread)
+        assert refusal(connection, chunk_body(spread, 0, bytes(MIB + 1))) == "too_large"
+        assert gaps(connection, ASK + spread) == [(0, 2 * MIB)]
 
 
 resumes_after_a_kill()

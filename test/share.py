@@ -4,13 +4,12 @@ import concurrent.futures
 import os
 import pathlib
 import random
-import struct
 import time
 
-from harness import ADDRESS, MIB, connect, finished_path, server
+from harness import ADDRESS, MIB, connect, finished_path, send_chunk, server
 
 # The harness has put client/ on the path.
-from protocol import FETCH, SAVED, Refused, frame
+from protocol import BYTES, SAVED, Refused, Reply, fetch_body, frame
 from retries import Link
 from upload import manifest_of, upload
 
@@ -23,10 +22,6 @@ def save(name):
     return manifest_of(name, 1)
 
 
-def fetch_body(spread, offset):
-    return FETCH + spread + struct.pack(">QI", offset, MIB)
-
-
 def count_bytes_read(process):
     return int(pathlib.Path(f"/proc/{process.pid}/io").read_text().split()[1])
 
@@ -35,8 +30,8 @@ def checks_a_file_once_for_all_readers(process):
     spread = save("once")
     before = count_bytes_read(process)
     with concurrent.futures.ThreadPoolExecutor(8) as pool:
-        parts = pool.map(lambda index: connect().request(fetch_body(spread, index * MIB)), range(32))
-        assert b"".join(parts) == contents
+        replies = pool.map(lambda at: connect().request(fetch_body(spread, at * MIB, MIB)), range(32))
+        assert b"".join(reply.payload for reply in replies) == contents
     assert count_bytes_read(process) - before < 2 * len(contents) + MIB
 
 
@@ -47,12 +42,12 @@ def never_sends_an_edit_made_during_the_check(process):
         with concurrent.futures.ThreadPoolExecutor() as pool:
             with open(finished_path(f"edited-{index}", 1), "r+b") as file:
                 os.utime(file.fileno(), (1, 1))
-                reply = pool.submit(connect().request, fetch_body(spread, 0))
+                reply = pool.submit(connect().request, fetch_body(spread, 0, MIB))
                 while count_bytes_read(process) < before + MIB and not reply.done():
                     pass  # The check has to get past the byte that's edited.
                 os.pwrite(file.fileno(), bytes([contents[0] ^ 1]), 0)
             try:
-                assert reply.result() == contents[:MIB]
+                assert reply.result() == Reply(BYTES, contents[:MIB])
             except Refused as reason:
                 assert str(reason) == "try_later"
 
@@ -61,11 +56,11 @@ def serves_uploads_while_readers_stall():
     spread = save("stalled")
     readers = [connect() for _ in range(20)]
     for reader in readers:
-        reader.socket.sendall(frame(fetch_body(spread, 0)) * 100)
+        reader.socket.sendall(frame(fetch_body(spread, 0, MIB)) * 100)
     time.sleep(1)  # By now the server can write no more to them.
 
     start = time.monotonic()
-    assert connect().chunk(spread, 0, contents[:MIB]) == SAVED
+    assert send_chunk(connect(), spread, 0, contents[:MIB]) == SAVED
     assert upload(Link(ADDRESS), "stalled", 2) == len(contents)
     assert time.monotonic() - start < 30  # They aren't dropped for a minute.
     assert all(reader.read(5 + MIB)[5:] == contents[:MIB] for reader in readers)
