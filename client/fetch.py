@@ -13,7 +13,7 @@ import pathlib
 import stat
 import sys
 
-from command_line import BadArgument, parse_revision
+from command_line import BadArgument, parse_address, parse_revision
 from listing import entries
 from protocol import Refused, fetch_body, manifest
 from retries import Link
@@ -117,7 +117,8 @@ if __name__ == "__main__":
     address, name, path, *number = sys.argv[1:]
     try:
         wanted = parse_revision(*number) if number else None
-        revision, count = fetch(Link(address), os.fsencode(name), pathlib.Path(path), wanted)
+        link = Link(*parse_address(address))
+        revision, count = fetch(link, os.fsencode(name), pathlib.Path(path), wanted)
     except (BadArgument, Refused, OSError) as error:
         sys.exit(f"fetch.py: {error}")
     print(f"got revision {revision}, after fetching {count} bytes")

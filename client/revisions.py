@@ -6,7 +6,7 @@ Lists every revision, or one spread's. The server needs --share.
 import os
 import sys
 
-from command_line import BadArgument
+from command_line import BadArgument, parse_address
 from listing import entries
 from protocol import Refused
 from retries import Link
@@ -23,7 +23,7 @@ if __name__ == "__main__":
     if len(sys.argv) not in (2, 3):
         sys.exit(__doc__)
     try:
-        for entry in entries(Link(sys.argv[1]), *map(os.fsencode, sys.argv[2:])):
+        for entry in entries(Link(*parse_address(sys.argv[1])), *map(os.fsencode, sys.argv[2:])):
             print(describe(entry))
     except (BadArgument, Refused, OSError) as error:
         sys.exit(f"revisions.py: {error}")

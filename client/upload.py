@@ -9,7 +9,7 @@ import os
 import sys
 import time
 
-from command_line import BadArgument, parse_revision
+from command_line import BadArgument, parse_address, parse_revision
 from protocol import (
     ANNOUNCE, NOT_ANNOUNCED_CODE, SAVED, UNAVAILABLE_CODE, Refused, chunk_body, manifest, read_gaps,
 )
@@ -25,10 +25,18 @@ def manifest_of(path, revision):
     return manifest(name, revision, os.path.getsize(path), checksum.digest())
 
 
+def read_chunk(file, spread, offset, size):
+    """Returns the body of the chunk that has this part of the file."""
+    data = os.pread(file.fileno(), size, offset)
+    if len(data) < size:
+        raise OSError("the file changed while it was being sent")
+    return chunk_body(spread, offset, data)
+
+
 def upload(link, path, revision):
     """Sends what the server lacks, and returns how many bytes that was."""
     spread, size, sent = manifest_of(path, revision), os.path.getsize(path), 0
-    drops = 0
+    restarts = 0  # how often the server has said not_announced, so that the upload began again
     with open(path, "rb") as file:
         while True:
             try:
@@ -37,7 +45,7 @@ def upload(link, path, revision):
                     return sent
                 for offset, end in read_gaps(reply.payload):
                     while offset < end:
-                        body_for = lambda count: chunk_body(spread, offset, read_exactly(file, offset, count))
+                        body_for = lambda count: read_chunk(file, spread, offset, count)
                         count, _ = link.request_part(end - offset, body_for, size)
                         offset += count
                         sent += count
@@ -50,17 +58,10 @@ def upload(link, path, revision):
                     ) from None
 
                 # Only the pauses count toward this minute, as sending it all again can take longer.
-                drops += 1
-                if reason.code != NOT_ANNOUNCED_CODE or drops > 60:
+                if reason.code != NOT_ANNOUNCED_CODE or restarts == 60:
                     raise
+                restarts += 1
                 time.sleep(1)
-
-
-def read_exactly(file, offset, size):
-    data = os.pread(file.fileno(), size, offset)
-    if len(data) < size:
-        raise OSError("the file changed while it was being sent")
-    return data
 
 
 if __name__ == "__main__":
@@ -68,6 +69,7 @@ if __name__ == "__main__":
         sys.exit(__doc__)
     address, path, revision = sys.argv[1:]
     try:
-        print(f"saved, after sending {upload(Link(address), path, parse_revision(revision))} bytes")
+        count = upload(Link(*parse_address(address)), path, parse_revision(revision))
+        print(f"saved, after sending {count} bytes")
     except (BadArgument, Refused, OSError) as error:
         sys.exit(f"upload.py: {error}")

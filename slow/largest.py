@@ -10,13 +10,12 @@ import threading
 import time
 
 sys.path.append(str(pathlib.Path(__file__).parent.parent / "test"))
-from harness import ADDRESS, MIB, connect, finished_path, gaps, refusal, send_chunk, server
+from harness import MIB, connect, finished_path, gaps, new_link, refusal, send_chunk, server
 
 # The harness has put client/ on the path.
 from fetch import fetch
 from listing import entries
 from protocol import ANNOUNCE, ASK, SAVED, STORED, chunk_body, fetch_body, manifest
-from retries import Link
 from upload import manifest_of
 
 MAX_GAPS = 65_536
@@ -67,7 +66,7 @@ def largest_spread():
     expect_taken(b"huge.psb", f"saved, 4294967296 bytes, sha256 {checksum.hexdigest()}")
 
     back, started = pathlib.Path("back.psb"), time.monotonic()
-    while_serving_another("fetching", lambda: fetch(Link(ADDRESS), b"huge.psb", back))
+    while_serving_another("fetching", lambda: fetch(new_link(), b"huge.psb", back))
     assert time.monotonic() - started <= time_to_send
     assert manifest_of(back, 1)[-32:] == checksum.digest()
     os.remove(back)
@@ -80,7 +79,7 @@ def most_gaps():
     for index in range(1, MAX_GAPS):
         assert send_chunk(connection, spread, 2 * index - 1, b"x") == STORED
     assert len(gaps(connection, ASK + spread)) == MAX_GAPS
-    assert next(entries(Link(ADDRESS), b"sieve")).missing == 4096 * MIB - (MAX_GAPS - 1)
+    assert next(entries(new_link(), b"sieve")).missing == 4096 * MIB - (MAX_GAPS - 1)
     assert refusal(connection, chunk_body(spread, MIB, b"x")) == "too_many_gaps"
     expect_taken(b"sieve", f"{4096 * MIB - (MAX_GAPS - 1)} missing, 4294967296 bytes")
 
@@ -96,7 +95,7 @@ def most_uploads():
         assert gaps(connection, announcement(revision)) == [(0, 1)]
     assert refusal(connection, announcement(10_000)) == "try_later"
     assert gaps(connection, announcement(0)) == [(0, 1)]
-    assert [entry.revision for entry in entries(Link(ADDRESS), b"many")] == list(range(10_000 - 2))
+    assert [entry.revision for entry in entries(new_link(), b"many")] == list(range(10_000 - 2))
 
 
 with server("--share") as process:

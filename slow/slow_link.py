@@ -70,6 +70,6 @@ with server("--share"):
     for path in [finished_path("cover.psd", 1), "back.psd"]:
         assert read(path) == contents
 
-    with relay(drop_after=0) as address:
+    with relay(cut_after=0) as address:
         result, seconds = timed("upload.py", address, "cover.psd", 2)
     assert "gave up" in result.stderr and 60 <= seconds <= 70, result

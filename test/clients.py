@@ -12,14 +12,15 @@ import threading
 import unittest.mock
 
 from harness import (
-    ADDRESS, MIB, command, error_of, fake_time, finished_path, read, run, save_empty_files, server,
+    ADDRESS, MIB, command, error_of, fake_time, finished_path, new_link, read, run,
+    save_empty_files, server,
 )
 from relay import relay
 
 # The harness has put client/ on the path.
 from fetch import fetch
 from protocol import ANNOUNCE, CHUNK, FETCH, LIST, Refused, chunk_body, manifest
-from retries import CHUNK_SIZE, Link
+from retries import CHUNK_SIZE
 from upload import manifest_of, upload
 
 TRY_LATER, NOT_ANNOUNCED = b"\xff\x05try_later", b"\xff\x06not_announced"
@@ -66,9 +67,9 @@ def gives_up_after_a_minute(reason):
     assert 60 <= clock.now <= 62, clock.now
 
 
-def sends_and_fetches_200_mib_over_a_link_that_drops():
+def sends_and_fetches_200_mib_though_cut_every_8_mib():
     contents = write("cover.psd", 200)
-    with relay(drop_after=8 * MIB) as address:
+    with relay(cut_after=8 * MIB) as address:
         result = run("upload.py", address, "cover.psd", 1)
         assert result.stdout == f"saved, after sending {200 * MIB} bytes\n", result
         result = run("fetch.py", address, "cover.psd", "back.psd")
@@ -79,7 +80,7 @@ def sends_and_fetches_200_mib_over_a_link_that_drops():
 def upload_outlasts_minutes_of_failures_if_it_gets_on():
     contents, tries = write("patient", 1), itertools.count(1)
     with fake_time() as clock, relay(lambda _: next(tries) % 30 and TRY_LATER) as address:
-        assert upload(Link(address), "patient", 1) == MIB
+        assert upload(new_link(address), "patient", 1) == MIB
     assert clock.now > 200 and read(finished_path("patient", 1)) == contents
 
 
@@ -92,7 +93,7 @@ def upload_starts_again_once_it_is_dropped():
             log.unlink()
 
     with relay(delete_log) as address:
-        assert upload(Link(address), "dropped", 1) == MIB + 2 * CHUNK_SIZE
+        assert upload(new_link(address), "dropped", 1) == MIB + 2 * CHUNK_SIZE
     assert read(finished_path("dropped", 1)) == contents
 
 
@@ -101,7 +102,7 @@ def upload_gives_up_though_announcements_work():
     for reply in [TRY_LATER, NOT_ANNOUNCED]:
         with relay(lambda body: body.startswith(CHUNK) and reply) as address:
             with gives_up_after_a_minute(reply[2:].decode()):
-                upload(Link(address), "stuck", 1)
+                upload(new_link(address), "stuck", 1)
 
     # Any other refusal is final.
     write("stuck", 1)
@@ -110,7 +111,7 @@ def upload_gives_up_though_announcements_work():
 
 
 def lists_over_several_of_the_largest_pages():
-    link, name = Link(ADDRESS), "m" * 200
+    link, name = new_link(), "m" * 200
     save_empty_files(name.encode(), range(1001))
     odd = manifest("z\x9b2J".encode(), 7, 5000, bytes(32))
     link.request(ANNOUNCE + odd)
@@ -131,14 +132,14 @@ def lists_over_several_of_the_largest_pages():
 
 def fetch_never_mixes_revisions():
     contents = write("cover.psd", 200)
-    Link(ADDRESS).request(ANNOUNCE + manifest_of("cover.psd", 2))
+    new_link().request(ANNOUNCE + manifest_of("cover.psd", 2))
     assert run("fetch.py", ADDRESS, "cover.psd", "new.psd", 2).stderr == "fetch.py: not_saved\n"
     assert run("fetch.py", ADDRESS, "cover.psd", "new.psd", 0).stderr == "fetch.py: not_announced\n"
     with fetch_held_at(100 * MIB, "cover.psd", "new.psd"):
         assert read(*partial_files()) == read("back.psd")[:100 * MIB]
     assert not os.path.lexists("new.psd")
 
-    upload(Link(ADDRESS), "cover.psd", 2)
+    upload(new_link(), "cover.psd", 2)
     assert run("fetch.py", ADDRESS, "cover.psd", "new.psd").stdout == got(2, 200 * MIB)
     result = run("fetch.py", ADDRESS, "cover.psd", "new.psd")
     assert (result.returncode, result.stderr) == (1, "fetch.py: new.psd already exists\n")
@@ -147,9 +148,9 @@ def fetch_never_mixes_revisions():
 
 def fetch_resumes_and_keeps_other_runs_out():
     first = write("small", 1)
-    upload(Link(ADDRESS), "small", 1)
+    upload(new_link(), "small", 1)
     write("small", 1)
-    upload(Link(ADDRESS), "small", 2)
+    upload(new_link(), "small", 2)
     with fetch_held_at(CHUNK_SIZE, "small", "resumed", 1):
         assert "another run" in run("fetch.py", ADDRESS, "small", "resumed", 1).stderr
 
@@ -175,17 +176,17 @@ def fetch_keeps_a_file_that_appears_meanwhile():
         path = pathlib.Path(f"taken-{index}")
         with disk, relay(lambda _: path.touch()) as address:
             with unittest.TestCase().assertRaises(FileExistsError):
-                fetch(Link(address), b"small", path)
+                fetch(new_link(address), b"small", path)
             assert read(path) == b""
             path.unlink()
-            assert fetch(Link(ADDRESS), b"small", path) == (2, 0)
+            assert fetch(new_link(), b"small", path) == (2, 0)
         assert read(path) == read("small") and partial_files() == []
 
 
 def fetch_gives_up_though_lists_work():
     with relay(lambda body: body.startswith(FETCH) and TRY_LATER) as address:
         with gives_up_after_a_minute("try_later"):
-            fetch(Link(address), b"small", pathlib.Path("never"))
+            fetch(new_link(address), b"small", pathlib.Path("never"))
 
 
 def upload_says_which_file_has_its_number():
@@ -231,14 +232,14 @@ def sends_lists_and_fetches_an_empty_file():
 def fetch_takes_the_highest_revision_and_not_the_newest():
     for revision, contents in [(1, b"0123456789"), (4_294_967_295, b""), (2, b"abc")]:
         pathlib.Path("b").write_bytes(contents)
-        upload(Link(ADDRESS), "b", revision)
+        upload(new_link(), "b", revision)
     assert run("fetch.py", ADDRESS, "b", "highest").stdout == got(4_294_967_295, 0)
     assert read("highest") == b""
 
 
 def nothing_is_listed_or_fetched_without_share():
     pathlib.Path("a").write_bytes(b"0123456789")
-    upload(Link(ADDRESS), "a", 1)
+    upload(new_link(), "a", 1)
     before = sorted(os.listdir())
     assert error_of("revisions.py", ADDRESS) == "revisions.py: not_shared\n"
     assert error_of("fetch.py", ADDRESS, "a", "out") == "fetch.py: not_shared\n"
@@ -260,7 +261,7 @@ with server("--share"):
 
 shutil.rmtree("data")
 with server("--share"):
-    sends_and_fetches_200_mib_over_a_link_that_drops()
+    sends_and_fetches_200_mib_though_cut_every_8_mib()
     upload_outlasts_minutes_of_failures_if_it_gets_on()
     upload_starts_again_once_it_is_dropped()
     upload_gives_up_though_announcements_work()
@@ -272,4 +273,4 @@ with server("--share"):
     fetch_gives_up_though_lists_work()
 
 with gives_up_after_a_minute("refused"):
-    upload(Link(ADDRESS), "stuck", 1)
+    upload(new_link(), "stuck", 1)

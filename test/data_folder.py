@@ -5,12 +5,11 @@ import pathlib
 import shutil
 import subprocess
 
-from harness import ADDRESS, COMMAND, connect, finished_path, gaps, refusal, send_chunk, server
+from harness import COMMAND, connect, finished_path, gaps, new_link, refusal, send_chunk, server
 
 # The harness has put client/ on the path.
 from listing import entries
 from protocol import ANNOUNCE, ASK, BYTES, SAVED, Reply, chunk_body, fetch_body
-from retries import Link
 from upload import manifest_of, upload
 
 DIGITS = b"0123456789"
@@ -18,7 +17,7 @@ DIGITS = b"0123456789"
 
 def save_digits():
     pathlib.Path("a").write_bytes(DIGITS)
-    upload(Link(ADDRESS), "a", 1)
+    upload(new_link(), "a", 1)
     return manifest_of("a", 1)
 
 
@@ -57,7 +56,7 @@ def lost_state_forgets_a_saved_revision_until_it_is_sent_again():
 
     with server("--share"):
         connection, fetch = connect(), fetch_body(spread, 0, 3)
-        assert list(entries(Link(ADDRESS))) == []
+        assert list(entries(new_link())) == []
         assert refusal(connection, fetch) == "not_announced"
         assert gaps(connection, ANNOUNCE + spread) == [(0, 10)]
         assert send_chunk(connection, spread, 0, DIGITS) == SAVED

@@ -10,6 +10,7 @@ import unittest.mock
 
 CLIENT = pathlib.Path(__file__).resolve().parent.parent / "client"
 sys.path.append(str(CLIENT))
+from command_line import parse_address
 from protocol import ANNOUNCE, GAPS, Connection, Refused, chunk_body, manifest, read_gaps
 from retries import Link
 
@@ -38,7 +39,13 @@ def read(path):
     return pathlib.Path(path).read_bytes()
 
 
+def new_link(address=ADDRESS):
+    """Returns a link that retries, as the commands' do."""
+    return Link(*parse_address(address))
+
+
 def connect():
+    """Returns one connection, with no retries."""
     return Connection("127.0.0.1", PORT)
 
 
@@ -63,7 +70,7 @@ def refusal(connection, body):
 
 
 def save_empty_files(name, revisions):
-    link = Link(ADDRESS)
+    link = new_link()
     for revision in revisions:
         link.request(ANNOUNCE + manifest(name, revision, 0, hashlib.sha256().digest()))
 

@@ -4,12 +4,11 @@ import concurrent.futures
 import hashlib
 import os
 
-from harness import ADDRESS, connect, finished_path, gaps, server
+from harness import connect, finished_path, gaps, new_link, server
 
 # The harness has put client/ on the path.
 from listing import entries
 from protocol import ANNOUNCE, SAVED, Refused, manifest
-from retries import Link
 
 
 def is_accepted(connection, name, revision=1):
@@ -40,13 +39,13 @@ def saves_every_name_that_it_accepts():
     with concurrent.futures.ThreadPoolExecutor(len(parts)) as pool:
         refused = [ord(char) for part in pool.map(refused_among, parts) for char in part]
     assert refused == [*range(0x20), ord("/"), ord("\\"), 0x7F, *range(0x10FE80, 0x10FF00)]
-    assert all(entry.checksum for entry in entries(Link(ADDRESS)))
+    assert all(entry.checksum for entry in entries(new_link()))
 
 
 def refused_names_take_no_place():
     connection, name = connect(), "\U0010fec3\U0010fea9"
     assert not any(is_accepted(connection, name, revision) for revision in range(10_000))
-    assert list(entries(Link(ADDRESS), name.encode())) == []
+    assert list(entries(new_link(), name.encode())) == []
     assert gaps(connection, ANNOUNCE + manifest(b"cover.pdf", 1, 10, bytes(32))) == [(0, 10)]
 
 

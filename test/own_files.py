@@ -9,12 +9,11 @@ import sys
 import tempfile
 import unittest.mock
 
-from harness import ADDRESS, server
+from harness import new_link, server
 from relay import relay
 
 # The harness has put client/ on the path.
 from fetch import fetch
-from retries import Link
 from upload import upload
 
 F, G = b"0123456789", b"abc"
@@ -28,7 +27,7 @@ def new_folder():
 
 
 def fetch_to(out):
-    fetch(Link(ADDRESS), b"a", out)
+    fetch(new_link(), b"a", out)
 
 
 def stop_as_it_appears(out):
@@ -138,14 +137,14 @@ def never_hands_over_a_link_that_arrives_meanwhile():
                 hidden.symlink_to(mine.name)
 
         with relay(swap) as address, unittest.TestCase().assertRaises(OSError):
-            fetch(Link(address), b"a", out)
+            fetch(new_link(address), b"a", out)
         expect_only_a_new_file(out, mine)
 
 
 signal.signal(signal.SIGINT, signal.default_int_handler)  # A script in the background ignores it.
 with server("--share"):
     pathlib.Path("a").write_bytes(F)
-    upload(Link(ADDRESS), "a", 1)
+    upload(new_link(), "a", 1)
     changes_nothing_however_a_run_was_stopped()
     changes_nothing_whatever_is_at_the_hidden_name()
     leaves_a_file_that_was_renamed()

@@ -8,14 +8,13 @@ import random
 import socket
 import unittest.mock
 
-from harness import ADDRESS, MIB, fake_time, finished_path, read, run, save_empty_files, server
+from harness import MIB, fake_time, finished_path, new_link, read, run, save_empty_files, server
 from relay import relay
 
 # The harness has put client/ on the path.
 from fetch import fetch
 from listing import entries
 from protocol import ANNOUNCE, CHUNK, FETCH, LIST, Connection
-from retries import Link
 from upload import upload
 
 rng = random.Random(1)
@@ -24,7 +23,7 @@ rng = random.Random(1)
 def sends_and_fetches_though_cut_every_20_000_bytes():
     contents = rng.randbytes(MIB)
     pathlib.Path("cover.psd").write_bytes(contents)
-    with relay(drop_after=20_000) as address:
+    with relay(cut_after=20_000) as address:
         result = run("upload.py", address, "cover.psd", 1)
         assert result.stdout == f"saved, after sending {MIB} bytes\n", result
         result = run("fetch.py", address, "cover.psd", "back.psd")
@@ -35,8 +34,8 @@ def sends_and_fetches_though_cut_every_20_000_bytes():
 def lists_though_cut_every_20_000_bytes():
     save_empty_files(b"a", range(1, 1000))
     pathlib.Path("a").write_bytes(b"0123456789")
-    upload(Link(ADDRESS), "a", 1000)
-    with relay(drop_after=20_000) as address:
+    upload(new_link(), "a", 1000)
+    with relay(cut_after=20_000) as address:
         assert run("revisions.py", address, "a").stdout.splitlines() == [
             *(f"a  revision {revision}  0 bytes  saved" for revision in range(1, 1000)),
             "a  revision 1000  10 bytes  saved",
@@ -109,26 +108,26 @@ def every_command_finishes_on_any_poor_link():
         pathlib.Path(name).write_bytes(contents)
         print(f"{size} bytes over {link}")
         with simulated_link(**link):
-            assert upload(Link(ADDRESS), name, revision) == size
+            assert upload(new_link(), name, revision) == size
         with simulated_link(**link):
-            assert fetch(Link(ADDRESS), name.encode(), back) == (revision, size)
+            assert fetch(new_link(), name.encode(), back) == (revision, size)
         with simulated_link(**link):
-            assert [entry.revision for entry in entries(Link(ADDRESS), many)] == list(range(1100))
+            assert [entry.revision for entry in entries(new_link(), many)] == list(range(1100))
         assert read(finished_path(name, revision)) == contents == back.read_bytes()
 
 
 def a_good_link_takes_few_requests():
     pathlib.Path("large").write_bytes(rng.randbytes(8 * MIB))
     with simulated_link() as (_, requests):
-        upload(Link(ADDRESS), "large", 1)
-        fetch(Link(ADDRESS), b"large", pathlib.Path("large-back"))
-        assert len(list(entries(Link(ADDRESS), b"a"))) == 1000
+        upload(new_link(), "large", 1)
+        fetch(new_link(), b"large", pathlib.Path("large-back"))
+        assert len(list(entries(new_link(), b"a"))) == 1000
     kinds = [ANNOUNCE, *[CHUNK] * 32, ANNOUNCE, LIST, *[FETCH] * 32, LIST]
     assert [body[:1] for body in requests] == kinds
 
     # And so does one that has got better.
     with simulated_link(cut_after=2000, poor_requests=range(10)) as (_, requests):
-        upload(Link(ADDRESS), "large", 2)
+        upload(new_link(), "large", 2)
     assert len(requests) <= 10 + 34 + 10, len(requests)
 
 
@@ -137,7 +136,7 @@ def gives_up_if_nothing_gets_through():
     for cut_after in [0, 500]:  # The second lets an announcement through, but no chunk.
         with simulated_link(cut_after=cut_after) as (clock, _):
             with unittest.TestCase().assertRaisesRegex(TimeoutError, "gave up"):
-                upload(Link(ADDRESS), "stuck", 1)
+                upload(new_link(), "stuck", 1)
         assert 60 <= clock.now <= 62, clock.now
 
 

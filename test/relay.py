@@ -24,14 +24,14 @@ def listening(handler):
 
 
 @contextlib.contextmanager
-def relay(meddle=lambda body: None, drop_after=1 << 62):
-    """Yields an address that leads to the server. Each connection is cut after `drop_after` bytes.
+def relay(meddle=lambda body: None, cut_after=1 << 62):
+    """Yields an address that leads to the server. Each connection is cut after `cut_after` bytes.
 
     `meddle` sees each request's body. It may return a body to reply with in the server's place.
     """
 
     class Handler(socketserver.StreamRequestHandler):
-        left = drop_after
+        left = cut_after
 
         def pass_on(self, data, to):
             to.sendall(data[:self.left])

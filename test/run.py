@@ -8,12 +8,11 @@ import random
 import subprocess
 
 from harness import (
-    ADDRESS, COMMAND, MIB, connect, finished_path, gaps, read, refusal, send_chunk, server,
+    COMMAND, MIB, connect, finished_path, gaps, new_link, read, refusal, send_chunk, server,
 )
 
 # The harness has put client/ on the path.
 from protocol import ANNOUNCE, ASK, CHUNK, SAVED, STORED, chunk_body, frame, manifest
-from retries import Link
 from upload import manifest_of, upload
 
 rng = random.Random(1)
@@ -48,7 +47,7 @@ def resumes_after_a_kill():
         connection = connect()
         assert gaps(connection, ASK + spread) == [(i * MIB, (i + 1) * MIB) for i in range(0, 32, 2)]
         assert refusal(connection, chunk_body(spread, MIB // 2, bytes(MIB))) == "contradiction"
-        assert upload(Link(ADDRESS), name, 1) == 16 * MIB
+        assert upload(new_link(), name, 1) == 16 * MIB
         assert read(finished_path(name, 1)) == contents
 
 
@@ -92,7 +91,7 @@ def compares_large_overlaps():
             assert gaps(connection, ASK + spread) == gaps_in(is_held)
 
         pathlib.Path("overlaps").write_bytes(contents)
-        assert upload(Link(ADDRESS), "overlaps", 1) == is_held.count(0)
+        assert upload(new_link(), "overlaps", 1) == is_held.count(0)
         assert read(finished_path("overlaps", 1)) == contents
 
 

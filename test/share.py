@@ -6,11 +6,10 @@ import pathlib
 import random
 import time
 
-from harness import ADDRESS, MIB, connect, finished_path, send_chunk, server
+from harness import MIB, connect, finished_path, new_link, send_chunk, server
 
 # The harness has put client/ on the path.
 from protocol import BYTES, SAVED, Refused, Reply, fetch_body, frame
-from retries import Link
 from upload import manifest_of, upload
 
 contents = random.Random(1).randbytes(32 * MIB)
@@ -18,7 +17,7 @@ contents = random.Random(1).randbytes(32 * MIB)
 
 def save(name):
     pathlib.Path(name).write_bytes(contents)
-    upload(Link(ADDRESS), name, 1)
+    upload(new_link(), name, 1)
     return manifest_of(name, 1)
 
 
@@ -61,7 +60,7 @@ def serves_uploads_while_readers_stall():
 
     start = time.monotonic()
     assert send_chunk(connect(), spread, 0, contents[:MIB]) == SAVED
-    assert upload(Link(ADDRESS), "stalled", 2) == len(contents)
+    assert upload(new_link(), "stalled", 2) == len(contents)
     assert time.monotonic() - start < 30  # They aren't dropped for a minute.
     assert all(reader.read(5 + MIB)[5:] == contents[:MIB] for reader in readers)
 
