@@ -6,6 +6,7 @@ import os
 import pathlib
 import subprocess
 import sys
+import tempfile
 import unittest.mock
 
 CLIENT = pathlib.Path(__file__).resolve().parent.parent / "client"
@@ -13,16 +14,30 @@ sys.path.append(str(CLIENT))
 from command_line import parse_address
 from protocol import ANNOUNCE, GAPS, Connection, Refused, chunk_body, manifest, read_gaps
 from retries import Link
+from upload import manifest_of, upload
 
 MIB = 1 << 20
+DIGITS = b"0123456789"
 PORT = int(os.environ["PORT"])
 ADDRESS = f"127.0.0.1:{PORT}"
-COMMAND = [os.environ["PROGRAM"], "--listen", ADDRESS, "--data", "data"]
+COMMAND = [os.path.abspath(os.environ["PROGRAM"]), "--listen", ADDRESS, "--data", "data"]
+
+
+def run_each(*tests):
+    """Runs each test in an empty folder of its own, so that none can rely on what another left."""
+    home = os.getcwd()
+    for test in tests:
+        with tempfile.TemporaryDirectory(dir=home) as folder:
+            os.chdir(folder)
+            try:
+                test()
+            finally:
+                os.chdir(home)
 
 
 @contextlib.contextmanager
 def server(*options):
-    """Runs the server, and kills it at the end."""
+    """Runs the server, and kills it at the end of the `with` or of the test that this decorates."""
     with subprocess.Popen([*COMMAND, *options], stdout=subprocess.PIPE) as process:
         try:
             assert process.stdout.readline().startswith(b"listening on")
@@ -67,6 +82,13 @@ def refusal(connection, body):
         connection.request(body)
     except Refused as reason:
         return str(reason)
+
+
+def save(name, revision, contents):
+    """Writes a file and uploads it. Returns its manifest."""
+    pathlib.Path(name).write_bytes(contents)
+    upload(new_link(), name, revision)
+    return manifest_of(name, revision)
 
 
 def save_empty_files(name, revisions):

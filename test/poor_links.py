@@ -8,7 +8,10 @@ import random
 import socket
 import unittest.mock
 
-from harness import MIB, fake_time, finished_path, new_link, read, run, save_empty_files, server
+from harness import (
+    DIGITS, MIB, fake_time, finished_path, new_link, read, run, run_each, save, save_empty_files,
+    server,
+)
 from relay import relay
 
 # The harness has put client/ on the path.
@@ -20,6 +23,14 @@ from upload import upload
 rng = random.Random(1)
 
 
+def save_a_full_page_and_more():
+    """Saves revisions 1 to 1,000 of `a`, and more than a page of a name that's listed after it."""
+    save_empty_files(b"a", range(1, 1000))
+    save("a", 1000, DIGITS)
+    save_empty_files(b"m" * 200, range(1100))
+
+
+@server("--share")
 def sends_and_fetches_though_cut_every_20_000_bytes():
     contents = rng.randbytes(MIB)
     pathlib.Path("cover.psd").write_bytes(contents)
@@ -31,17 +42,16 @@ def sends_and_fetches_though_cut_every_20_000_bytes():
     assert read(finished_path("cover.psd", 1)) == contents == read("back.psd")
 
 
+@server("--share")
 def lists_though_cut_every_20_000_bytes():
-    save_empty_files(b"a", range(1, 1000))
-    pathlib.Path("a").write_bytes(b"0123456789")
-    upload(new_link(), "a", 1000)
+    save_a_full_page_and_more()
     with relay(cut_after=20_000) as address:
         assert run("revisions.py", address, "a").stdout.splitlines() == [
             *(f"a  revision {revision}  0 bytes  saved" for revision in range(1, 1000)),
             "a  revision 1000  10 bytes  saved",
         ]
         assert run("fetch.py", address, "a", "out").returncode == 0
-    assert read("out") == b"0123456789"
+    assert read("out") == DIGITS
 
 
 @contextlib.contextmanager
@@ -99,6 +109,7 @@ def drawn_links():
         }
 
 
+@server("--share")
 def every_command_finishes_on_any_poor_link():
     many = b"m" * 200
     save_empty_files(many, range(1100))
@@ -116,7 +127,9 @@ def every_command_finishes_on_any_poor_link():
         assert read(finished_path(name, revision)) == contents == back.read_bytes()
 
 
+@server("--share")
 def a_good_link_takes_few_requests():
+    save_a_full_page_and_more()
     pathlib.Path("large").write_bytes(rng.randbytes(8 * MIB))
     with simulated_link() as (_, requests):
         upload(new_link(), "large", 1)
@@ -131,6 +144,7 @@ def a_good_link_takes_few_requests():
     assert len(requests) <= 10 + 34 + 10, len(requests)
 
 
+@server("--share")
 def gives_up_if_nothing_gets_through():
     pathlib.Path("stuck").write_bytes(rng.randbytes(MIB))
     for cut_after in [0, 500]:  # The second lets an announcement through, but no chunk.
@@ -140,9 +154,10 @@ def gives_up_if_nothing_gets_through():
         assert 60 <= clock.now <= 62, clock.now
 
 
-with server("--share"):
-    every_command_finishes_on_any_poor_link()
-    sends_and_fetches_though_cut_every_20_000_bytes()
-    lists_though_cut_every_20_000_bytes()
-    a_good_link_takes_few_requests()
-    gives_up_if_nothing_gets_through()
+run_each(
+    sends_and_fetches_though_cut_every_20_000_bytes,
+    lists_though_cut_every_20_000_bytes,
+    every_command_finishes_on_any_poor_link,
+    a_good_link_takes_few_requests,
+    gives_up_if_nothing_gets_through,
+)
