@@ -98,6 +98,7 @@ def most_uploads():
     assert [entry.revision for entry in entries(new_link(), b"many")] == list(range(10_000 - 2))
 
 
+# The checks share one server, in this order, so that its peak memory is for all the limits at once.
 with server("--share") as process:
     for check in [largest_spread, most_gaps, most_uploads]:
         start = time.monotonic()

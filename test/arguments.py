@@ -9,7 +9,9 @@ import socket
 import subprocess
 import unittest.mock
 
-from harness import ADDRESS, CLIENT, command, error_of, finished_path, read, run, server
+from harness import (
+    ADDRESS, CLIENT, DIGITS, command, error_of, finished_path, read, run, run_each, server,
+)
 
 rng = random.Random(1)
 
@@ -22,7 +24,7 @@ def commands(address, revision):
     ]
 
 
-def expect_complaint(words, argument):
+def expect_complaint(words, argument, listener):
     """The command fails at once, with one line that names the argument, and does nothing."""
     result = subprocess.run(command(*words), capture_output=True, text=True, timeout=30)
     lines = result.stderr.splitlines()
@@ -37,12 +39,16 @@ def expect_complaint(words, argument):
 
 
 def refuses_typos():
-    for revision in ["v3", "-1", "+3", "1_0", "4294967296", ""]:
-        for words in commands(f"127.0.0.1:{port}", revision)[:2]:
-            expect_complaint(words, "revision")
-    for ending in ["", ":", ":x", ":0", ":65536", f":{65536 + port}"]:
-        for words in commands("127.0.0.1" + ending, 1):
-            expect_complaint(words, "port")
+    pathlib.Path("a").write_bytes(DIGITS)
+    with socket.create_server(("127.0.0.1", 0)) as listener:
+        listener.setblocking(False)
+        port = listener.getsockname()[1]
+        for revision in ["v3", "-1", "+3", "1_0", "4294967296", ""]:
+            for words in commands(f"127.0.0.1:{port}", revision)[:2]:
+                expect_complaint(words, "revision", listener)
+        for ending in ["", ":", ":x", ":0", ":65536", f":{65536 + port}"]:
+            for words in commands("127.0.0.1" + ending, 1):
+                expect_complaint(words, "port", listener)
 
 
 class Connected(Exception):
@@ -84,6 +90,7 @@ def value_of(text):
 
 
 def any_text_is_read_right_or_refused():
+    pathlib.Path("a").write_bytes(DIGITS)
     for _ in range(300):
         text = drawn_text()
         for words in commands("127.0.0.1:9", text)[:2]:
@@ -101,10 +108,12 @@ def any_text_is_read_right_or_refused():
             assert result == 9 or result.startswith(f"{words[0]}: the host "), words
 
 
+@server("--share")
 def takes_any_revision_in_range():
+    pathlib.Path("a").write_bytes(DIGITS)
     for text, number in [("0", 0), ("007", 7), ("4294967295", 4_294_967_295)]:
         assert run("upload.py", ADDRESS, "a", text).stdout == "saved, after sending 10 bytes\n"
-        assert read(finished_path("a", number)) == b"0123456789"
+        assert read(finished_path("a", number)) == DIGITS
         result = run("fetch.py", ADDRESS, "a", f"out-{number}", text)
         assert result.stdout == f"got revision {number}, after fetching 10 bytes\n"
 
@@ -115,13 +124,15 @@ def gives_its_usage_if_it_has_no_arguments():
     assert error_of("revisions.py").startswith("revisions.py HOST:PORT [NAME]\n")
 
 
+@server("--share")
 def upload_refuses_a_hidden_or_missing_file():
-    pathlib.Path(".a").write_bytes(b"0123456789")
+    pathlib.Path(".a").write_bytes(DIGITS)
     assert error_of("upload.py", ADDRESS, ".a", 1) == "upload.py: bad_name\n"
     [line] = error_of("upload.py", ADDRESS, "nowhere.psd", 1).splitlines()
     assert "nowhere.psd" in line
 
 
+@server("--share")
 def looks_for_a_name_of_up_to_255_bytes():
     result = run("revisions.py", ADDRESS, "x" * 255)
     assert (result.returncode, result.stdout, result.stderr) == (0, "", ""), result
@@ -130,15 +141,11 @@ def looks_for_a_name_of_up_to_255_bytes():
     assert error_of("fetch.py", ADDRESS, "x" * 256, "out") == "fetch.py: bad_name\n"
 
 
-pathlib.Path("a").write_bytes(b"0123456789")
-gives_its_usage_if_it_has_no_arguments()
-any_text_is_read_right_or_refused()
-with socket.create_server(("127.0.0.1", 0)) as listener:
-    listener.setblocking(False)
-    port = listener.getsockname()[1]
-    refuses_typos()
-
-with server("--share"):
-    upload_refuses_a_hidden_or_missing_file()
-    looks_for_a_name_of_up_to_255_bytes()
-    takes_any_revision_in_range()
+run_each(
+    refuses_typos,
+    any_text_is_read_right_or_refused,
+    takes_any_revision_in_range,
+    gives_its_usage_if_it_has_no_arguments,
+    upload_refuses_a_hidden_or_missing_file,
+    looks_for_a_name_of_up_to_255_bytes,
+)

@@ -2,28 +2,21 @@
 """Changes the built server's folder as the staff might: with links, or by losing its state."""
 import os
 import pathlib
-import shutil
 import subprocess
 
-from harness import COMMAND, connect, finished_path, gaps, new_link, refusal, send_chunk, server
+from harness import (
+    COMMAND, DIGITS, connect, finished_path, gaps, new_link, refusal, run_each, save, send_chunk,
+    server,
+)
 
 # The harness has put client/ on the path.
 from listing import entries
 from protocol import ANNOUNCE, ASK, BYTES, SAVED, Reply, chunk_body, fetch_body
-from upload import manifest_of, upload
-
-DIGITS = b"0123456789"
-
-
-def save_digits():
-    pathlib.Path("a").write_bytes(DIGITS)
-    upload(new_link(), "a", 1)
-    return manifest_of("a", 1)
 
 
 def follows_a_link_to_a_finished_file_only_inside_its_folder():
     with server("--share"):
-        spread, finished = save_digits(), pathlib.Path(finished_path("a", 1))
+        spread, finished = save("a", 1, DIGITS), pathlib.Path(finished_path("a", 1))
         connection = connect()
         requests = [ANNOUNCE + spread, ASK + spread, chunk_body(spread, 0, b"01"), fetch_body(spread, 0, 3)]
         as_saved = [Reply(SAVED, b"")] * 3 + [Reply(BYTES, b"012")]
@@ -44,7 +37,7 @@ def follows_a_link_to_a_finished_file_only_inside_its_folder():
 
 def lost_state_forgets_a_saved_revision_until_it_is_sent_again():
     with server("--share") as process:
-        spread = save_digits()
+        spread = save("a", 1, DIGITS)
         process.terminate()
         assert process.wait(30) == 0
     for path in pathlib.Path("data").glob("state.*"):
@@ -63,6 +56,7 @@ def lost_state_forgets_a_saved_revision_until_it_is_sent_again():
         assert connection.request(fetch) == Reply(BYTES, b"012")
 
 
-follows_a_link_to_a_finished_file_only_inside_its_folder()
-shutil.rmtree("data")
-lost_state_forgets_a_saved_revision_until_it_is_sent_again()
+run_each(
+    follows_a_link_to_a_finished_file_only_inside_its_folder,
+    lost_state_forgets_a_saved_revision_until_it_is_sent_again,
+)

@@ -4,7 +4,7 @@ import concurrent.futures
 import hashlib
 import os
 
-from harness import connect, finished_path, gaps, new_link, server
+from harness import connect, finished_path, gaps, new_link, run_each, server
 
 # The harness has put client/ on the path.
 from listing import entries
@@ -33,6 +33,7 @@ def refused_among(characters):
     return refused
 
 
+@server("--share")
 def saves_every_name_that_it_accepts():
     characters = "".join(chr(code) for code in range(0x110000) if not 0xD800 <= code <= 0xDFFF)
     parts = [characters[start:start + 70_000] for start in range(0, len(characters), 70_000)]
@@ -42,6 +43,7 @@ def saves_every_name_that_it_accepts():
     assert all(entry.checksum for entry in entries(new_link()))
 
 
+@server("--share")
 def refused_names_take_no_place():
     connection, name = connect(), "\U0010fec3\U0010fea9"
     assert not any(is_accepted(connection, name, revision) for revision in range(10_000))
@@ -49,6 +51,7 @@ def refused_names_take_no_place():
     assert gaps(connection, ANNOUNCE + manifest(b"cover.pdf", 1, 10, bytes(32))) == [(0, 10)]
 
 
-with server("--share"):
-    saves_every_name_that_it_accepts()
-    refused_names_take_no_place()
+run_each(
+    saves_every_name_that_it_accepts,
+    refused_names_take_no_place,
+)

@@ -9,14 +9,20 @@ import sys
 import tempfile
 import unittest.mock
 
-from harness import new_link, server
+from harness import DIGITS, new_link, run_each, save, server
 from relay import relay
 
 # The harness has put client/ on the path.
 from fetch import fetch
-from upload import upload
 
-F, G = b"0123456789", b"abc"
+F, G = DIGITS, b"abc"  # what's fetched, and what the user's own file holds
+
+
+@contextlib.contextmanager
+def serving_f():
+    with server("--share"):
+        save("a", 1, F)
+        yield
 
 
 @contextlib.contextmanager
@@ -44,6 +50,7 @@ def stop_as_it_appears(out):
     return hidden
 
 
+@serving_f()
 def leaves_a_file_that_was_renamed():
     for contents in [G, F]:
         with new_folder() as (out, mine):
@@ -57,6 +64,7 @@ def leaves_a_file_that_was_renamed():
             assert mine.read_bytes() == contents
 
 
+@serving_f()
 def follows_no_link_at_the_hidden_name():
     with new_folder() as (out, mine):
         hidden = stop_as_it_appears(out)
@@ -96,6 +104,7 @@ def expect_only_a_new_file(out, *own_files):
     assert set(out.parent.iterdir()) <= {out, *own_files}
 
 
+@serving_f()
 def changes_nothing_however_a_run_was_stopped():
     for signal_number, edit in itertools.product([signal.SIGINT, signal.SIGKILL], [None, b"", G, F + G]):
         for step in itertools.count():
@@ -111,6 +120,7 @@ def changes_nothing_however_a_run_was_stopped():
                 break
 
 
+@serving_f()
 def changes_nothing_whatever_is_at_the_hidden_name():
     plants = [os.link, os.symlink, lambda _, hidden: os.mkfifo(hidden)]
     for plant, contents in itertools.product(plants, [None, b"", F[:3], G, F, F + G]):
@@ -127,6 +137,7 @@ def changes_nothing_whatever_is_at_the_hidden_name():
             expect_only_a_new_file(out, mine, backup)
 
 
+@serving_f()
 def never_hands_over_a_link_that_arrives_meanwhile():
     with new_folder() as (out, mine):
         mine.write_bytes(G)
@@ -142,11 +153,10 @@ def never_hands_over_a_link_that_arrives_meanwhile():
 
 
 signal.signal(signal.SIGINT, signal.default_int_handler)  # A script in the background ignores it.
-with server("--share"):
-    pathlib.Path("a").write_bytes(F)
-    upload(new_link(), "a", 1)
-    changes_nothing_however_a_run_was_stopped()
-    changes_nothing_whatever_is_at_the_hidden_name()
-    leaves_a_file_that_was_renamed()
-    follows_no_link_at_the_hidden_name()
-    never_hands_over_a_link_that_arrives_meanwhile()
+run_each(
+    changes_nothing_however_a_run_was_stopped,
+    changes_nothing_whatever_is_at_the_hidden_name,
+    leaves_a_file_that_was_renamed,
+    follows_no_link_at_the_hidden_name,
+    never_hands_over_a_link_that_arrives_meanwhile,
+)

@@ -6,53 +6,51 @@ import pathlib
 import random
 import time
 
-from harness import MIB, connect, finished_path, new_link, send_chunk, server
+from harness import MIB, connect, finished_path, new_link, run_each, save, send_chunk, server
 
 # The harness has put client/ on the path.
 from protocol import BYTES, SAVED, Refused, Reply, fetch_body, frame
-from upload import manifest_of, upload
+from upload import upload
 
 contents = random.Random(1).randbytes(32 * MIB)
-
-
-def save(name):
-    pathlib.Path(name).write_bytes(contents)
-    upload(new_link(), name, 1)
-    return manifest_of(name, 1)
 
 
 def count_bytes_read(process):
     return int(pathlib.Path(f"/proc/{process.pid}/io").read_text().split()[1])
 
 
-def checks_a_file_once_for_all_readers(process):
-    spread = save("once")
-    before = count_bytes_read(process)
-    with concurrent.futures.ThreadPoolExecutor(8) as pool:
-        replies = pool.map(lambda at: connect().request(fetch_body(spread, at * MIB, MIB)), range(32))
-        assert b"".join(reply.payload for reply in replies) == contents
-    assert count_bytes_read(process) - before < 2 * len(contents) + MIB
-
-
-def never_sends_an_edit_made_during_the_check(process):
-    for index in range(5):
-        spread = save(f"edited-{index}")
+def checks_a_file_once_for_all_readers():
+    with server("--share") as process:
+        spread = save("once", 1, contents)
         before = count_bytes_read(process)
-        with concurrent.futures.ThreadPoolExecutor() as pool:
-            with open(finished_path(f"edited-{index}", 1), "r+b") as file:
-                os.utime(file.fileno(), (1, 1))
-                reply = pool.submit(connect().request, fetch_body(spread, 0, MIB))
-                while count_bytes_read(process) < before + MIB and not reply.done():
-                    pass  # The check has to get past the byte that's edited.
-                os.pwrite(file.fileno(), bytes([contents[0] ^ 1]), 0)
-            try:
-                assert reply.result() == Reply(BYTES, contents[:MIB])
-            except Refused as reason:
-                assert str(reason) == "try_later"
+        with concurrent.futures.ThreadPoolExecutor(8) as pool:
+            bodies = [fetch_body(spread, index * MIB, MIB) for index in range(32)]
+            replies = pool.map(lambda body: connect().request(body), bodies)
+            assert b"".join(reply.payload for reply in replies) == contents
+        assert count_bytes_read(process) - before < 2 * len(contents) + MIB
 
 
+def never_sends_an_edit_made_during_the_check():
+    with server("--share") as process:
+        for index in range(5):
+            spread = save(f"edited-{index}", 1, contents)
+            before = count_bytes_read(process)
+            with concurrent.futures.ThreadPoolExecutor() as pool:
+                with open(finished_path(f"edited-{index}", 1), "r+b") as file:
+                    os.utime(file.fileno(), (1, 1))
+                    reply = pool.submit(connect().request, fetch_body(spread, 0, MIB))
+                    while count_bytes_read(process) < before + MIB and not reply.done():
+                        pass  # The check has to get past the byte that's edited.
+                    os.pwrite(file.fileno(), bytes([contents[0] ^ 1]), 0)
+                try:
+                    assert reply.result() == Reply(BYTES, contents[:MIB])
+                except Refused as reason:
+                    assert str(reason) == "try_later"
+
+
+@server("--share")
 def serves_uploads_while_readers_stall():
-    spread = save("stalled")
+    spread = save("stalled", 1, contents)
     readers = [connect() for _ in range(20)]
     for reader in readers:
         reader.socket.sendall(frame(fetch_body(spread, 0, MIB)) * 100)
@@ -65,7 +63,8 @@ def serves_uploads_while_readers_stall():
     assert all(reader.read(5 + MIB)[5:] == contents[:MIB] for reader in readers)
 
 
-with server("--share") as process:
-    checks_a_file_once_for_all_readers(process)
-    never_sends_an_edit_made_during_the_check(process)
-    serves_uploads_while_readers_stall()
+run_each(
+    checks_a_file_once_for_all_readers,
+    never_sends_an_edit_made_during_the_check,
+    serves_uploads_while_readers_stall,
+)

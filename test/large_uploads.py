@@ -1,5 +1,5 @@
 #!/usr/bin/env -S python3 -B
-"""Tries the built server with real sockets, a real kill, the largest frames and many clients."""
+"""Uploads to the built server with real sockets, a real kill, the largest frames and many clients."""
 import concurrent.futures
 import hashlib
 import os
@@ -8,7 +8,8 @@ import random
 import subprocess
 
 from harness import (
-    COMMAND, MIB, connect, finished_path, gaps, new_link, read, refusal, send_chunk, server,
+    COMMAND, MIB, connect, finished_path, gaps, new_link, read, refusal, run_each, send_chunk,
+    server,
 )
 
 # The harness has put client/ on the path.
@@ -49,6 +50,7 @@ def resumes_after_a_kill():
         assert refusal(connection, chunk_body(spread, MIB // 2, bytes(MIB))) == "contradiction"
         assert upload(new_link(), name, 1) == 16 * MIB
         assert read(finished_path(name, 1)) == contents
+    assert os.listdir("data/incoming") == []
 
 
 def keeps_many_revisions_apart():
@@ -142,8 +144,10 @@ def refuses_oversized_frames_and_chunks():
         assert gaps(connection, ASK + spread) == [(0, 2 * MIB)]
 
 
-resumes_after_a_kill()
-keeps_many_revisions_apart()
-compares_large_overlaps()
-compares_repeats_in_few_reads()
-refuses_oversized_frames_and_chunks()
+run_each(
+    resumes_after_a_kill,
+    keeps_many_revisions_apart,
+    compares_large_overlaps,
+    compares_repeats_in_few_reads,
+    refuses_oversized_frames_and_chunks,
+)
