@@ -1,27 +1,14 @@
 // These scenes run many times, each with a different fault inside `simulate`: a crash, a power
 // loss, a full disk or a failed sync, at each write and sync in turn.
-import io
 import tasks
 import server/scenarios {
-  count_files_containing, count_writes_containing, day, kill, main_host, move_clock, power_loss,
-  read_file, send_sigterm, set_disk_fault, start, wait, write_file,
+  count_files_containing, count_writes_containing, day, main_host, power_loss, read_file,
+  send_sigterm, set_disk_fault, start, wait, write_file,
 }
 import ./client { draft, send }
-import ./main
+import ./scenes { cover, cover_path, digits, log_path, with_private_server }
 
 with scenarios
-
-fn with_server(scene: fn()) {
-  scenarios.run(main.main, settings: ["--listen", "127.0.0.1:8090"], scene)
-}
-
-const cover = draft("cover.pdf", 1, "0123456789")
-const cover_path = "data/spreads/cover.pdf/r1-cover.pdf"
-
-// Where the only upload's pieces are.
-fn log_path() -> Text {
-  "data/incoming/{main_host().run_function(() => io.list_names("data/incoming"))[0]}"
-}
 
 fn cut_power() {
   power_loss()
@@ -29,7 +16,7 @@ fn cut_power() {
 }
 
 test "whatever fails, a chunk counts whole or not at all, and an acknowledged one is kept" {
-  with_server(() => {
+  with_private_server(() => {
     expect send("before", cover.announce()) == "gaps 0..10"
     expect send("before", cover.chunk(3, "345")) == "stored"
     reply = simulate(() => send("during", cover.chunk(1, "1234567")))
@@ -44,12 +31,12 @@ test "whatever fails, a chunk counts whole or not at all, and an acknowledged on
 
     expect send("after", cover.chunk(0, "0")) == "stored"
     expect send("after", cover.chunk(8, "89")) == "saved"
-    expect read_file(cover_path) == "0123456789"
+    expect read_file(cover_path) == digits
   })
 }
 
 test "whatever fails, a first chunk that's sent again is really on disk" {
-  with_server(() => {
+  with_private_server(() => {
     simulate(() => {
       _ = send("during", cover.announce())
       _ = send("during", cover.chunk(0, "01234"))
@@ -59,12 +46,12 @@ test "whatever fails, a first chunk that's sent again is really on disk" {
     expect send("retry", cover.chunk(0, "01234")) == "stored"
     cut_power()
     expect send("after", cover.chunk(5, "56789")) == "saved"
-    expect read_file(cover_path) == "0123456789"
+    expect read_file(cover_path) == digits
   })
 }
 
 test "whatever fails, a chunk that follows a failed one leaves both as the gaps say" {
-  with_server(() => {
+  with_private_server(() => {
     expect send("before", cover.announce()) == "gaps 0..10"
     replies =
       simulate(() => [send("first", cover.chunk(0, "012")), send("second", cover.chunk(5, "56"))])
@@ -86,22 +73,22 @@ test "whatever fails, a chunk that follows a failed one leaves both as the gaps 
 }
 
 test "whatever fails, bytes that weren't recorded don't contradict later ones" {
-  with_server(() => {
+  with_private_server(() => {
     expect send("before", cover.announce()) == "gaps 0..10"
     _ = simulate(() => send("during", cover.chunk(0, "wrong")))
 
     is_held = send("after", cover.ask()) == "gaps 5..10"
-    expect send("after", cover.chunk(0, "0123456789"))
+    expect send("after", cover.chunk(0, digits))
       == if is_held { "refused 8 contradiction" } else { "saved" }
   })
 }
 
 test "whatever fails, the finished file is whole or absent, and a saved one is kept" {
-  with_server(() => {
+  with_private_server(() => {
     expect send("before", cover.announce()) == "gaps 0..10"
     expect send("before", cover.chunk(0, "01234")) == "stored"
     reply = simulate(() => send("during", cover.chunk(5, "56789")))
-    expect read_file(cover_path) is none | some("0123456789")
+    expect read_file(cover_path) is none | some(scenes.digits)
 
     status = send("retry", cover.ask())
     if status != "saved" {
@@ -112,13 +99,13 @@ test "whatever fails, the finished file is whole or absent, and a saved one is k
     cut_power()
     wait(1s)
     expect send("after", cover.ask()) == "saved"
-    expect read_file(cover_path) == "0123456789"
-    expect count_files_containing("0123456789") == 1
+    expect read_file(cover_path) == digits
+    expect count_files_containing(digits) == 1
   })
 }
 
 test "whatever fails, a file with the wrong checksum is never saved" {
-  with_server(() => {
+  with_private_server(() => {
     expect send("before", cover.announce()) == "gaps 0..10"
     expect simulate(() => send("during", cover.chunk(0, "wrong56789"))) != "saved"
     expect read_file(cover_path) is none
@@ -126,14 +113,14 @@ test "whatever fails, a file with the wrong checksum is never saved" {
     cut_power()
     wait(1s)
     expect send("after", cover.announce()) == "gaps 0..10"
-    expect send("after", cover.chunk(0, "0123456789")) == "saved"
-    expect read_file(cover_path) == "0123456789"
+    expect send("after", cover.chunk(0, digits)) == "saved"
+    expect read_file(cover_path) == digits
   })
 }
 
 test "whatever fails, an upload with a damaged log can start again" {
   chunk = each(cover.chunk(0, "012"), cover.chunk(5, "56789"))
-  with_server(() => {
+  with_private_server(() => {
     expect send("before", cover.announce()) == "gaps 0..10"
     expect send("before", cover.chunk(0, "01234")) == "stored"
     write_file(log_path(), List.filled(21, u8(0xff)))
@@ -143,14 +130,14 @@ test "whatever fails, an upload with a damaged log can start again" {
     cut_power()
     expect send("after", chunk) == "refused 6 not_announced"
     expect send("after", cover.announce()) == "gaps 0..10"
-    expect send("after", cover.chunk(0, "0123456789")) == "saved"
-    expect read_file(cover_path) == "0123456789"
+    expect send("after", cover.chunk(0, digits)) == "saved"
+    expect read_file(cover_path) == digits
   })
 }
 
 test "whatever fails, an abandoned upload is either all there or all gone" {
   set_time_limit(120s)
-  with_server(() => {
+  with_private_server(() => {
     expect send("before", cover.announce()) == "gaps 0..10"
     expect send("before", cover.chunk(0, "01234")) == "stored"
     wait(day * 30 + 59m, jumps: 800)
@@ -167,19 +154,19 @@ test "whatever fails, an abandoned upload is either all there or all gone" {
 }
 
 test "a chunk isn't acknowledged while the disk is full" {
-  with_server(() => {
+  with_private_server(() => {
     expect send("ann", cover.announce()) == "gaps 0..10"
     set_disk_fault(:full)
     expect send("ann", cover.chunk(0, "01234")) == "refused 5 try_later"
     set_disk_fault(:ok)
     expect send("ann", cover.ask()) == "gaps 0..10"
-    expect send("ann", cover.chunk(0, "0123456789")) == "saved"
+    expect send("ann", cover.chunk(0, digits)) == "saved"
   })
 }
 
 // `uploads.mark_active` relies on this to overrule a failed change that did reach the disk.
 test "a request writes its upload's row afresh, even if nothing in it has changed" {
-  with_server(() => {
+  with_private_server(() => {
     expect send("ann", cover.announce()) == "gaps 0..10"
     writes = count_writes_containing("cover.pdf")
     expect send("ann", cover.ask()) == "gaps 0..10"
@@ -190,7 +177,7 @@ test "a request writes its upload's row afresh, even if nothing in it has change
 test "whatever fails, two revisions that are sent at once each keep their own bytes" {
   contents = ["aaabbb", "cccddd"]
   drafts = [draft("cover.pdf", 0, contents[0]), draft("cover.pdf", 1, contents[1])]
-  with_server(() => {
+  with_private_server(() => {
     for own in drafts { expect send("before", own.announce()) == "gaps 0..6" }
     replies = simulate(
       () => tasks.map_index(2, i => send("student-{i}", drafts[i].chunk(0, contents[i][..3])))
@@ -211,7 +198,7 @@ test "whatever fails, two revisions that are sent at once each keep their own by
 }
 
 test "a request that waits a minute for its turn is refused, and counts for nothing" {
-  with_server(() => {
+  with_private_server(() => {
     expect send("ann", cover.announce()) == "gaps 0..10"
     set_disk_fault(:slow(25s))
     replies = tasks.all(
@@ -232,7 +219,7 @@ test "a request that waits a minute for its turn is refused, and counts for noth
 // ## A failure that passes isn't damage
 
 test "an upload keeps its bytes while its log can't be read" {
-  with_server(() => {
+  with_private_server(() => {
     expect send("ann", cover.announce()) == "gaps 0..10"
     expect send("ann", cover.chunk(0, "01234")) == "stored"
     log = log_path()
@@ -255,14 +242,14 @@ fn expect_no_bytes_lost(reply: Str) {
     expect send("after", cover.chunk(5, "56789")) == "saved"
   }
 
-  expect read_file(cover_path) == "0123456789"
+  expect read_file(cover_path) == digits
 }
 
 const max_disk_calls = 200
 
 test "whichever call to the disk fails, even a read, no acknowledged byte is lost" {
   calls_before = each(0..=max_disk_calls)
-  with_server(() => {
+  with_private_server(() => {
     expect send("before", cover.announce()) == "gaps 0..10"
     expect send("before", cover.chunk(0, "01234")) == "stored"
     main_host().edit_disk(disk => { disk.failing_calls = [calls_before] })
@@ -278,7 +265,7 @@ test "whichever call to the disk fails, even a read, no acknowledged byte is los
 
 test "whenever a shutdown comes, no acknowledged byte is lost" {
   delay = 1s * each(0..12)
-  with_server(() => {
+  with_private_server(() => {
     expect send("before", cover.announce()) == "gaps 0..10"
     expect send("before", cover.chunk(0, "01234")) == "stored"
 

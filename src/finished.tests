@@ -3,26 +3,22 @@ import file_details
 import io
 import server/scenarios { main_host, read_file, remove_file, start, write_file }
 import ./client { draft, send, send_for_hex, taken }
-import ./main
+import ./scenes { cover, cover_path, digits, save, with_private_server, with_share }
 
 with scenarios
 
-const digits = "0123456789"
-const first = draft("a", 1, digits)
-const first_path: Path = "data/spreads/a/r1-a"
-const requests = [first.announce(), first.ask(), first.chunk(0, "01")]
+const requests = [cover.announce(), cover.ask(), cover.chunk(0, "01")]
 
 fn with_saved_file(scene: fn()) {
-  scenarios.run(main.main, settings: ["--listen", "127.0.0.1:8090"], () => {
-    expect send("ann", first.announce()) == "gaps 0..10"
-    expect send("ann", first.chunk(0, digits)) == "saved"
+  with_private_server(() => {
+    save("cover.pdf", 1, digits)
     scene()
   })
 }
 
 test "a saved revision is unavailable while its file is away, and keeps its number" {
   with_saved_file(() => {
-    main_host().run_function(() => io.rename(first_path, "data/moved"))
+    main_host().run_function(() => io.rename(cover_path, "data/moved"))
     for connection in ["before", "after"] {
       for request in requests {
         expect send_for_hex(connection, request) == "ff0d" + "756e617661696c61626c65"
@@ -31,26 +27,26 @@ test "a saved revision is unavailable while its file is away, and keeps its numb
       start([])
     }
 
-    expect read_file(first_path.display()) is none
-    expect send("bo", draft("a", 1, "abc").announce()) == taken("saved, 10 bytes")
+    expect read_file(cover_path) is none
+    expect send("bo", draft("cover.pdf", 1, "abc").announce()) == taken("saved, 10 bytes")
 
-    main_host().run_function(() => io.rename("data/moved", first_path))
+    main_host().run_function(() => io.rename("data/moved", cover_path))
     for request in requests { expect send("later", request) == "saved" }
-    write_file(first_path.display(), "abc")
-    expect send("later", first.announce()) == "saved"
+    write_file(cover_path, "abc")
+    expect send("later", cover.announce()) == "saved"
   })
 }
 
 test "after an edit that keeps its size, a chunk is compared with the file as it is now" {
   with_saved_file(() => {
-    start(["--listen", "127.0.0.1:8090", "--share"])
-    write_file(first_path.display(), "012345678X")
-    expect send("later", first.announce()) == "saved"
-    expect send("later", first.chunk(0, "012")) == "saved"
-    expect send("later", first.chunk(8, "8X")) == "saved"
-    expect send("later", first.chunk(8, "89")) == "refused 8 contradiction"
-    expect send("later", first.fetch(0, 3)) == "refused 13 unavailable"
-    expect read_file(first_path.display()) == "012345678X"
+    start(with_share)
+    write_file(cover_path, "012345678X")
+    expect send("later", cover.announce()) == "saved"
+    expect send("later", cover.chunk(0, "012")) == "saved"
+    expect send("later", cover.chunk(8, "8X")) == "saved"
+    expect send("later", cover.chunk(8, "89")) == "refused 8 contradiction"
+    expect send("later", cover.fetch(0, 3)) == "refused 13 unavailable"
+    expect read_file(cover_path) == "012345678X"
   })
 }
 
@@ -60,16 +56,16 @@ test "whatever is left in a finished file's place, it's unavailable, and nothing
   meddling = each(Meddling.all)
   is_shared = each(false, true)
   with_saved_file(() => {
-    if is_shared { start(["--listen", "127.0.0.1:8090", "--share"]) }
-    remove_file(first_path.display())
+    if is_shared { start(with_share) }
+    remove_file(cover_path)
     main_host().run_function(() => match meddling {
       :deleted => {}
-      :made_a_folder => io.make_folders(first_path)
-      :made_a_dead_link => file_details.make_symlink("gone", first_path)
+      :made_a_folder => io.make_folders(cover_path)
+      :made_a_dead_link => file_details.make_symlink("gone", cover_path)
       :folder_deleted => io.remove_tree("data/spreads")
       :folder_made_a_file => {
-        io.remove_tree("data/spreads/a")
-        io.save("data/spreads/a", digits)
+        io.remove_tree("data/spreads/cover.pdf")
+        io.save("data/spreads/cover.pdf", digits)
       }
     })
 
@@ -83,7 +79,7 @@ test "if the server can't tell whether the file is there, it says try_later" {
   is_there = each(true, false)
   request = requests[each(0..3)]
   with_saved_file(() => {
-    if not is_there { remove_file(first_path.display()) }
+    if not is_there { remove_file(cover_path) }
     main_host().edit_disk(disk => { disk.failing_calls = [0] })
     expect send("ann", request) == "refused 5 try_later"
     expect send("ann", request) == if is_there { "saved" } else { "refused 13 unavailable" }
@@ -91,9 +87,9 @@ test "if the server can't tell whether the file is there, it says try_later" {
 }
 
 test "a folder isn't taken for an empty spread's file" {
-  empty = draft("a", 2, "")
+  empty = draft("cover.pdf", 2, "")
   with_saved_file(() => {
-    main_host().run_function(() => io.make_folders("data/spreads/a/r2-a"))
+    main_host().run_function(() => io.make_folders("data/spreads/cover.pdf/r2-cover.pdf"))
     expect send("ann", empty.announce()) == "refused 5 try_later"
   })
 }

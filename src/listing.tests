@@ -2,30 +2,18 @@
 import tasks
 import server/scenarios { read_file, remove_file, start, write_file }
 import ./client { Draft, draft, frame, list, send, send_for_hex }
-import ./main
+import ./scenes { digits, digits_checksum, save, with_sharing_server, without_share }
 
 with scenarios
-
-fn with_server(scene: fn()) {
-  scenarios.run(main.main, settings: ["--listen", "127.0.0.1:8090", "--share"], scene)
-}
-
-const digits = "0123456789"
-const digits_checksum = "84d89877f0d4041efb6bf91a16f0248f2fd573e6af05c19f96bedb9f882f7882"
 
 fn announce(name: Str, revision: u32) {
   expect send("ann", draft(name, revision, digits).announce()) == "gaps 0..10"
 }
 
-fn save(name: Str, revision: u32) {
-  announce(name, revision)
-  expect send("ann", draft(name, revision, digits).chunk(0, digits)) == "saved"
-}
-
 test "an entry has the count of missing bytes, and has the checksum only once it's saved" {
   own = draft("a", 1, digits)
   page_start = "84" + "0000000000" + "016100000001" + "000000000000000a"
-  with_server(() => {
+  with_sharing_server(() => {
     expect send_for_hex("ed", list("", 0, 10)) == "840000000000"
     announce("a", 1)
     expect send("ann", own.chunk(2, "234")) == "stored"
@@ -36,15 +24,15 @@ test "an entry has the count of missing bytes, and has the checksum only once it
 }
 
 test "each page says where the next begins, and uploads in between don't shift it" {
-  with_server(() => {
-    save("a", 10)
-    save("B", 7)
-    save("a", u32.max_value())
+  with_sharing_server(() => {
+    save("a", 10, digits)
+    save("B", 7, digits)
+    save("a", u32.max_value(), digits)
     announce("ab", 0)
     announce("a", 2)
     expect send("ed", list("", 0, 2)) == "B 7 saved 10; a 2 lacks 10/10; next a 10"
 
-    save("a", 2)
+    save("a", 2, digits)
     announce("a", 1)
     expect send("ed", list("a", 10, 2)) == "a 10 saved 10; a 4294967295 saved 10; next ab 0"
     expect send("ed", list("ab", 0, 1)) == "ab 0 lacks 10/10; end"
@@ -56,7 +44,7 @@ test "each page says where the next begins, and uploads in between don't shift i
 }
 
 test "a position's name can be any bytes" {
-  with_server(() => {
+  with_sharing_server(() => {
     for name in ["a", "a b", "aé", "b", "\u{ffff}", "😀"] { announce(name, 1) }
     expect send("ed", list("", 9, 0)) == "next a 1"
     expect send("ed", list("a\u{0}", 0, 0)) == "next a b 1"
@@ -68,7 +56,7 @@ test "a position's name can be any bytes" {
 }
 
 test "all 4 GiB of a spread can be missing" {
-  with_server(() => {
+  with_sharing_server(() => {
     _ = send("ann", Draft { ..draft("a", 1, ""), size: 4 << 30 }.announce())
     expect send("ed", list("", 0, 1)) == "a 1 lacks 4294967296/4294967296; end"
   })
@@ -76,7 +64,7 @@ test "all 4 GiB of a spread can be missing" {
 
 test "a complete upload that couldn't be saved is unfinished, and a list doesn't save it" {
   path = "data/spreads/a/r1-a"
-  with_server(() => {
+  with_sharing_server(() => {
     write_file(path, "in the way")
     announce("a", 1)
     expect send("ann", draft("a", 1, digits).chunk(0, digits)) == "refused 5 try_later"
@@ -87,7 +75,7 @@ test "a complete upload that couldn't be saved is unfinished, and a list doesn't
 }
 
 test "a revision that's listed just as it's saved is there once" {
-  with_server(() => {
+  with_sharing_server(() => {
     announce("a", 1)
     replies = simulate(
       only: [],
@@ -103,9 +91,9 @@ test "a revision that's listed just as it's saved is there once" {
 }
 
 test "without --share, a list is refused, after any fault of its own" {
-  with_server(() => {
-    save("a", 1)
-    start(["--listen", "127.0.0.1:8090"])
+  with_sharing_server(() => {
+    save("a", 1, digits)
+    start(without_share)
     expect send("ed", list("", 0, 10)) == "refused 11 not_shared"
     expect send("ed", list("", 0, 1_001)) == "refused 3 too_large"
     expect send("long", frame(list("", 0, 1_001)[4..] + [0])) == "refused 1 bad_frame"

@@ -1,34 +1,27 @@
-// These tests run the real main on a simulated network, disk and clock.
 import io
 import tasks
 import server/scenarios {
-  checkpoint, close, main_host, set_disk_fault, stored_rows, day, hour, kill, move_clock, wait,
-  count_files_containing, power_loss, read_file, read_file_bytes, remove_file, write_bytes_until,
-  write_file, send_sigterm, start, write_bytes,
+  checkpoint, close, count_files_containing, day, hour, kill, main_host, move_clock, power_loss,
+  read_file, read_file_bytes, remove_file, send_sigterm, set_disk_fault, start, wait, write_bytes,
+  write_bytes_until, write_file,
 }
 import ./client { Draft, draft, frame, replies_in, send, taken }
+import ./scenes { cover, cover_path, digits, log_path, with_private_server }
 import ./spread { Name }
 
 with scenarios
 
-fn with_server(scene: fn()) {
-  scenarios.run(main, settings: ["--listen", "127.0.0.1:8090"], scene)
-}
-
-const cover = draft("cover.pdf", 1, "0123456789")
-const cover_path = "data/spreads/cover.pdf/r1-cover.pdf"
-
 // ## Announcing
 
 test "a new revision is all missing, and can be announced again" {
-  with_server(() => {
+  with_private_server(() => {
     expect send("ann", cover.announce()) == "gaps 0..10"
     expect send("ann", cover.announce()) == "gaps 0..10"
   })
 }
 
 test "a revision number can't be given to a second file, even after a power failure" {
-  with_server(() => {
+  with_private_server(() => {
     expect send("ann", cover.announce()) == "gaps 0..10"
     power_loss()
     start([])
@@ -41,7 +34,7 @@ test "a revision number can't be given to a second file, even after a power fail
 }
 
 test "when two students claim a revision number at once, one of them gets it" {
-  with_server(() => {
+  with_private_server(() => {
     replies = simulate(only: [], () => {
       tasks.map(["ann", "bob"], who => send(who, draft("cover.pdf", 1, who).announce()))
     })
@@ -51,7 +44,7 @@ test "when two students claim a revision number at once, one of them gets it" {
 }
 
 test "names and sizes are checked" {
-  with_server(() => {
+  with_private_server(() => {
     for name in ["", ".", "..", "../store", "a/b", "a\\b", "a\nb", "a\u{0}", "x".repeat(201)] {
       expect send("ann", draft(name, 1, "abc").announce()) == "refused 2 bad_name"
     }
@@ -66,7 +59,7 @@ test "names and sizes are checked" {
 // ## Chunks
 
 test "chunks arrive in any order, and what's acknowledged outlasts a power failure" {
-  with_server(() => {
+  with_private_server(() => {
     expect send("ann", cover.announce()) == "gaps 0..10"
     expect send("ann", cover.chunk(8, "89")) == "stored"
     expect send("ann", cover.chunk(2, "234")) == "stored"
@@ -83,7 +76,7 @@ test "chunks arrive in any order, and what's acknowledged outlasts a power failu
 }
 
 test "a frame that's cut off counts for nothing, wherever the cut is" {
-  with_server(() => {
+  with_private_server(() => {
     expect send("ann", cover.announce()) == "gaps 0..10"
     whole = cover.chunk(0, "wrong")
     for size in 1..whole.size {
@@ -97,7 +90,7 @@ test "a frame that's cut off counts for nothing, wherever the cut is" {
 }
 
 test "a client that stalls in a frame holds up nobody, and is dropped" {
-  with_server(() => {
+  with_private_server(() => {
     expect send("ann", cover.announce()) == "gaps 0..10"
     whole = cover.chunk(0, "wrong")
     expect write_bytes("stalled", whole[..whole.size - 1], 1s).bytes().is_empty()
@@ -108,7 +101,7 @@ test "a client that stalls in a frame holds up nobody, and is dropped" {
 }
 
 test "an overlap is harmless if it agrees, and is refused whole if it doesn't" {
-  with_server(() => {
+  with_private_server(() => {
     expect send("ann", cover.announce()) == "gaps 0..10"
     for _ in 0..2 { expect send("ann", cover.chunk(2, "23")) == "stored" }
     expect send("ann", cover.chunk(6, "67")) == "stored"
@@ -121,7 +114,7 @@ test "an overlap is harmless if it agrees, and is refused whole if it doesn't" {
 }
 
 test "of two chunks that contradict each other and arrive at once, one is kept whole" {
-  with_server(() => {
+  with_private_server(() => {
     expect send("ann", cover.announce()) == "gaps 0..10"
     contents = ["aaaa", "bbbb"]
     replies =
@@ -132,7 +125,7 @@ test "of two chunks that contradict each other and arrive at once, one is kept w
 }
 
 test "a chunk has to be inside the file that was announced" {
-  with_server(() => {
+  with_private_server(() => {
     expect send("ann", cover.ask()) == "refused 6 not_announced"
     expect send("ann", cover.chunk(0, "01")) == "refused 6 not_announced"
     expect send("ann", cover.announce()) == "gaps 0..10"
@@ -150,7 +143,7 @@ test "a chunk has to be inside the file that was announced" {
 // ## Finishing
 
 test "the file is saved when its last byte arrives, and stays saved" {
-  with_server(() => {
+  with_private_server(() => {
     expect send("ann", cover.announce()) == "gaps 0..10"
     expect send("ann", cover.chunk(1, "123456789")) == "stored"
     expect read_file(cover_path) is none
@@ -163,13 +156,13 @@ test "the file is saved when its last byte arrives, and stays saved" {
     expect send("later", cover.chunk(3, "345")) == "saved"
     expect send("later", cover.chunk(3, "3x5")) == "refused 8 contradiction"
     expect send("bo", draft("cover.pdf", 1, "abc").announce()) == taken("saved, 10 bytes")
-    expect read_file(cover_path) == "0123456789"
-    expect count_files_containing("0123456789") == 1
+    expect read_file(cover_path) == digits
+    expect count_files_containing(digits) == 1
   })
 }
 
 test "a spread can be empty, and can have any ordinary name" {
-  with_server(() => {
+  with_private_server(() => {
     for name in ["Pages 12–13: Fútbol.indd", "-rf", "a..b", "x".repeat(200)] {
       expect send("ann", draft(name, u32.max_value(), "").announce()) == "saved"
       expect read_file("data/spreads/{name}/r4294967295-{name}") == ""
@@ -178,7 +171,7 @@ test "a spread can be empty, and can have any ordinary name" {
 }
 
 test "an upload with the wrong checksum is dropped, and can start again" {
-  with_server(() => {
+  with_private_server(() => {
     expect send("ann", cover.announce()) == "gaps 0..10"
     expect send("ann", cover.chunk(0, "wrong")) == "stored"
     expect send("ann", cover.chunk(5, "56789")) == "refused 10 bad_checksum"
@@ -186,13 +179,13 @@ test "an upload with the wrong checksum is dropped, and can start again" {
     expect send("ann", cover.ask()) == "refused 6 not_announced"
 
     expect send("ann", cover.announce()) == "gaps 0..10"
-    expect send("ann", cover.chunk(0, "0123456789")) == "saved"
-    expect read_file(cover_path) == "0123456789"
+    expect send("ann", cover.chunk(0, digits)) == "saved"
+    expect read_file(cover_path) == digits
   })
 }
 
 test "two students who upload the same spread at once each get their own file" {
-  with_server(() => {
+  with_private_server(() => {
     contents = ["aaabbb", "cccddd"]
     replies = simulate(only: [], () => tasks.map_index(2, i => {
       own = draft("cover.pdf", u32(i), contents[i])
@@ -208,37 +201,37 @@ test "two students who upload the same spread at once each get their own file" {
 }
 
 test "connections that send one file at once add up to it" {
-  with_server(() => {
+  with_private_server(() => {
     expect send("ann", cover.announce()) == "gaps 0..10"
     chunks = [cover.chunk(0, "0123"), cover.chunk(3, "3456"), cover.chunk(6, "6789")]
     replies = simulate(only: [], () => tasks.map_index(3, i => send("line-{i}", chunks[i])))
     expect replies.sorted() == ["saved", "stored", "stored"]
-    expect read_file(cover_path) == "0123456789"
+    expect read_file(cover_path) == digits
   })
 }
 
 test "a file that's in the way is never replaced, and a finished one may be taken away" {
-  with_server(() => {
+  with_private_server(() => {
     write_file(cover_path, "the adviser's copy")
     expect send("ann", cover.announce()) == "gaps 0..10"
-    expect send("ann", cover.chunk(0, "0123456789")) == "refused 5 try_later"
+    expect send("ann", cover.chunk(0, digits)) == "refused 5 try_later"
     expect read_file(cover_path) == "the adviser's copy"
 
     remove_file(cover_path)
     expect send("ann", cover.ask()) == "saved"
-    expect read_file(cover_path) == "0123456789"
+    expect read_file(cover_path) == digits
 
     remove_file(cover_path)
-    expect send("ann", cover.chunk(0, "0123456789")) == "refused 13 unavailable"
+    expect send("ann", cover.chunk(0, digits)) == "refused 13 unavailable"
     expect read_file(cover_path) is none
   })
 }
 
 test "a chunk that's sent again is harmless after the staff have edited the finished file" {
   edited = each("cropped", "with the adviser's corrections")
-  with_server(() => {
+  with_private_server(() => {
     expect send("ann", cover.announce()) == "gaps 0..10"
-    expect send("ann", cover.chunk(0, "0123456789")) == "saved"
+    expect send("ann", cover.chunk(0, digits)) == "saved"
     write_file(cover_path, edited)
     expect send("ann", cover.chunk(5, "56789")) == "saved"
     expect read_file(cover_path) == edited
@@ -248,9 +241,9 @@ test "a chunk that's sent again is harmless after the staff have edited the fini
 // ## Clearing away
 
 test "an upload is cleared away after 30 quiet days, and a finished file never is" {
-  with_server(() => {
+  with_private_server(() => {
     expect send("ann", cover.announce()) == "gaps 0..10"
-    expect send("ann", cover.chunk(0, "0123456789")) == "saved"
+    expect send("ann", cover.chunk(0, digits)) == "saved"
     second = draft("cover.pdf", 2, "left behind")
     expect send("ann", second.announce()) == "gaps 0..11"
     expect send("ann", second.chunk(0, "left beh")) == "stored"
@@ -265,7 +258,7 @@ test "an upload is cleared away after 30 quiet days, and a finished file never i
     expect count_files_containing("left beh") == 0
     expect send("later", second.ask()) == "refused 6 not_announced"
     expect send("later", cover.ask()) == "saved"
-    expect read_file(cover_path) == "0123456789"
+    expect read_file(cover_path) == digits
 
     // A late chunk of the old file can't get into the one that has its number now.
     expect send("later", rival.announce()) == "gaps 0..3"
@@ -276,7 +269,7 @@ test "an upload is cleared away after 30 quiet days, and a finished file never i
 
 test "any accepted request starts the 30 days again" {
   request = each(cover.announce(), cover.ask(), cover.chunk(0, "01"))
-  with_server(() => {
+  with_private_server(() => {
     expect send("first", cover.announce()) == "gaps 0..10"
     expect send("first", cover.chunk(0, "01")) == "stored"
     wait(day * 29, jumps: 800)
@@ -288,7 +281,7 @@ test "any accepted request starts the 30 days again" {
 }
 
 test "a request while the clock is wrong doesn't get an upload cleared away sooner" {
-  with_server(() => {
+  with_private_server(() => {
     expect send("first", cover.announce()) == "gaps 0..10"
     move_clock(day * -365)
     expect send("first", cover.chunk(0, "01")) == "stored"
@@ -299,7 +292,7 @@ test "a request while the clock is wrong doesn't get an upload cleared away soon
 }
 
 test "an upload that starts while the clock is behind outlasts the clock being put right" {
-  with_server(() => {
+  with_private_server(() => {
     move_clock(day * -365)
     expect send("first", cover.announce()) == "gaps 0..10"
     expect send("first", cover.chunk(0, "01")) == "stored"
@@ -312,7 +305,7 @@ test "an upload that starts while the clock is behind outlasts the clock being p
 test "however the clock is set, and whenever, an upload gets its 30 days and no more" {
   moves = [each(-365, 0, 365), each(-365, 0, 365), each(-365, 0, 365)]
   has_restart = each(true, false)
-  with_server(() => {
+  with_private_server(() => {
     move_clock(day * moves[0])
     expect send("ann", cover.announce()) == "gaps 0..10"
     move_clock(day * moves[1])
@@ -332,7 +325,7 @@ test "however the clock is set, and whenever, an upload gets its 30 days and no 
 
 test "a chunk that arrives as its upload is cleared away is either kept or refused" {
   delay = 500ms * each(0..8)
-  with_server(() => {
+  with_private_server(() => {
     expect send("first", cover.announce()) == "gaps 0..10"
     wait(day * 30 + 30m, jumps: 800)
     kill()
@@ -352,7 +345,7 @@ test "a chunk that arrives as its upload is cleared away is either kept or refus
 }
 
 test "a start removes stray partial files, and finishes a save with no client's help" {
-  with_server(() => {
+  with_private_server(() => {
     // These are the names that an upload really had.
     earlier = draft("index.pdf", 1, "a")
     expect send("ann", earlier.announce()) == "gaps 0..1"
@@ -361,7 +354,7 @@ test "a start removes stray partial files, and finishes a save with no client's 
 
     write_file(cover_path, "in the way")
     expect send("ann", cover.announce()) == "gaps 0..10"
-    expect send("ann", cover.chunk(0, "0123456789")) == "refused 5 try_later"
+    expect send("ann", cover.chunk(0, digits)) == "refused 5 try_later"
 
     wait(day * 90, jumps: 2400)
     kill()
@@ -369,14 +362,14 @@ test "a start removes stray partial files, and finishes a save with no client's 
     for stray in strays { write_file(stray, "no upload has this") }
     start([])
     wait(1s)
-    expect read_file(cover_path) == "0123456789"
+    expect read_file(cover_path) == digits
     for stray in strays { expect read_file(stray) is none }
   })
 }
 
 test "the sweep leaves the staff's own files, and goes on past what it can't remove" {
   stray = "data/incoming/{"f".repeat(32)}"
-  with_server(() => {
+  with_private_server(() => {
     kill()
     write_file("data/incoming/Ann's photo.jpg", "the only copy")
     write_file("data/incoming/{"a".repeat(32)}/in a folder.jpg", "the only copy")
@@ -394,12 +387,12 @@ test "no file of the staff's is touched, whatever its name and wherever it is" (
   names = [name, "{name}.whole", "{id}{name}", "{name}{id}", id[1..], id.upper_ascii()]
   places = ["data/incoming", "data/spreads/cover.pdf"]
   paths = places.flat_map(place => names.map(own => "{place}/{own}"))
-  with_server(() => {
+  with_private_server(() => {
     for path in paths { write_file(path, "the only copy") }
     expect send("ann", cover.announce()) == "gaps 0..10"
     expect send("ann", cover.chunk(0, "wrong56789")) == "refused 10 bad_checksum"
     expect send("ann", cover.announce()) == "gaps 0..10"
-    expect send("ann", cover.chunk(0, "0123456789")) == "saved"
+    expect send("ann", cover.chunk(0, digits)) == "saved"
 
     kill()
     start([])
@@ -409,7 +402,7 @@ test "no file of the staff's is touched, whatever its name and wherever it is" (
 }
 
 test "an upload that starts during a sweep isn't taken for a stray" {
-  with_server(() => {
+  with_private_server(() => {
     kill()
     for index in 0..3 {
       write_file("data/incoming/{index.hex(32)}", "no upload has this")
@@ -429,12 +422,6 @@ test "an upload that starts during a sweep isn't taken for a stray" {
 
 // ## Damage from outside
 
-// Where the only upload's pieces are.
-fn log_path() -> Text {
-  id = stored_rows("uploads")[0].value.cut_text(`"id":"`).1?.cut('"').0 else panic("no id")
-  "data/incoming/{id}"
-}
-
 fn edit_log(change: fn(edit List<u8>)) {
   var log = read_file_bytes(log_path()) else panic("no log")
   change(edit log)
@@ -443,7 +430,7 @@ fn edit_log(change: fn(edit List<u8>)) {
 
 test "an upload whose pieces were deleted or cut short is dropped, and its gaps aren't misreported" {
   is_deleted = each(true, false)
-  with_server(() => {
+  with_private_server(() => {
     expect send("ann", cover.announce()) == "gaps 0..10"
     expect send("ann", cover.chunk(0, "01234")) == "stored"
     if is_deleted {
@@ -454,19 +441,19 @@ test "an upload whose pieces were deleted or cut short is dropped, and its gaps 
 
     expect send("ann", cover.ask()) == "refused 6 not_announced"
     expect send("ann", cover.announce()) == "gaps 0..10"
-    expect send("ann", cover.chunk(0, "0123456789")) == "saved"
+    expect send("ann", cover.chunk(0, digits)) == "saved"
   })
 }
 
 test "an upload can start again after the whole of incoming/ is deleted" {
-  with_server(() => {
+  with_private_server(() => {
     expect send("ann", cover.announce()) == "gaps 0..10"
     expect send("ann", cover.chunk(0, "01234")) == "stored"
     main_host().run_function(() => io.remove_tree("data/incoming"))
 
     expect send("ann", cover.ask()) == "refused 6 not_announced"
     expect send("ann", cover.announce()) == "gaps 0..10"
-    expect send("ann", cover.chunk(0, "0123456789")) == "saved"
+    expect send("ann", cover.chunk(0, digits)) == "saved"
   })
 }
 
@@ -475,9 +462,9 @@ test "whichever folder is deleted, an upload that had no bytes there is saved" {
   deleted = folders[each(0..3)]
   own = each("", "abc")
   is_announced_first = each(true, false) and own != ""
-  with_server(() => {
+  with_private_server(() => {
     expect send("ann", cover.announce()) == "gaps 0..10"
-    expect send("ann", cover.chunk(0, "0123456789")) == "saved"
+    expect send("ann", cover.chunk(0, digits)) == "saved"
     second = draft("cover.pdf", 2, own)
     if is_announced_first { _ = send("bo", second.announce()) }
     main_host().run_function(() => io.remove_tree(deleted))
@@ -491,7 +478,7 @@ test "whichever folder is deleted, an upload that had no bytes there is saved" {
 
 test "whichever byte of a log is damaged, a wrong file is never saved" {
   position = each(0..21)
-  with_server(() => {
+  with_private_server(() => {
     expect send("ann", cover.announce()) == "gaps 0..10"
     expect send("ann", cover.chunk(0, "01234")) == "stored"
     edit_log(log => { log[position] ^= 0x80 })
@@ -502,13 +489,13 @@ test "whichever byte of a log is damaged, a wrong file is never saved" {
     expect read_file(cover_path) is none
 
     expect send("ann", cover.announce()) == "gaps 0..10"
-    expect send("ann", cover.chunk(0, "0123456789")) == "saved"
+    expect send("ann", cover.chunk(0, digits)) == "saved"
   })
 }
 
 test "whichever byte of a log of two pieces is flipped, the upload can start again" {
   (position, bits) = (each(0..37), each(u8(0x01), 0xff))
-  with_server(() => {
+  with_private_server(() => {
     expect send("ann", cover.announce()) == "gaps 0..10"
     expect send("ann", cover.chunk(0, "012")) == "stored"
     expect send("ann", cover.chunk(3, "34")) == "stored"
@@ -518,13 +505,13 @@ test "whichever byte of a log of two pieces is flipped, the upload can start aga
     expect send("ann", cover.chunk(5, "56789"))
       == if is_in_header { "refused 6 not_announced" } else { "refused 10 bad_checksum" }
     expect send("ann", cover.announce()) == "gaps 0..10"
-    expect send("ann", cover.chunk(0, "0123456789")) == "saved"
-    expect read_file(cover_path) == "0123456789"
+    expect send("ann", cover.chunk(0, digits)) == "saved"
+    expect read_file(cover_path) == digits
   })
 }
 
 test "bytes that were never acknowledged don't make up for a piece that runs past the log's end" {
-  with_server(() => {
+  with_private_server(() => {
     expect send("ann", cover.announce()) == "gaps 0..10"
     expect send("ann", cover.chunk(0, "01234")) == "stored"
     edit_log(log => {
@@ -541,7 +528,7 @@ fn incoming_files() -> List<Text> {
 }
 
 test "an upload whose log is found damaged as it's saved is dropped, and can start again" {
-  with_server(() => {
+  with_private_server(() => {
     expect send("ann", cover.announce()) == "gaps 0..10"
     expect send("ann", cover.chunk(0, "01234")) == "stored"
     edit_log(log => { log[0] = 0xff })
@@ -552,13 +539,13 @@ test "an upload whose log is found damaged as it's saved is dropped, and can sta
     expect incoming_files().is_empty() and read_file(cover_path) is none
 
     expect send("ann", cover.announce()) == "gaps 0..10"
-    expect send("ann", cover.chunk(0, "0123456789")) == "saved"
-    expect read_file(cover_path) == "0123456789"
+    expect send("ann", cover.chunk(0, digits)) == "saved"
+    expect read_file(cover_path) == digits
   })
 }
 
 test "an upload whose log is found damaged by an overlap is dropped, and frees its number" {
-  with_server(() => {
+  with_private_server(() => {
     expect send("ann", cover.announce()) == "gaps 0..10"
     expect send("ann", cover.chunk(0, "01234")) == "stored"
     edit_log(log => { log[0] = 0xff })
@@ -572,8 +559,8 @@ test "an upload whose log is found damaged by an overlap is dropped, and frees i
 }
 
 test "a start drops a complete upload whose log is damaged, and no other" {
-  second = draft("cover.pdf", 2, "0123456789")
-  with_server(() => {
+  second = draft("cover.pdf", 2, digits)
+  with_private_server(() => {
     // A file in the way leaves the upload complete, but not saved.
     write_file(cover_path, "in the way")
     expect send("ann", cover.announce()) == "gaps 0..10"
@@ -620,7 +607,7 @@ fn damage_log(damage: Damage) {
 
 // Damages an upload's log, and then does what any client would. It has to start again once at most.
 fn expect_saved_despite(damage: Damage, repeats_before: Bool, repeats_after: Bool) {
-  with_server(() => {
+  with_private_server(() => {
     expect send("ann", cover.announce()) == "gaps 0..10"
     expect send("ann", cover.chunk(0, "012")) == "stored"
     expect send("ann", cover.chunk(3, "34")) == "stored"
@@ -638,8 +625,8 @@ fn expect_saved_despite(damage: Damage, repeats_before: Bool, repeats_after: Boo
       reply = send("ann", cover.announce())
     }
 
-    if reply == "gaps 0..10" { reply = send("ann", cover.chunk(0, "0123456789")) }
-    expect reply == "saved" and read_file(cover_path) == "0123456789"
+    if reply == "gaps 0..10" { reply = send("ann", cover.chunk(0, digits)) }
+    expect reply == "saved" and read_file(cover_path) == digits
   })
 }
 
@@ -655,7 +642,7 @@ test "a piece that has moved far outside its file doesn't stop that being saved"
 // ## Remembered headers
 
 test "after a wrong checksum, a chunk is compared with the new upload's bytes" {
-  with_server(() => {
+  with_private_server(() => {
     expect send("ann", cover.announce()) == "gaps 0..10"
     for _ in 0..2 { expect send("ann", cover.chunk(0, "0X")) == "stored" }
     expect send("ann", cover.chunk(2, "23456789")) == "refused 10 bad_checksum"
@@ -690,13 +677,13 @@ test "whatever upload came before, and however alike, a chunk is compared with i
 
   // The last two need the earlier upload's revision number to be free again.
   drafts = [
-    draft("cover.pdf", 2, "0123456789"),
-    draft("index.pdf", 1, "0123456789"),
+    draft("cover.pdf", 2, digits),
+    draft("index.pdf", 1, digits),
     draft("cover.pdf", 1, "0123456xyz"),
     cover,
   ]
   later = drafts[each(0..if fate is :under_way | :saved { 2 } else { 4 })]
-  with_server(() => {
+  with_private_server(() => {
     upload_earlier(fate)
     expect send("bo", later.announce()) == "gaps 0..10"
     expect send("bo", later.chunk(5, "56")) == "stored"
@@ -718,7 +705,7 @@ test "a bad frame closes the connection, and the frames after it aren't run" {
     frame(concat([[0x01], cover.manifest(), [0]])),
     concat([[0xff, 0xff, 0xff, 0xff]]),
   ]
-  with_server(() => {
+  with_private_server(() => {
     for index, bad in bad_frames {
       reply = write_bytes("stranger-{index}", bad + cover.announce(), 1s)
       expect replies_in(reply.bytes()) == ["refused 1 bad_frame"]
@@ -730,7 +717,7 @@ test "a bad frame closes the connection, and the frames after it aren't run" {
 }
 
 test "requests that are sent together are answered in order" {
-  with_server(() => {
+  with_private_server(() => {
     requests = [cover.announce(), cover.chunk(4, "456789"), cover.ask(), cover.chunk(0, "0123")]
     reply = write_bytes("ann", requests.join([]), 1s)
     expect replies_in(reply.bytes()) == ["gaps 0..10", "stored", "gaps 0..4", "saved"]
@@ -738,7 +725,7 @@ test "requests that are sent together are answered in order" {
 }
 
 test "a shutdown doesn't wait for an idle client" {
-  with_server(() => {
+  with_private_server(() => {
     expect send("ann", cover.announce()) == "gaps 0..10"
     since = checkpoint()
     send_sigterm()

@@ -7,7 +7,7 @@ import server/scenarios {
   close, day, kill, main_host, move_clock, power_loss, read_file_bytes, start, wait, write_bytes,
 }
 import ./client { Draft, draft, list, send, taken }
-import ./main
+import ./scenes { with_sharing_server }
 
 with scenarios
 
@@ -195,7 +195,7 @@ fn expect_finished_files(model: Model) {
 
 // Takes the steps, and then has each upload's owner send just what's missing.
 fn compare(size: Size, steps: [Step]) {
-  scenarios.run(main.main, settings: ["--listen", "127.0.0.1:8090", "--share"], () => {
+  with_sharing_server(() => {
     var model = Model { size }
     take_step(edit model, "first", :announce(Target { student: :ann, revision: 0 }))
     for index, step in steps {

@@ -1,20 +1,16 @@
 // These scenes try the real main with names that a path doesn't take as they are.
 import server/scenarios { read_file }
 import ./client { Draft, draft, list, send }
-import ./main
+import ./scenes { with_sharing_server }
 
 with scenarios
-
-fn with_server(scene: fn()) {
-  scenarios.run(main.main, settings: ["--listen", "127.0.0.1:8090", "--share"], scene)
-}
 
 const escapes = "\u{10fec3}\u{10fea9}"
 
 test "no upload can have a character from U+10FE80 to U+10FEFF in its name" {
   name = each(escapes, "a{escapes}b", "x\u{10fe80}", "x\u{10feff}")
   own = draft(name, 1, "abc")
-  with_server(() => {
+  with_sharing_server(() => {
     for request in [draft(name, 0, "").announce(), own.announce(), own.ask(), own.chunk(0, "abc")] {
       expect send("ann", request) == "refused 2 bad_name"
     }
@@ -30,7 +26,7 @@ test "no upload can have a character from U+10FE80 to U+10FEFF in its name" {
 
 test "the characters on either side of those are saved" {
   name = each("x\u{10fe7f}", "x\u{10ff00}", "café")
-  with_server(() => {
+  with_sharing_server(() => {
     expect send("ann", draft(name, 1, "abc").announce()) == "gaps 0..3"
     expect send("ann", draft(name, 1, "abc").chunk(0, "abc")) == "saved"
     expect read_file("data/spreads/{name}/r1-{name}") == "abc"

@@ -5,30 +5,18 @@ import server/scenarios {
   close, day, hour, main_host, read_file, remove_file, start, wait, write_file,
 }
 import ./client { Draft, draft, list, send, send_for_hex, taken }
-import ./main
+import ./scenes {
+  cover, cover_path, digits, digits_checksum, save, with_sharing_server, without_share,
+}
 
 with scenarios
 
-fn with_server(scene: fn()) {
-  scenarios.run(main.main, settings: ["--listen", "127.0.0.1:8090", "--share"], scene)
-}
+const rival = draft("cover.pdf", 1, "abc")
 
-const digits = "0123456789"
-const first = draft("a", 1, digits)
-const rival = draft("a", 1, "abc")
-const first_path = "data/spreads/a/r1-a"
-
-const taken_by_digits =
-  taken("saved, 10 bytes, sha256 84d89877f0d4041efb6bf91a16f0248f2fd573e6af05c19f96bedb9f882f7882")
+const taken_by_digits = taken("saved, 10 bytes, sha256 {digits_checksum}")
 
 const taken_by_abc =
   taken("saved, 3 bytes, sha256 ba7816bf8f01cfea414140de5dae2223b00361a396177a9cb410ff61f20015ad")
-
-fn save(name: Str, revision: u32, contents: Str) {
-  own = draft(name, revision, contents)
-  _ = send("ann", own.announce())
-  expect send("ann", own.chunk(0, contents)) == "saved"
-}
 
 const rival_uploads = [rival.announce(), rival.ask(), rival.chunk(0, "ab")]
 
@@ -40,43 +28,43 @@ fn expect_rival_gets(reply: Str) {
 // ## A saved file
 
 test "each kind of request is told which saved file has the number" {
-  with_server(() => {
-    save("a", 1, digits)
+  with_sharing_server(() => {
+    save("cover.pdf", 1, digits)
     listed = send_for_hex("bo", list("", 0, 10))
     expect_rival_gets(taken_by_digits)
     expect send_for_hex("bo", list("", 0, 10)) == listed
-    expect send("bo", first.fetch(0, 10)) == "bytes {digits}"
+    expect send("bo", cover.fetch(0, 10)) == "bytes {digits}"
   })
 }
 
 test "the details are of that very name and number, even after a restart" {
-  with_server(() => {
-    save("a", 1, digits)
-    save("a", 2, "abc")
-    save("A", 1, "abc")
+  with_sharing_server(() => {
+    save("cover.pdf", 1, digits)
+    save("cover.pdf", 2, "abc")
+    save("Cover.pdf", 1, "abc")
     start([])
     expect send("bo", rival.announce()) == taken_by_digits
-    expect send("bo", draft("a", 2, digits).announce()) == taken_by_abc
-    expect send("bo", draft("A", 1, digits).announce()) == taken_by_abc
-    expect send("bo", draft("a", 1, "012345678X").announce()) == taken_by_digits
+    expect send("bo", draft("cover.pdf", 2, digits).announce()) == taken_by_abc
+    expect send("bo", draft("Cover.pdf", 1, digits).announce()) == taken_by_abc
+    expect send("bo", draft("cover.pdf", 1, "012345678X").announce()) == taken_by_digits
   })
 }
 
 test "the details aren't of a file that had the number earlier" {
-  with_server(() => {
-    expect send("ann", first.announce()) == "gaps 0..10"
-    expect send("ann", first.chunk(0, "012345678X")) == "refused 10 bad_checksum"
-    save("a", 1, "abc")
-    expect send("ann", first.announce()) == taken_by_abc
+  with_sharing_server(() => {
+    expect send("ann", cover.announce()) == "gaps 0..10"
+    expect send("ann", cover.chunk(0, "012345678X")) == "refused 10 bad_checksum"
+    save("cover.pdf", 1, "abc")
+    expect send("ann", cover.announce()) == taken_by_abc
   })
 }
 
 test "the details are the announced ones, whatever the staff do to the finished file" {
-  with_server(() => {
-    save("a", 1, digits)
-    write_file(first_path, "abc")
+  with_sharing_server(() => {
+    save("cover.pdf", 1, digits)
+    write_file(cover_path, "abc")
     expect_rival_gets(taken_by_digits)
-    main_host().run_function(() => io.rename(first_path, "data/moved"))
+    main_host().run_function(() => io.rename(cover_path, "data/moved"))
     expect_rival_gets(taken_by_digits)
     expect send("bo", rival.chunk(0, "abcd")) == "refused 7 out_of_range"
   })
@@ -84,9 +72,9 @@ test "the details are the announced ones, whatever the staff do to the finished 
 
 test "an empty file has details too" {
   checksum = "e3b0c44298fc1c149afbf4c8996fb92427ae41e4649b934ca495991b7852b855"
-  with_server(() => {
-    save("a", 0, "")
-    expect send("bo", draft("a", 0, digits).announce())
+  with_sharing_server(() => {
+    save("cover.pdf", 0, "")
+    expect send("bo", draft("cover.pdf", 0, digits).announce())
       == taken("saved, 0 bytes, sha256 {checksum}")
   })
 }
@@ -94,10 +82,10 @@ test "an empty file has details too" {
 // ## Checksums that are left out
 
 test "an unfinished upload's details count all of its gaps, and have no checksum" {
-  with_server(() => {
-    expect send("ann", first.announce()) == "gaps 0..10"
+  with_sharing_server(() => {
+    expect send("ann", cover.announce()) == "gaps 0..10"
     expect_rival_gets(taken("10 missing, 10 bytes"))
-    expect send("ann", first.chunk(2, "234")) == "stored"
+    expect send("ann", cover.chunk(2, "234")) == "stored"
     expect_rival_gets(taken("7 missing, 10 bytes"))
   })
 }
@@ -105,16 +93,16 @@ test "an unfinished upload's details count all of its gaps, and have no checksum
 test "numbers are plain, and bytes are plural, from 1 to 4 GiB" {
   (size, details) =
     each((u64(1), "1 missing, 1 bytes"), (u64(4) << 30, "4294967296 missing, 4294967296 bytes"))
-  with_server(() => {
-    _ = send("ann", Draft { ..first, size }.announce())
+  with_sharing_server(() => {
+    _ = send("ann", Draft { ..cover, size }.announce())
     expect_rival_gets(taken(details))
   })
 }
 
 test "without --share, a saved file's checksum is left out too" {
-  with_server(() => {
-    save("a", 1, digits)
-    start(["--listen", "127.0.0.1:8090"])
+  with_sharing_server(() => {
+    save("cover.pdf", 1, digits)
+    start(without_share)
     for request in rival_uploads { expect send("bo", request) == taken("saved, 10 bytes") }
     expect send("bo", rival.fetch(0, 1)) == "refused 11 not_shared"
   })
@@ -123,31 +111,31 @@ test "without --share, a saved file's checksum is left out too" {
 // ## The other file is left alone
 
 test "the refusal doesn't save a complete upload" {
-  with_server(() => {
-    write_file(first_path, "in the way")
-    expect send("ann", first.announce()) == "gaps 0..10"
-    expect send("ann", first.chunk(0, digits)) == "refused 5 try_later"
-    remove_file(first_path)
+  with_sharing_server(() => {
+    write_file(cover_path, "in the way")
+    expect send("ann", cover.announce()) == "gaps 0..10"
+    expect send("ann", cover.chunk(0, digits)) == "refused 5 try_later"
+    remove_file(cover_path)
     expect_rival_gets(taken("0 missing, 10 bytes"))
-    expect read_file(first_path) is none
-    expect send("ann", first.ask()) == "saved"
+    expect read_file(cover_path) is none
+    expect send("ann", cover.ask()) == "saved"
   })
 }
 
 test "the refusal doesn't drop an upload whose log is gone" {
-  with_server(() => {
-    expect send("ann", first.announce()) == "gaps 0..10"
-    expect send("ann", first.chunk(0, "012")) == "stored"
+  with_sharing_server(() => {
+    expect send("ann", cover.announce()) == "gaps 0..10"
+    expect send("ann", cover.chunk(0, "012")) == "stored"
     main_host().run_function(() => io.remove_tree("data/incoming"))
     expect_rival_gets(taken("7 missing, 10 bytes"))
-    expect send("ann", first.ask()) == "refused 6 not_announced"
+    expect send("ann", cover.ask()) == "refused 6 not_announced"
     expect send("bo", rival.announce()) == "gaps 0..3"
   })
 }
 
 test "the refusal doesn't restart an upload's 30 days" {
-  with_server(() => {
-    expect send("ann", first.announce()) == "gaps 0..10"
+  with_sharing_server(() => {
+    expect send("ann", cover.announce()) == "gaps 0..10"
     wait(day * 30 + 30m, jumps: 800)
     expect_rival_gets(taken("10 missing, 10 bytes"))
     close("bo")
@@ -159,9 +147,9 @@ test "the refusal doesn't restart an upload's 30 days" {
 // ## Students who act at once
 
 test "a file that's saved just then is described as it was at one moment" {
-  with_server(() => {
-    expect send("ann", first.announce()) == "gaps 0..10"
-    requests = [first.chunk(0, digits), rival.announce(), rival.fetch(0, 1)]
+  with_sharing_server(() => {
+    expect send("ann", cover.announce()) == "gaps 0..10"
+    requests = [cover.chunk(0, digits), rival.announce(), rival.fetch(0, 1)]
     replies = simulate(only: [], () => tasks.map_index(3, i => send("line-{i}", requests[i])))
 
     // Only a fetch, which doesn't wait its turn, can come between the last byte and the save.
@@ -173,10 +161,10 @@ test "a file that's saved just then is described as it was at one moment" {
 }
 
 test "as a number changes hands, the details are all of one file" {
-  third = draft("a", 1, "third")
-  with_server(() => {
-    expect send("ann", first.announce()) == "gaps 0..10"
-    requests = [first.chunk(0, "012345678X"), rival.announce(), third.ask()]
+  third = draft("cover.pdf", 1, "third")
+  with_sharing_server(() => {
+    expect send("ann", cover.announce()) == "gaps 0..10"
+    requests = [cover.chunk(0, "012345678X"), rival.announce(), third.ask()]
     replies = simulate(only: [], () => tasks.map_index(3, i => send("line-{i}", requests[i])))
 
     (earlier, free) = (taken("10 missing, 10 bytes"), "refused 6 not_announced")

@@ -6,6 +6,7 @@ import server/rules
 import server/scenarios { count_files_containing, main_host, run_command, start, wait }
 import ./client { Draft, draft, list, send }
 import ./main
+import ./scenes { digits, with_share }
 
 // ## Rules
 // These break each rule that `State.rules` tests, which the requests never do.
@@ -67,7 +68,6 @@ fn with_seeded_server(seed: Seed, scene: fn()) {
   scenarios.run(
     main.main,
     autostart: false,
-    settings: ["--listen", "127.0.0.1:8090", "--share"],
     other_programs: _ => {
       with saved_state.Store = database.open_in("data") {
         match seed {
@@ -83,7 +83,7 @@ fn with_seeded_server(seed: Seed, scene: fn()) {
     },
     () => {
       expect run_command("", program: "seed").exit_code == 0
-      start([])
+      start(with_share)
       scene()
     },
   )
@@ -186,8 +186,8 @@ fn seed_odd_names() {
 
   _ = seed_upload(odd_name, 2, "complete", 8)
   _ = seed_upload("\u{10fec3}\u{10fea9}", 1, "", 0)
-  _ = seed_upload("\u{10fec3}\u{10fea9}", 2, "0123456789", 3)
-  _ = seed_upload("a", 1, "0123456789", 3)
+  _ = seed_upload("\u{10fec3}\u{10fea9}", 2, digits, 3)
+  _ = seed_upload("a", 1, digits, 3)
 }
 
 test "a start drops the uploads whose names can't be saved, and keeps the rest" with scenarios {
@@ -201,6 +201,6 @@ test "a start drops the uploads whose names can't be saved, and keeps the rest" 
     expect send("ed", saved.fetch(0, 3)) == "bytes abc"
     expect send("ann", saved.announce()) == "refused 2 bad_name"
     expect main_host().run_function(() => io.read_text(odd_path)) == "abc"
-    expect send("ann", draft("a", 1, "0123456789").chunk(3, "3456789")) == "saved"
+    expect send("ann", draft("a", 1, digits).chunk(3, "3456789")) == "saved"
   })
 }
