@@ -37,6 +37,17 @@ test "a saved revision is unavailable while its file is away, and keeps its numb
   })
 }
 
+test "a chunk that's sent again is harmless after the staff have edited the finished file" {
+  edited = each("cropped", "with the adviser's corrections")
+  with_private_server(() => {
+    expect send("ann", cover.announce()) == "gaps 0..10"
+    expect send("ann", cover.chunk(0, digits)) == "saved"
+    write_file(cover_path, edited)
+    expect send("ann", cover.chunk(5, "56789")) == "saved"
+    expect read_file(cover_path) == edited
+  })
+}
+
 test "after an edit that keeps its size, a chunk is compared with the file as it is now" {
   with_saved_file(() => {
     start(with_share)
