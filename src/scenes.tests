@@ -1,5 +1,5 @@
 // What the scenes share. A scene runs the real main on a simulated network, disk and clock.
-import server/scenarios { stored_rows }
+import server/scenarios { run_command, start, stored_rows }
 import ./client { draft, send }
 import ./main
 
@@ -12,6 +12,23 @@ pub fn with_sharing_server(scene: fn()) { with_server(with_share, scene) }
 
 fn with_server(options: [Text], scene: fn()) {
   scenarios.run(main.main, settings: options.map(option => option[..]), scene)
+}
+
+// Starts a sharing server on the data that `seed` leaves. That runs first, as a program of its own.
+pub fn with_seeded_server<E: Shown>(seed: concurrent fn() fails E, scene: fn()) {
+  scenarios.run(
+    main.main,
+    autostart: false,
+    other_programs: _ => {
+      seed() catch e { panic("can't seed the data: {e}") }
+      0
+    },
+    () => {
+      expect run_command("", program: "seed").exit_code == 0
+      start(with_share)
+      scene()
+    },
+  )
 }
 
 // The file that most scenes send.
