@@ -63,34 +63,27 @@ test "whichever folder is deleted, an upload that had no bytes there is saved" {
   })
 }
 
-test "whichever byte of a log is damaged, a wrong file is never saved" {
-  position = each(0..21)
+test "whichever byte of a log is flipped, no wrong file is saved, and the upload can start again" {
+  has_two_pieces = each(false, true)
+  position = each(0..if has_two_pieces { 37 } else { 21 })
+  bits = each(u8(0x01), 0x80, 0xff)
   with_private_server(() => {
     expect send("ann", cover.announce()) == "gaps 0..10"
-    expect send("ann", cover.chunk(0, "01234")) == "stored"
-    edit_log(log => { log[position] ^= 0x80 })
+    if has_two_pieces {
+      expect send("ann", cover.chunk(0, "012")) == "stored"
+      expect send("ann", cover.chunk(3, "34")) == "stored"
+    } else {
+      expect send("ann", cover.chunk(0, "01234")) == "stored"
+    }
 
-    // A piece's first 16 bytes are its range, and the log can't be read past a damaged one.
-    expect send("ann", cover.chunk(5, "56789"))
-      == if position < 16 { "refused 6 not_announced" } else { "refused 10 bad_checksum" }
-    expect read_file(cover_path) is none
-
-    expect send("ann", cover.announce()) == "gaps 0..10"
-    expect send("ann", cover.chunk(0, digits)) == "saved"
-  })
-}
-
-test "whichever byte of a log of two pieces is flipped, the upload can start again" {
-  (position, bits) = (each(0..37), each(u8(0x01), 0xff))
-  with_private_server(() => {
-    expect send("ann", cover.announce()) == "gaps 0..10"
-    expect send("ann", cover.chunk(0, "012")) == "stored"
-    expect send("ann", cover.chunk(3, "34")) == "stored"
     edit_log(log => { log[position] ^= bits })
 
-    is_in_header = position is 0..=15 | 19..=34
+    // A piece's first 16 bytes are its range, and the log can't be read past a damaged one.
+    is_in_header = position < 16 or (has_two_pieces and position is 19..=34)
     expect send("ann", cover.chunk(5, "56789"))
       == if is_in_header { "refused 6 not_announced" } else { "refused 10 bad_checksum" }
+    expect read_file(cover_path) is none
+
     expect send("ann", cover.announce()) == "gaps 0..10"
     expect send("ann", cover.chunk(0, digits)) == "saved"
     expect read_file(cover_path) == digits

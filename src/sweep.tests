@@ -9,6 +9,8 @@ import ./spread { Name }
 
 with scenarios
 
+// ## Abandoned uploads
+
 test "an upload is cleared away after 30 quiet days, and a finished file never is" {
   with_private_server(() => {
     expect send("ann", cover.announce()) == "gaps 0..10"
@@ -49,21 +51,13 @@ test "any accepted request starts the 30 days again" {
   })
 }
 
-test "a request while the clock is wrong doesn't get an upload cleared away sooner" {
+// The next test tries more settings, but can't ask for the gaps, which would restart the 30 days.
+test "an upload that's sent while the clock is behind keeps its gaps once that's put right" {
+  starts_behind = each(true, false)
   with_private_server(() => {
+    if starts_behind { move_clock(day * -365) }
     expect send("first", cover.announce()) == "gaps 0..10"
-    move_clock(day * -365)
-    expect send("first", cover.chunk(0, "01")) == "stored"
-    move_clock(day * 365)
-    wait(hour * 2, jumps: 8)
-    expect send("second", cover.ask()) == "gaps 2..10"
-  })
-}
-
-test "an upload that starts while the clock is behind outlasts the clock being put right" {
-  with_private_server(() => {
-    move_clock(day * -365)
-    expect send("first", cover.announce()) == "gaps 0..10"
+    if not starts_behind { move_clock(day * -365) }
     expect send("first", cover.chunk(0, "01")) == "stored"
     move_clock(day * 365)
     wait(hour * 2, jumps: 8)
@@ -112,6 +106,8 @@ test "a chunk that arrives as its upload is cleared away is either kept or refus
       | ("refused 6 not_announced", "refused 6 not_announced")
   })
 }
+
+// ## Stray files
 
 test "a start removes stray partial files, and finishes a save with no client's help" {
   with_private_server(() => {
