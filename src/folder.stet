@@ -1,17 +1,13 @@
 // Where the spreads' bytes are on disk. An upload's pieces are in incoming/ID. They're put together
 // in incoming/ID.whole, which is checked and then moved to spreads/NAME/rREVISION-NAME.
 import io
-import sha256
 import system
 import tasks
-import server/slots
-import ./checked { Checked }
+import ./checksum { path_matches_manifest }
 import ./pieces
 import ./refusal { Refusal }
 import ./spread { Chunk, Manifest, Range }
 import ./state { Upload }
-
-const max_wait_for_check = 1m
 
 pub type Folder { incoming: Path, spreads: Path }
 
@@ -30,7 +26,7 @@ pub fn Folder.make_incoming(self) {
 
 pub fn Folder.log_path(self, upload: Upload) -> Path { "{@incoming}/{upload.id}" }
 
-fn Folder.whole_path(self, upload: Upload) -> Path { "{@incoming}/{upload.id}.whole" }
+pub fn Folder.whole_path(self, upload: Upload) -> Path { "{@incoming}/{upload.id}.whole" }
 
 // Whether something else has removed or cut short the upload's log, as a partial restore might.
 pub fn Folder.has_lost_bytes(self, upload: Upload) -> Bool {
@@ -45,7 +41,7 @@ pub fn Folder.has_lost_bytes(self, upload: Upload) -> Bool {
   (io.stat(@log_path(upload))?.size else 0) < upload.log_size
 }
 
-fn Folder.finished_path(self, manifest: Manifest) -> Path {
+pub fn Folder.finished_path(self, manifest: Manifest) -> Path {
   "{@spreads}/{manifest.name}/r{manifest.revision}-{manifest.name}"
 }
 
@@ -64,23 +60,25 @@ pub spec fn Folder.had_file(self, manifest: Manifest) -> Bool {
 pub fn Folder.publish(self, upload: Upload) -> Bool {
   // Only a file that has just passed the check is moved into place, or reported as being there.
   claim before io.rename_new(from, to, _) {
-    to == @finished_path(upload.manifest) and last has_checksum(from, upload.manifest) returned true
+    to == @finished_path(upload.manifest)
+      and last path_matches_manifest(from, upload.manifest) returned true
   }
 
   claim if succeeds and result {
-    io.rename_new returned _ or has_checksum(@finished_path(upload.manifest), _) returned true
+    io.rename_new returned _
+      or path_matches_manifest(@finished_path(upload.manifest), _) returned true
   }
 
-  claim if succeeds and result { last has_checksum(_, upload.manifest) returned true }
+  claim if succeeds and result { last path_matches_manifest(_, upload.manifest) returned true }
 
   // It only gives up on a log that's damaged, or a file that it has put together and found wrong.
   claim if fails pieces.Damaged(_) { pieces.assemble(upload: upload) failed pieces.Damaged(_) }
   claim if succeeds and not result {
     Folder.assemble(_, upload, _) returned _
-      and last has_checksum(_, upload.manifest) returned false
+      and last path_matches_manifest(_, upload.manifest) returned false
   }
 
-  claim before has_checksum(path, _) {
+  claim before path_matches_manifest(path, _) {
     path == @finished_path(upload.manifest) or Folder.assemble(_, upload, path) returned _
   }
 
@@ -102,7 +100,7 @@ pub fn Folder.publish(self, upload: Upload) -> Bool {
   finished = @finished_path(upload.manifest)
   if io.exists(finished) {
     // Either an earlier try got this far, or some other file is in the way.
-    if not has_checksum(finished, upload.manifest) { fail io.error(finished, :exists) }
+    if not path_matches_manifest(finished, upload.manifest) { fail io.error(finished, :exists) }
     io.sync_parent(finished)
     return true
   }
@@ -113,7 +111,7 @@ pub fn Folder.publish(self, upload: Upload) -> Bool {
     fail e
   }
 
-  if not has_checksum(whole, upload.manifest) {
+  if not path_matches_manifest(whole, upload.manifest) {
     io.remove(whole)
     return false
   }
@@ -147,47 +145,6 @@ fn Folder.assemble(self, upload: Upload, whole: Path) {
   file.close()
 }
 
-fn has_checksum(path: Path, manifest: Manifest) -> Bool {
-  claim never uses files except [files.read]
-  claim every contents: List<u8> {
-    if succeeds and io.holds(path.display(), contents) {
-      result == (contents.size == manifest.size and sha256.sha256_of(contents) == manifest.checksum)
-    }
-  }
-
-  reads_as(io.open(path), manifest)
-}
-
-// Whether the open file has the manifest's size and checksum.
-fn reads_as(file: io.File, manifest: Manifest) -> Bool {
-  claim never uses files except [files.read]
-  claim every contents: List<u8> {
-    if succeeds and io.holds(file.name, contents) {
-      result == (contents.size == manifest.size and sha256.sha256_of(contents) == manifest.checksum)
-    }
-  }
-
-  var input = file.reader(), hash = sha256.Sha256.new()
-  spec var hashed: List<u8> = []
-  while input.fill(1) > 0 {
-    invariant hash.has_input(hashed) and hashed.size == input.position()
-    invariant every contents: List<u8> {
-      if io.holds(file.name, contents) {
-        input.position() <= contents.size and hashed == contents[..input.position()]
-      }
-    }
-
-    hash.add(input.buffered())
-    spec hashed += input.buffered()
-    input.skip(input.buffered().size)
-
-    // A large file takes seconds, and the other clients mustn't wait for it.
-    if not tasks.yield_now() { fail file.error(:canceled) }
-  }
-
-  input.position() == manifest.size and hash.digest() == manifest.checksum
-}
-
 // Refuses a saved revision that has no file at its path. One that the staff have edited will do.
 pub fn Folder.check_in_place(self, manifest: Manifest) {
   claim never uses files except [files.read]
@@ -219,62 +176,6 @@ pub fn Folder.check_against_finished(self, chunk: Chunk) {
   if file.size() != chunk.manifest.size { return }
   held = file.read_exact(chunk.range.start, chunk.bytes.size) else fail io.error(path, :changed)
   if held != chunk.bytes { fail Refusal.contradiction }
-}
-
-// ## Fetching
-
-// Reads part of a finished file, if the whole of it is still what was announced.
-pub fn Folder.read_finished(self, manifest: Manifest, range: Range) -> List<u8> {
-  claim never uses files except [files.read]
-  claim every contents: List<u8> {
-    if succeeds
-        and io.holds(@finished_path(manifest).display(), contents)
-        and range.end <= contents.size {
-      result == contents[range.start..range.end]
-    }
-  }
-
-  // The file has just been found to be right, or looks as it did when it last was.
-  claim every contents: List<u8> {
-    if succeeds and io.holds(@finished_path(manifest).display(), contents) {
-      (contents.size == manifest.size and sha256.sha256_of(contents) == manifest.checksum)
-        or Checked.has(manifest, _) returned true
-    }
-  }
-
-  // It's opened just once, so that the file that's read is the one that was checked.
-  file = io.open(@finished_path(manifest)) catch e {
-    if e.reason is :missing | :not_folder | :not_file { fail Refusal.unavailable }
-    fail e
-  }
-
-  stat = file.stat()
-  if not is_intact(file, stat, manifest) { fail Refusal.unavailable }
-  bytes = file.read_exact(range.start, range.size()) else fail file.error(:changed)
-  if file.stat() != stat { fail file.error(:changed) }
-  bytes
-}
-
-// Only a good file is remembered, since a restore can mend a bad one and keep its size and time.
-fn is_intact(file: io.File, stat: io.Stat, manifest: Manifest) -> Bool {
-  claim before Checked.add(passed, seen) {
-    passed == manifest and seen == stat and last reads_as(_, manifest) returned true
-  }
-
-  if stat.kind is not :file or stat.size != manifest.size { return false }
-
-  // Fetches that come together share one check. No upload ever waits for this slot.
-  slots.run_when_free(
-    "check {manifest.revision} {manifest.name}",
-    () => 1,
-    max_wait_for_check,
-    () => {
-      if Checked.has(manifest, stat) { return true }
-      if not reads_as(file, manifest) { return false }
-      Checked.add(manifest, stat)
-      true
-    },
-  ) else fail Refusal.try_later
 }
 
 // ## Clearing away

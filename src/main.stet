@@ -8,6 +8,7 @@ import tasks
 import server/listener
 import server/saved_state
 import ./checked { Checked }
+import ./fetching
 import ./folder { Folder }
 import ./pieces
 import ./sharing
@@ -72,7 +73,7 @@ claim never uses State.record_arrival except [uploads.record_arrival]
 claim never uses Folder.remove_stray except [sweep.remove_strays]
 claim never uses Upload.is_abandoned except [uploads.tidy]
 claim never uses uploads.count_hour except [sweep.run]
-claim never uses Checked.add except [folder.is_intact]
+claim never uses Checked.add except [fetching.matches_or_is_remembered]
 
 claim never uses saved_state.Database.change except [
   uploads.mark_active,

@@ -1,5 +1,6 @@
 // Answers the requests that only read, if the server was started with --share.
 import server/saved_state
+import ./fetching
 import ./folder { Folder }
 import ./listing
 import ./protocol { ReadRequest, Reply }
@@ -19,7 +20,7 @@ pub fn run(folder: Folder, request: ReadRequest) -> Reply {
       :list(start, limit) => result is :page(page) and page == listing.page(stored, start, limit)
       :fetch(manifest, range) => result is :bytes(bytes)
         and stored.saved.row(manifest.key()) == manifest
-        and Folder.read_finished(_, manifest, range) returned bytes
+        and fetching.read_finished(_, manifest, range) returned bytes
     }
   }
 
@@ -33,7 +34,7 @@ pub fn run(folder: Folder, request: ReadRequest) -> Reply {
     :list(start, limit) => :page(listing.page(database.state(), start, limit))
     :fetch(manifest, range) => {
       if database.state().progress(manifest) is not :saved { fail Refusal.not_saved }
-      :bytes(folder.read_finished(manifest, range))
+      :bytes(fetching.read_finished(folder, manifest, range))
     }
   }
 }
