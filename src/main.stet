@@ -11,6 +11,7 @@ import ./checked { Checked }
 import ./fetching
 import ./folder { Folder }
 import ./pieces
+import ./saving
 import ./sharing
 import ./spread
 import ./state { database, State, Upload }
@@ -23,17 +24,17 @@ import ./uploads
 
 // A revision is marked as saved only once its file is in place.
 claim before uploads.mark_saved(upload) inside uploads.in_turn {
-  last Folder.publish(_, upload) returned true
+  last saving.publish(_, upload) returned true
 }
 
 // And that's only tried once no byte is missing.
-claim before Folder.publish(_, upload) inside uploads.in_turn {
+claim before saving.publish(_, upload) inside uploads.in_turn {
   uploads.is_current(upload, upload.manifest) and every at: Int { not upload.gaps.has(at) }
 }
 
 // No upload is started, and no file put in place, under a name that a path would change.
 claim before uploads.run(_, request) { spread.can_be_saved(request.manifest().name) }
-claim before Folder.publish(_, upload) { spread.can_be_saved(upload.manifest.name) }
+claim before saving.publish(_, upload) { spread.can_be_saved(upload.manifest.name) }
 
 // Acknowledged bytes are given up for just five reasons: their name can't be saved, they're gone
 // from the disk, their log is damaged, they add up to the wrong file, or the upload is abandoned.
@@ -42,8 +43,8 @@ claim before uploads.forget(upload) inside uploads.in_turn {
     and (not spread.can_be_saved(upload.manifest.name)
       or last Folder.has_lost_bytes(_, upload) returned true
       or pieces.add_chunk(upload: upload) failed pieces.Damaged(_)
-      or Folder.publish(_, upload) failed pieces.Damaged(_)
-      or last Folder.publish(_, upload) returned false
+      or saving.publish(_, upload) failed pieces.Damaged(_)
+      or last saving.publish(_, upload) returned false
       or last Upload.is_abandoned(upload, _) returned true)
 }
 
@@ -90,7 +91,7 @@ claim never uses files except [
   saved_state.Database.attend,
   Folder.make_incoming,
   pieces.add_chunk,
-  Folder.publish,
+  saving.publish,
   Folder.remove_log,
   Folder.remove_stray,
 ]

@@ -2,12 +2,14 @@
 import server/rules
 import server/saved_state
 import server/slots
+import ./finished
 import ./folder { Folder }
 import ./gaps { Gaps }
 import ./headers
 import ./pieces
 import ./protocol { Reply, UploadRequest }
 import ./refusal { Refusal }
+import ./saving
 import ./spread { Chunk, Manifest, Range, RevisionKey }
 import ./state { database, Progress, State, Upload }
 
@@ -50,7 +52,7 @@ pub fn run(folder: Folder, request: UploadRequest) -> Reply {
   }
 
   // A client that's told `saved` may delete its own copy, so the record of a save isn't enough.
-  claim if succeeds and result is :saved { folder.had_file(request.manifest()) }
+  claim if succeeds and result is :saved { finished.had_file(folder, request.manifest()) }
 
   claim before in_turn(locked, _) { locked == request.manifest() }
 
@@ -124,8 +126,11 @@ fn receive(folder: Folder, chunk: Chunk) -> Reply {
 
   // No chunk is accepted without being compared with what's held.
   claim if succeeds {
-    pieces.add_chunk(chunk: chunk) returned _ or Folder.check_against_finished(_, chunk) returned _
+    pieces.add_chunk(chunk: chunk) returned _ or finished.compare_chunk(_, chunk) returned _
   }
+
+  // It's only compared with a finished file that has just been found in place.
+  claim before finished.compare_chunk(_, _) { finished.had_file(folder, chunk.manifest) }
 
   // It's written to the log of its own file's upload.
   claim before pieces.add_chunk(path, upload, added, _) {
@@ -137,7 +142,7 @@ fn receive(folder: Folder, chunk: Chunk) -> Reply {
   }
 
   :under_way(upload) = settle(folder, chunk.manifest) else {
-    folder.check_against_finished(chunk)
+    finished.compare_chunk(folder, chunk)
     return :saved
   }
 
@@ -186,12 +191,12 @@ fn settle(folder: Folder, manifest: Manifest) -> Progress {
   claim if succeeds {
     match result {
       :under_way(found) => is_current(found, manifest) and not found.gaps.is_empty()
-      :saved => is_saved(manifest) and folder.had_file(manifest)
+      :saved => is_saved(manifest) and finished.had_file(folder, manifest)
     }
   }
 
   :under_way(upload) = database.state().progress(manifest) else {
-    folder.check_in_place(manifest)
+    finished.check_in_place(folder, manifest)
     return :saved
   }
 
@@ -207,7 +212,10 @@ fn settle(folder: Folder, manifest: Manifest) -> Progress {
 
   if not upload.gaps.is_empty() { return :under_way(upload) }
 
-  is_in_place = folder.publish(upload) catch pieces.Damaged(_) { refuse_damaged(folder, upload) }
+  is_in_place = saving.publish(folder, upload) catch pieces.Damaged(_) {
+    refuse_damaged(folder, upload)
+  }
+
   if not is_in_place {
     discard(folder, upload, "its checksum is wrong")
     fail Refusal.bad_checksum
