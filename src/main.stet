@@ -15,6 +15,7 @@ import ./saving
 import ./sharing
 import ./spread
 import ./state { database, State, Upload }
+import ./strays
 import ./sweep
 import ./talk
 import ./uploads
@@ -71,7 +72,7 @@ claim before sharing.run(_, _) {
 claim never uses State.mark_saved except [uploads.mark_saved]
 claim never uses State.discard except [uploads.forget]
 claim never uses State.record_arrival except [uploads.record_arrival]
-claim never uses Folder.remove_stray except [sweep.remove_strays]
+claim never uses strays.remove_file except [strays.remove_all]
 claim never uses Upload.is_abandoned except [uploads.tidy]
 claim never uses uploads.count_hour except [sweep.run]
 claim never uses Checked.add except [fetching.matches_or_is_remembered]
@@ -93,7 +94,7 @@ claim never uses files except [
   pieces.add_chunk,
   saving.publish,
   Folder.remove_log,
-  Folder.remove_stray,
+  strays.remove_file,
 ]
 
 data Options is cli.Cli {
