@@ -39,7 +39,7 @@ claim before saving.publish(_, upload) { spread.can_be_saved(upload.manifest.nam
 
 // Acknowledged bytes are given up for just five reasons: their name can't be saved, they're gone
 // from the disk, their log is damaged, they add up to the wrong file, or the upload is abandoned.
-claim before uploads.forget(upload) inside uploads.in_turn {
+claim before uploads.record_drop(upload) inside uploads.in_turn {
   uploads.is_current(upload, upload.manifest)
     and (not spread.can_be_saved(upload.manifest.name)
       or last Folder.has_lost_bytes(_, upload) returned true
@@ -60,7 +60,7 @@ claim before uploads.record_arrival(chunk, log_size) inside uploads.in_turn {
 
 // An upload's log outlasts its row.
 claim before Folder.remove_log(_, upload) inside uploads.in_turn {
-  uploads.mark_saved(upload) returned _ or uploads.forget(upload) returned _
+  uploads.mark_saved(upload) returned _ or uploads.record_drop(upload) returned _
 }
 
 // Nothing is listed or fetched unless the server was started with --share.
@@ -70,7 +70,7 @@ claim before sharing.run(_, _) {
 
 // And there are no ways around those steps.
 claim never uses State.mark_saved except [uploads.mark_saved]
-claim never uses State.discard except [uploads.forget]
+claim never uses State.record_drop except [uploads.record_drop]
 claim never uses State.record_arrival except [uploads.record_arrival]
 claim never uses strays.remove_file except [strays.remove_all]
 claim never uses Upload.is_abandoned except [uploads.tidy]
@@ -81,7 +81,7 @@ claim never uses saved_state.Database.change except [
   uploads.mark_active,
   uploads.record_arrival,
   uploads.mark_saved,
-  uploads.forget,
+  uploads.record_drop,
   uploads.count_hour,
 ]
 

@@ -213,8 +213,8 @@ pub fn State.mark_saved(edit self, upload: Upload) {
   @saved.insert(upload.manifest.key(), upload.manifest)
 }
 
-// Forgets an upload, which frees its revision number.
-pub fn State.discard(edit self, upload: Upload) {
+// Records that an upload is dropped, which frees its revision number.
+pub fn State.record_drop(edit self, upload: Upload) {
   claim not @uploads.has(upload.manifest.key())
   claim @uploads.differs_only_at(old @uploads, upload.manifest.key())
 

@@ -201,12 +201,12 @@ fn settle(folder: Folder, manifest: Manifest) -> Progress {
   }
 
   if not spread.can_be_saved(manifest.name) {
-    discard(folder, upload, "its name can't be saved")  // An earlier version accepted it.
+    drop_upload(folder, upload, "its name can't be saved")  // An earlier version accepted it.
     fail Refusal.bad_name
   }
 
   if folder.has_lost_bytes(upload) {
-    discard(folder, upload, "its pieces are no longer on disk")
+    drop_upload(folder, upload, "its pieces are no longer on disk")
     fail Refusal.not_announced
   }
 
@@ -217,7 +217,7 @@ fn settle(folder: Folder, manifest: Manifest) -> Progress {
   }
 
   if not is_in_place {
-    discard(folder, upload, "its checksum is wrong")
+    drop_upload(folder, upload, "its checksum is wrong")
     fail Refusal.bad_checksum
   }
 
@@ -250,32 +250,32 @@ pub fn tidy(folder: Folder, manifest: Manifest) {
   in_turn(manifest, () => {
     hours_run = database.state().hours_run
     if settle(folder, manifest) is :under_way(upload) and upload.is_abandoned(hours_run) {
-      discard(folder, upload, "it was abandoned")
+      drop_upload(folder, upload, "it was abandoned")
     }
   })
 }
 
 fn refuse_damaged(folder: Folder, upload: Upload) -> never {
-  discard(folder, upload, "its log is damaged")
+  drop_upload(folder, upload, "its log is damaged")
   fail Refusal.not_announced
 }
 
 // The row goes first, so that no row is ever left to vouch for bytes that are gone.
-fn discard(folder: Folder, upload: Upload, reason: LogLine) {
-  forget(upload)
+fn drop_upload(folder: Folder, upload: Upload, reason: LogLine) {
+  record_drop(upload)
   Log.line("dropped revision {upload.manifest.revision} of {upload.manifest.name}: {reason}")
   folder.remove_log(upload)
 }
 
-fn forget(upload: Upload) {
-  claim before State.discard(_, dropped) { dropped == upload }
-  claim if succeeds { State.discard returned _ }
+fn record_drop(upload: Upload) {
+  claim before State.record_drop(_, dropped) { dropped == upload }
+  claim if succeeds { State.record_drop returned _ }
 
   database.change(rules.no_caller(), (state, _) => {
     claim drops_none_but(upload.manifest.key(), old state, state)
     claim state.hours_run == old state.hours_run
 
-    state.discard(upload)
+    state.record_drop(upload)
   })
 }
 
