@@ -52,7 +52,8 @@ fn matches_or_is_remembered(file: io.File, stat: io.Stat, manifest: Manifest) ->
 
   if stat.kind is not :file or stat.size != manifest.size { return false }
 
-  // Fetches that come together share one check. No upload ever waits for this slot.
+  // Fetches that come together share one check. No upload ever waits for this slot, since the keys
+  // of `uploads.in_turn` begin with a digit.
   slots.run_when_free(
     "check {manifest.revision} {manifest.name}",
     () => 1,

@@ -21,7 +21,9 @@ import ./talk
 import ./uploads
 
 // ## Rules for the whole program
-// These cover any code that's added later. Each one looks back only over one revision's turn.
+// These cover any code that's added later. One that says `inside uploads.in_turn` only allows its
+// call during a revision's turn, and looks back only over that turn. The one on --share looks back
+// to the program's start.
 
 // A revision is marked as saved only once its file is in place.
 claim before uploads.mark_saved(upload) inside uploads.in_turn {
@@ -50,6 +52,7 @@ claim before uploads.record_drop(upload) inside uploads.in_turn {
 }
 
 // Bytes are only written, and recorded, for the upload of the file that they were sent for.
+// `uploads.receive` has claims like these two, and says why both are needed.
 claim before pieces.add_chunk(_, upload, chunk, _) inside uploads.in_turn {
   uploads.is_current(upload, chunk.manifest)
 }

@@ -1,6 +1,7 @@
 import ./spread { Offset }
 
-// Why a request was refused. The client is sent the code and the name, which README.md explains.
+// Why a request was refused. The client is sent the code and the name, and for `revision_taken` the
+// details of its `Holder` too. README.md explains them.
 pub table Refusal        | code: u8 | name: Str = name {
   bad_frame              | 1
   bad_name               | 2

@@ -1,5 +1,5 @@
-// What a client says about a spread. Each limit is part of a type, so it's checked once, where the
-// value is read from a frame or from the disk.
+// What a client says about a spread. A limit that's part of a type is checked once, where the value
+// is read from a frame or from the disk. `can_be_saved` is the one limit here that isn't.
 
 pub const max_name_size = 200  // A name becomes part of a file's name, which can have 255 bytes.
 pub const max_spread_size = 4 << 30
@@ -21,8 +21,8 @@ pub fn can_be_saved(name: Name) -> Bool {
   not name.chars.any(char => char is '\u{10fe80}'..='\u{10feff}')
 }
 
-// Every request carries the whole manifest, so a chunk says which file it belongs to, and not just
-// which revision number. The checksum is the SHA-256 of the whole file.
+// Every request but a list carries the whole manifest, so a chunk says which file it belongs to,
+// and not just which revision number. The checksum is the SHA-256 of the whole file.
 pub data Manifest { name: Name, revision: u32, size: Offset, checksum: [u8; 32] }
 
 pub type RevisionKey = (Name, u32)

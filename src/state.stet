@@ -15,9 +15,11 @@ pub data Upload {
   manifest: Manifest,
   gaps: Gaps,
   log_size: Size = 0,     // how much of that file counts (see pieces.stet)
-  active_hour: Size = 0,  // what `State.hours_run` was at its last request
+  active_hour: Size = 0,  // what `State.hours_run` was at its last announcement, ask or chunk
 }
 
+// An earlier version stored the clock's time in `last_active`, which `active_hour` has replaced.
+// Naming it here lets that version's data still open, without the field.
 pub Upload is store.Row { removed = ["last_active"] }
 
 // An upload that has all of its bytes is never abandoned, since it's only waiting for the server.

@@ -1,5 +1,7 @@
-// The work that no client asks for: finishing saves that were interrupted, and clearing away
-// abandoned uploads. It runs at each start and then hourly, so whatever fails is tried again.
+// The work that no client asks for: finishing saves that were interrupted, removing stray files,
+// and dropping each upload that's abandoned, has a name that can't be saved, has a lost or damaged
+// log, or has the wrong checksum. It runs at each start and then hourly, so whatever fails is tried
+// again.
 import tasks
 import ./folder { Folder }
 import ./refusal { Refusal }

@@ -1,4 +1,5 @@
-// Carries out requests. A reply is only given once what it reports is safely on disk.
+// Carries out announcements, asks and chunks. A reply is only given once what it reports is safely
+// on disk.
 import server/rules
 import server/saved_state
 import server/slots
@@ -104,6 +105,9 @@ fn mark_active(request: UploadRequest) {
 
 // Work on one revision takes turns, because it reads the revision's row, waits for the disk, and
 // then writes the row. No turn is held while a client is being read from or written to.
+//
+// The whole program's slots share one set of keys. These begin with a digit and those in
+// fetching.stet with "check", so they can't clash, whatever a spread's name is.
 fn in_turn<R, E>(manifest: Manifest, work: fn() -> R fails E) -> R fails E | Refusal {
   slots.run_when_free("{manifest.revision} {manifest.name}", () => 1, max_wait_for_turn, work)
     else fail Refusal.try_later
@@ -116,6 +120,9 @@ fn report(folder: Folder, manifest: Manifest) -> Reply {
   }
 }
 
+// Two rules in main.stet are like the claims here on `record_arrival` and `pieces.add_chunk`, but
+// neither pair implies the other. Those cover every caller, and say that the steps share one turn.
+// These say that the chunk is the very one that was received, and that the log is its upload's.
 fn receive(folder: Folder, chunk: Chunk) -> Reply {
   // A chunk is recorded only once it's on disk, and acknowledged only once it's recorded.
   claim before record_arrival(recorded, log_size) {
@@ -186,7 +193,8 @@ fn record_arrival(chunk: Chunk, log_size: Size) {
 }
 
 // Returns how far the file has got, after saving it if it's complete, or dropping it if it can
-// never be. Every request calls this, so whichever comes next picks up a save that was interrupted.
+// never be. Announcements, asks, chunks and the sweep all call this, so whichever comes next picks
+// up a save that was interrupted. Lists and fetches don't, since they change nothing.
 fn settle(folder: Folder, manifest: Manifest) -> Progress {
   claim if succeeds {
     match result {
@@ -239,7 +247,9 @@ fn mark_saved(upload: Upload) {
   })
 }
 
-// Saves a revision if it's complete, and clears it away if it's abandoned.
+// Saves a revision if it's complete, and drops it if it's abandoned. Like a request, it also drops
+// one whose name can't be saved, whose log is gone or cut short, or that's complete and turns out
+// to have a damaged log or the wrong checksum.
 pub fn tidy(folder: Folder, manifest: Manifest) {
   claim before in_turn(locked, _) { locked == manifest }
   claim before settle(_, settled) { settled == manifest }
