@@ -36,7 +36,7 @@
 ### Finished files
 - If some other file is already at a finished file's path, it's left alone, and announcements, asks and chunks for that revision get `try_later` until it's moved.
 - A chunk for a saved revision is compared with the finished file, and gets `saved` or `contradiction`. After an edit that keeps the file's size, the original bytes can get `contradiction`. If it has another size, any chunk for it gets `saved`, and nothing is written.
-- A folder, a pipe or a link to nothing in a finished file's place counts as no file, so a request gets `unavailable`, and nothing is written. If the server can't look there, as when it lacks permission or a link leads out of `DATA/spreads/NAME`, the answer is `try_later`. So is a fetch's, if the file can't be opened or changes meanwhile.
+- A folder, a pipe or a link to nothing in a finished file's place counts as no file, so an announcement, ask, chunk or fetch gets `unavailable`, and nothing is written. If the server can't look there, as when it lacks permission or a link leads out of `DATA/spreads/NAME`, the answer is `try_later`. So is a fetch's, if the file can't be opened or changes meanwhile.
 - A finished file is read whole at its first fetch after each start, and again if it's replaced or its size or modification time changes. Other fetches of it wait for that, and get `try_later` after a minute. A file with the wrong checksum is read again at each fetch, so it's available as soon as it's mended.
 - `DATA/spreads` has to be on the same file system as `DATA/incoming`, and can't be a link to somewhere outside `DATA`, or every save gets `try_later`.
 
